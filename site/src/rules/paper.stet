@@ -1,0 +1,104 @@
+// A sheet of squares with some folds in it, and which of its faces can be seen from above.
+import ./fold { Axis, Cell, Fold, Place, place_after, squares_never_merge }
+
+pub type Side = front | back
+
+// One side of one square. The square is named by where it lies on the flat sheet.
+pub data Face { home: Cell, side: Side = :front }
+
+pub fn Face.other_side(self) -> Face {
+  Face { home: @home, side: if @side == :front { :back } else { :front } }
+}
+
+// Unfolding opens the latest fold.
+pub type Move = fold(Fold) | unfold
+
+// The sheet may have notches and holes, so its squares are listed.
+pub data Paper { squares: List<Cell>, folds: List<Fold> = [] }
+
+pub fn Paper.place(self, home: Cell) -> Place { place_after(home, @folds) }
+
+// The side of this square that points away from the mat, whether or not it's covered.
+pub fn Paper.upper_face(self, home: Cell) -> Face {
+  Face { home, side: if @place(home).is_face_up() { :front } else { :back } }
+}
+
+// A face is on the visible surface if it points up, and all other paper on its cell is below it.
+pub spec fn is_on_surface(paper: Paper, face: Face) -> Bool {
+  place = paper.place(face.home)
+  is_on_top = every other in paper.squares {
+    other == face.home
+      or paper.place(other).spot != place.spot
+      or paper.place(other).layer < place.layer
+  }
+
+  paper.squares.has(face.home) and place.is_face_up() == (face.side == :front) and is_on_top
+}
+
+// What's seen on this cell of the mat, or none if no paper lies there.
+pub fn Paper.surface_at(self, spot: Cell) -> Face? {
+  claim (result is none) == (every home in @squares { @place(home).spot != spot })
+  claim if result is some(face) { is_on_surface(self, face) and @place(face.home).spot == spot }
+
+  pile = @squares.filter(home => @place(home).spot == spot)
+  top = try pile.max_by(home => @place(home).layer)
+  prove every other in @squares {
+    other == top or @place(other).spot != spot or @place(other).layer != @place(top).layer
+  } by {
+    squares_never_merge(other, top, @folds)
+  }
+
+  @upper_face(top)
+}
+
+pub fn Paper.shows(self, face: Face) -> Bool {
+  claim result == is_on_surface(self, face)
+
+  @surface_at(@place(face.home).spot) == face
+}
+
+// Whether the folded paper touches this grid line of the mat.
+pub fn Paper.reaches(self, axis: Axis, line: Int) -> Bool {
+  @squares.any(home => line - 1 <= @place(home).spot.along(axis) <= line)
+}
+
+// A fold has to lift the paper and lay it on itself. An unfold needs a fold to open.
+pub fn Paper.allows(self, move: Move) -> Bool {
+  match move {
+    :fold(next) => @reaches(next.axis, next.from) and @reaches(next.axis, next.to)
+    :unfold => not @folds.is_empty()
+  }
+}
+
+// A move that the paper doesn't allow leaves it as it is.
+pub fn Paper.after(self, move: Move?) -> Paper {
+  claim result.squares == @squares
+
+  var folds = copy @folds
+  if move is some(made) and @allows(made) {
+    match made {
+      :fold(next) => folds.push(next)
+      :unfold => _ = folds.pop()
+    }
+  }
+
+  Paper { squares: @squares, folds }
+}
+
+// Unfolding gives back the very paper that was folded, so every square has its old place, layer and
+// orientation.
+pub proof fn unfolding_undoes_a_fold(paper: Paper, made: Fold, home: Cell) {
+  require paper.allows(:fold(made))
+
+  spec reopened = paper.after(Move.fold(made)).after(Move.unfold)
+  claim reopened == paper
+  claim reopened.place(home) == paper.place(home)
+}
+
+// Once the last fold is opened, every square is at home, face up and the right way round.
+pub proof fn the_last_unfold_flattens(paper: Paper, home: Cell) {
+  require paper.folds.size == 1
+
+  spec place = paper.after(Move.unfold).place(home)
+  claim place.spot == home and not place.is_mirrored_x and not place.is_mirrored_y
+}
