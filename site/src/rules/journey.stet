@@ -1,0 +1,73 @@
+// A whole run, from the depot until every parcel is delivered or something stops the van.
+import ./beat { Mishap, play, streets_join }
+import ./paper { Face, Move, Paper }
+import ./town { Town }
+
+pub type Ending = delivered | out_of_fuel | stopped(Mishap)
+
+// When beat n begins, the paper is `papers[n]` and the van is on `route[n]`. The route ends where
+// the van does, but the papers go on to the end of the plan.
+pub data Journey { papers: List<Paper>, route: List<Face>, ending: Ending } where route.size > 0
+
+pub fn Journey.beats_driven(self) -> Int { @route.size - 1 }
+
+pub fn Journey.last_face(self) -> Face { @route[@route.size - 1] }
+
+fn fold_in_turn(sheet: Paper, slots: [Move?]) -> List<Paper> {
+  claim result.size == slots.size + 1 and result[0] == sheet
+  claim every n in 0..slots.size { identical(result[n + 1], result[n].after(slots[n])) }
+
+  var papers: List<Paper> = [sheet]
+  for n, slot in slots {
+    invariant papers.size == n + 1 and papers[0] == sheet
+    invariant every done in 0..n { identical(papers[done + 1], papers[done].after(slots[done])) }
+
+    papers.push(papers[n].after(slot))
+  }
+
+  papers
+}
+
+fn serves_everyone(town: Town, route: [Face]) -> Bool {
+  town.customers.all(customer => route.has(customer))
+}
+
+pub fn drive(town: Town, slots: [Move?]) -> Journey {
+  spec driven = result.beats_driven()
+  claim result.papers == fold_in_turn(town.sheet, slots)
+  claim result.route[0] == town.depot and driven <= slots.size
+
+  // The van never jumps a gap, and never drives under the paper.
+  claim every n in 1..=driven {
+    streets_join(town, result.papers[n], result.route[n - 1], result.route[n])
+  }
+
+  claim (result.ending == :delivered)
+    == (every customer in town.customers { result.route.has(customer) })
+  claim if result.ending == :out_of_fuel { driven == slots.size }
+  claim if result.ending is :stopped(mishap) {
+    driven < slots.size
+      and play(town, result.papers[driven], slots[driven], result.last_face()) == :stopped(mishap)
+  }
+
+  papers = fold_in_turn(town.sheet, slots)
+  var route: List<Face> = [town.depot]
+  for n, slot in slots {
+    invariant route.size == n + 1 and route[0] == town.depot
+    invariant every done in 1..=n {
+      streets_join(town, papers[done], route[done - 1], route[done])
+    }
+
+    if serves_everyone(town, route) { break }
+    match play(town, papers[n], slot, route[n]) {
+      :drove_to(next) => route.push(next)
+      :stopped(mishap) => return Journey { papers, route, ending: :stopped(mishap) }
+    }
+  }
+
+  Journey {
+    papers,
+    route,
+    ending: if serves_everyone(town, route) { :delivered } else { :out_of_fuel },
+  }
+}
