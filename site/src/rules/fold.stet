@@ -15,8 +15,8 @@ pub fn Cell.along(self, axis: Axis) -> Int {
   if axis == :x { @x } else { @y }
 }
 
-// The mat's lines are named by the letters A to Z.
-pub type Line = Int where 0 <= it < 26
+// The mat's lines are named A to K one way, and P to Z the other.
+pub type Line = Int where 0 <= it <= 10
 
 // The lines are an even distance apart, so that the crease is a grid line too.
 pub data Fold { axis: Axis, from: Line, to: Line } where from != to and (from + to) % 2 == 0
