@@ -1,0 +1,11 @@
+.shadow {
+  fill: #04140f;
+  stroke: #04140f;
+  stroke-width: 11;
+  stroke-linejoin: round;
+  opacity: 0.2;
+  transform: translateY(2px);
+}
+
+.cut-edge { fill: var(--paper-front); stroke: #94845f; stroke-width: 2.5; stroke-linejoin: round; }
+.shade { fill: rgb(50 35 20 / 0.3); }
