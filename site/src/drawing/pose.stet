@@ -20,7 +20,7 @@ pub data Pose { paper: Paper, swing: Swing? = none }
 const toward_eye = Point { x: 0.08, y: -0.3 }
 const toward_shadow = Point { x: 0.2, y: 0.12 }
 
-fn Pose.part(self, spot: Cell) -> Part { @swing?.fold.part(spot) else :resting }
+pub fn Pose.part(self, spot: Cell) -> Part { @swing?.fold.part(spot) else :resting }
 
 // Where a point of the paper on this cell is drawn. `right` and `down` run from 0 to 1 across it.
 fn Pose.project(self, spot: Cell, right: F64, down: F64, slant: Point = toward_eye) -> Point {
@@ -70,6 +70,13 @@ pub fn Pose.frame(
     top_right: @project(spot, 1.0 - left, top),
     bottom_left: @project(spot, left, 1.0 - top),
   }
+}
+
+// A frame for something that stands on a square, and isn't mirrored along with it.
+pub fn Pose.upright_frame(self, home: Cell) -> Frame {
+  spot = @paper.place(home).spot
+  flipped_along = if @frame(spot).is_mirrored() { @swing?.fold.axis } else { none }
+  @frame(spot, is_mirrored_x: flipped_along == :x, is_mirrored_y: flipped_along == :y)
 }
 
 // The side of a square that's toward the eye.

@@ -1,0 +1,60 @@
+// What the page says about a run that has ended.
+import ../rules/beat { Miss }
+import ../rules/journey { Journey }
+import ../rules/notation { describe }
+import ../rules/paper { Move }
+import ./scene { is_tipped }
+
+pub data Report { headline: Text, detail: Text }
+
+table explain(miss: Miss) -> Str {
+  :no_paper       => "There's no paper ahead of the van."
+  :no_street(_)   => "The square ahead has no street on it."
+  :out_of_line(_) => "The street ahead is in the other lane, so the ends don't meet."
+}
+
+pub fn report_on(journey: Journey, slots: [Move?], par: Int) -> Report {
+  beat = journey.beats_driven() + 1
+  match journey.ending {
+    :delivered => Report {
+      headline: "All delivered!",
+      detail: praise(slots.count(slot => slot is not none), par),
+    }
+    :out_of_fuel => Report {
+      headline: "Out of fuel.",
+      detail: "Someone is still waiting for a parcel.",
+    }
+    :stopped(:missed(miss)) => Report {
+      headline: "Missed connection in beat {beat}.",
+      detail: explain(miss),
+    }
+    :stopped(:covered) => Report {
+      headline: "Stopped in beat {beat}: the van would be covered.",
+      detail: explain_cover(last_move(journey, slots), is_tipped(journey)),
+    }
+    :stopped(:jammed) => Report {
+      headline: "The paper jammed in beat {beat}.",
+      detail: explain_jam(last_move(journey, slots)),
+    }
+  }
+}
+
+fn last_move(journey: Journey, slots: [Move?]) -> Move {
+  slots[journey.beats_driven()] else panic("only a move can jam the paper or cover the van")
+}
+
+fn praise(moves: Int, par: Int) -> Text {
+  verdict = if moves <= par { "and nobody could use fewer" } else { "but it can be done in {par}" }
+  "Your plan has {moves.with_noun("move", "moves")}, {verdict}."
+}
+
+table explain_cover(move: Move, is_turned_over: Bool) -> Str {
+  :unfold  | _     => "Unfolding would turn the van's square face down."
+  :fold(_) | true  => "That fold would turn the van's square face down."
+  :fold(_) | false => "That fold would come down on top of it."
+}
+
+fn explain_jam(move: Move) -> Text {
+  if move == :unfold { return "There's no fold left to open." }
+  "By then the paper doesn't reach far enough to {describe(move)}."
+}

@@ -1,0 +1,27 @@
+import ../rules/journey { drive }
+import ../rules/levels { levels }
+import ../rules/notation { read_plan }
+import ../rules/paper { Move }
+import ../rules/town { Town }
+
+test "the van waits while the paper moves, and an unfold runs backward" {
+  journey = drive(Town(["D.._h"]), read_plan("DB u"))
+  folding = scene_at(journey, move_share / 4.0)
+  expect folding.pose.swing?.closed == 0.25 and folding.advance == 0.0
+  driving = scene_at(journey, 0.81)
+  expect driving.pose == Pose { paper: journey.papers[1] } and driving.advance.to_fixed(2) == "0.50"
+  unfolding = scene_at(journey, 1.0 + move_share / 4.0)
+  expect unfolding.pose.swing?.closed.to_fixed(2) == "0.75" and unfolding.van.home.x == 3
+}
+
+test "a fold that would cover the van never lands" {
+  journey = drive(Town(["D__h"]), read_plan("EA"))
+  expect scene_at(journey, end_time(journey)).pose.swing?.closed.to_fixed(1) == "0.6"
+  expect not is_tipped(journey) and is_tipped(drive(Town(["D__h"]), read_plan("AC")))
+}
+
+test "any plan's film ends with the van where its journey does" (slots: List<Move?>) {
+  journey = drive(levels[8].town, slots)
+  last = scene_at(journey, end_time(journey))
+  expect last.van == journey.last_face() and last.advance <= braking_distance
+}
