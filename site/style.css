@@ -18,4 +18,21 @@
   --green: #27894f;
 }
 
-body { background: var(--mat-dark); color: var(--paper-front); }
+html, body { background: var(--mat-dark); }
+
+.paper {
+  padding: 0.7rem 0.9rem;
+  border-radius: 0.25rem;
+  background: #fdf8ea;
+  color: var(--ink);
+  box-shadow: 0 2px 10px rgb(0 0 0 / 0.35);
+}
+
+@keyframes pop {
+  from { transform: scale(0.3); }
+  60% { transform: scale(1.3); }
+}
+
+@media (prefers-reduced-motion: reduce) {
+  * { animation: none !important; }
+}

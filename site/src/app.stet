@@ -1,16 +1,28 @@
-import ./drawing/pose { Pose, Swing }
-import ./rules/fold { Fold }
-import ./rules/levels { levels }
-import ./views/folded_town { FoldedTown }
+import ./state/game
+import ./views/mat { Mat }
+import ./views/scenery { Van }
+import ./views/status { Status }
+import ./views/timeline { Timeline }
 
 view Page() {
-  town = levels[0].town
-  swing = Swing { fold: Fold { axis: :x, from: 5, to: 3 }, closed: 0.6 }
+  <div class="desk light">
+    <header>
+      <h1><svg viewBox="14 38 74 52" aria-hidden="true"><Van/></svg>"The Folding Town Delivery"</h1>
+    </header>
+    <main>
+      <section class="workbench" aria-label="Town">
+        <Brief/>
+        <Mat/>
+        <Status/>
+      </section>
+      <Timeline/>
+    </main>
+  </div>
+}
 
-  <main>
-    <h1>"The Folding Town Delivery"</h1>
-    <svg viewBox="-200 -50 1100 500" role="img" aria-label="The folded town">
-      <FoldedTown town={town} pose={Pose { paper: town.sheet, swing }}/>
-    </svg>
-  </main>
+view Brief() {
+  <hgroup>
+    <h2>{game.level.name}</h2>
+    <p>{game.level.brief}</p>
+  </hgroup>
 }

@@ -9,3 +9,8 @@
 
 .cut-edge { fill: var(--paper-front); stroke: #94845f; stroke-width: 2.5; stroke-linejoin: round; }
 .shade { fill: rgb(50 35 20 / 0.3); }
+
+.left_behind { opacity: 0.45; }
+.alarm { stroke: white; stroke-linecap: round; animation: pop 0.35s ease-out; }
+.alarm circle { fill: var(--red); stroke-width: 3; }
+.alarm path { stroke-width: 5; }

@@ -40,3 +40,7 @@
 .paint { fill: var(--red); }
 .tire { fill: var(--ink); }
 .van-shadow { fill: rgb(0 0 0 / 0.3); }
+
+.served .order { animation: pop 0.45s ease-out; }
+.rumbling { animation: rumble 0.14s infinite alternate; }
+@keyframes rumble { to { transform: translateY(-1.4px); } }

@@ -141,10 +141,10 @@ view Water() {
 }
 
 // The van, as it stands in the low lane of a square.
-pub view Van() {
+pub view Van(is_running: Bool = false) {
   <ellipse class="van-shadow" cx="50" cy="84" rx="32" ry="4"/>
   <g class="inked">
-    <g class="van-body">
+    <g class.rumbling={is_running}>
       <path class="paint" d="M19 77v-27q0-6 6-6h36q5 0 7 4l6 12q8 2 8 8v9z"/>
       <path class="glass" d="M56 49h6l6 12h-12z"/>
       <path class="wall" d="M27 52h20v13h-20zM27 52l10 8l10-8"/>

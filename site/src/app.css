@@ -1,0 +1,38 @@
+.desk {
+  display: grid;
+  grid-template: auto minmax(0, 1fr) / minmax(0, 1fr);
+  gap: 0.7rem;
+  max-width: 105rem;
+  height: 100dvh;
+  min-height: 40rem;
+  margin: auto;
+  padding: 0.7rem 1.1rem 1rem;
+  background: none;
+  color: var(--paper-front);
+}
+
+header { display: flex; flex-wrap: wrap; gap: 0.5rem 1rem; align-items: center; }
+h1 { display: flex; flex: 1; gap: 0.6rem; align-items: center; font-size: 1.5rem; white-space: nowrap; }
+h1 svg { flex: none; width: 2em; }
+
+main {
+  display: grid;
+  grid-template: "bench copy" minmax(0, 1fr) "timeline timeline" auto / minmax(0, 7fr) minmax(0, 3fr);
+  gap: 0.9rem;
+}
+
+.workbench {
+  grid-area: bench;
+  display: grid;
+  grid-template: auto minmax(0, 1fr) auto / minmax(0, 1fr);
+  gap: 0.3rem;
+  padding: 0.75rem 0.9rem;
+  overflow: hidden;
+  border-radius: 0.9rem;
+  background: radial-gradient(circle at 45% 35%, #2a6a5b, var(--mat) 75%);
+  box-shadow: inset 0 0 0 1px rgb(255 255 255 / 0.1), 0 2px 10px rgb(0 0 0 / 0.3);
+}
+
+hgroup { display: flex; gap: 0.1rem 1rem; align-items: center; min-height: 2.6rem; }
+h2 { flex: none; color: var(--gold); font-size: 1.6rem; font-style: italic; }
+hgroup p { margin: 0; color: var(--paper-front); line-height: 1.3; }

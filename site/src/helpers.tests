@@ -1,0 +1,28 @@
+// Steps and questions that the page tests share.
+import test_tabs { BrowserTab, becomes_true, css, open_tab, wait }
+
+pub fn open_game() -> BrowserTab {
+  tab = open_tab("/")
+  tab.set_frame_rate(10)
+  tab
+}
+
+pub fn status(tab: BrowserTab) -> Text { tab.texts(css("#status"))[0] }
+
+pub fn slot(beat: Int) -> Text { css("li:nth-child({beat}) .slot") }
+
+pub fn select_beat(tab: BrowserTab, beat: Int) {
+  tab.click(slot(beat))
+  wait(2s)
+}
+
+pub fn run_to_end(tab: BrowserTab) {
+  tab.click("Start the engine")
+  expect becomes_true(30s, () => tab.is_visible("Start the engine"))
+}
+
+// Whether the van stands upright on this cell of the mat, and has rolled on by this many units.
+pub fn is_van_at(tab: BrowserTab, x: Int, y: Int, rolled: Int = 0) -> Bool {
+  expected = "matrix(1.000 0.000 0.000 1.000 {x * 100}.0 {y * 100}.0) translate({rolled}.0)"
+  tab.attribute(css("#mat .van"), "transform") == expected
+}

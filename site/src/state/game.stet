@@ -1,0 +1,69 @@
+// The town that's open, the plan for it, and the playhead.
+import page
+import ../drawing/scene { beat_at, beats_per_second, end_time, scene_at }
+import ../rules/journey { drive }
+import ../rules/levels { levels }
+import ../rules/paper { Move }
+
+pub type Phase = planning | driving | ended
+
+pub var level_index = 0
+pub live level = levels[@level_index]
+pub var plan = levels[0].empty_plan()
+pub live outlook = drive(@level.town, @plan.slots)
+
+pub var phase = Phase.planning
+
+// The beat that a new move goes in. While planning, the mat shows the start of it.
+pub var selected = 0
+pub live paper_in_hand = @outlook.papers[@selected]
+
+// The playhead, in beats.
+pub var time = 0.0
+pub live showing = scene_at(@outlook, @time)
+
+pub fn select(beat: Int) {
+  @phase = :planning
+  @selected = beat.clamp(0, @plan.slots.size - 1)
+}
+
+pub fn start_engine() {
+  @time = 0.0
+  @phase = :driving
+}
+
+pub fn stop_engine() { select(beat_at(@outlook, @time)) }
+
+fn finish_run() {
+  select(@outlook.beats_driven())
+  @phase = :ended
+}
+
+// Moves the playhead a frame at a time, at a multiple of its usual speed.
+fn play_to(target: F64, haste: F64) {
+  var last_frame = await Window.next_frame()
+  while @time != target {
+    now = await Window.next_frame()
+
+    // A hidden tab gets no frames, so a long gap counts as a short one.
+    step = min(now - last_frame, 100.0) / 1000.0 * haste * beats_per_second(@outlook, @time)
+    @time = target.clamp(@time - step, @time + step)
+    last_frame = now
+  }
+}
+
+task run_engine {
+  run while @phase == :driving
+
+  await play_to(end_time(@outlook), 1.0)
+  finish_run()
+}
+
+task follow_selection {
+  run while @phase == :planning and @time != F64(@selected)
+  restart on @selected
+
+  target = F64(@selected)
+  if Window.matches_media("(prefers-reduced-motion: reduce)") { @time = target }
+  await play_to(target, 1.0 + (target - @time).abs())
+}

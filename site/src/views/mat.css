@@ -1,0 +1,1 @@
+svg { width: 100%; height: 100%; min-height: 0; overflow: visible; user-select: none; }

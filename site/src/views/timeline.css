@@ -1,0 +1,41 @@
+.timeline {
+  grid-area: timeline;
+  display: grid;
+  grid-template: "tools ignition" auto "slots ignition" auto / minmax(0, 1fr) 10.5rem;
+  gap: 0.5rem 1rem;
+}
+
+.ignition {
+  grid-area: ignition;
+  flex-direction: column;
+  height: auto;
+  font: bold 1.15rem var(--font-heading);
+}
+
+.ignition :global(svg) { width: 1.9rem; height: 1.9rem; }
+
+ol { grid-area: slots; display: flex; margin: 0; padding: 0; list-style: none; }
+li { position: relative; flex: 1; min-width: 0; margin: 0; padding: 0 3px; }
+
+.progress { height: 5px; margin: 0 -3px 6px; background: #ddd2b4; }
+.progress div { height: 100%; background: var(--red); }
+
+.slot {
+  position: relative;
+  display: grid;
+  place-content: center;
+  justify-items: center;
+  gap: 0;
+  width: 100%;
+  height: 4.2rem;
+  padding: 0;
+  border: 1.5px dashed #b8aa86;
+  border-radius: 0.4rem;
+  font-weight: bold;
+  white-space: nowrap;
+}
+
+.slot small { position: absolute; top: 0.15rem; left: 0.4rem; color: var(--faded-ink); }
+.slot:hover { background: #fffaeb; }
+.slot[aria-pressed="true"] { border: 2px solid var(--ink); background: #ffe9a8; }
+.failed .slot { border: 2px solid var(--red); background: #fbdad2; }
