@@ -26,3 +26,15 @@ pub fn is_van_at(tab: BrowserTab, x: Int, y: Int, rolled: Int = 0) -> Bool {
   expected = "matrix(1.000 0.000 0.000 1.000 {x * 100}.0 {y * 100}.0) translate({rolled}.0)"
   tab.attribute(css("#mat .van"), "transform") == expected
 }
+
+// Presses the two letters of a fold such as "FD".
+pub fn fold(tab: BrowserTab, letters: Str) {
+  for letter in letters.chars { tab.click("Line {letter}") }
+  wait(2s)
+}
+
+// The moves on the timeline, each after the number of its beat.
+pub fn moves(tab: BrowserTab) -> List<Text> {
+  (beats, labels) = (tab.texts(css(".filled small")), tab.texts(css(".filled span")))
+  List.filled_by(beats.size, i => "{beats[i]}: {labels[i]}")
+}

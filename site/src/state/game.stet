@@ -27,6 +27,26 @@ pub fn select(beat: Int) {
   @selected = beat.clamp(0, @plan.slots.size - 1)
 }
 
+pub live can_add_move = @phase != :driving and @plan.has_room_at(@selected)
+
+// Plans a move for the selected beat, and goes on to the next beat to show what it did.
+pub fn add_move(move: Move) {
+  if not @can_add_move or not @paper_in_hand.allows(move) { return }
+  @plan.put(@selected, move)
+  @time = F64(@selected)
+  select(@selected + 1)
+}
+
+pub fn remove_move(beat: Int) {
+  @plan.remove(beat)
+  jump_to(beat)
+}
+
+fn jump_to(beat: Int) {
+  select(beat)
+  @time = F64(@selected)
+}
+
 pub fn start_engine() {
   @time = 0.0
   @phase = :driving

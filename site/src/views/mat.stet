@@ -2,6 +2,7 @@
 import ../drawing/pose { square_size }
 import ../state/game
 import ./folded_town { FoldedTown, Mood }
+import ./markings { Diagram, Grid, Pins }
 
 // The room around the sheet, in the drawing's units.
 const margin = 62.0
@@ -25,6 +26,9 @@ pub view Mat() {
     role="group"
     aria-label="The folded town"
   >
+    <Grid/>
     <FoldedTown town={game.level.town} shown={game.showing} visited={visited} mood={@mood}/>
+    <Diagram/>
+    <Pins/>
   </svg>
 }

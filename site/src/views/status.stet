@@ -1,6 +1,8 @@
 // The line under the mat, which says what to do next or how the run ended.
 import ../drawing/report { report_on }
+import ../rules/notation { describe, line_name }
 import ../state/game
+import ../state/hand
 
 pub view Status() {
   has_ended = game.phase == :ended
@@ -26,4 +28,21 @@ view Verdict() {
 
 view Advice() {
   <strong>"Beat {game.selected + 1}."</strong>
+  " {advice()}"
+}
+
+fn advice() -> Text {
+  if hand.lifted is some((axis, line)) {
+    "Now choose the line to lay {line_name(axis, line)} on."
+  } else if game.selected >= game.outlook.beats_driven() and game.outlook.ending == :delivered {
+    "That's everyone. Start the engine!"
+  } else if game.selected > game.outlook.beats_driven() {
+    "The van won't get past beat {game.outlook.beats_driven() + 1}. Start the engine to see why."
+  } else if game.plan.slots[game.selected] is some(move) {
+    "The plan is to {describe(move)}. A new move here will replace that."
+  } else if not game.can_add_move {
+    "You have no moves left. Remove one, or start the engine."
+  } else {
+    "Drag the paper to fold it, or press two letters. Then choose another beat, or start the engine."
+  }
 }

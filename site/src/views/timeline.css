@@ -36,6 +36,22 @@ li { position: relative; flex: 1; min-width: 0; margin: 0; padding: 0 3px; }
 }
 
 .slot small { position: absolute; top: 0.15rem; left: 0.4rem; color: var(--faded-ink); }
+.slot :global(svg) { width: 1.4rem; height: 1.4rem; margin-top: 0.4rem; color: var(--red); }
+.slot.filled { border-style: solid; background: white; box-shadow: 0 2px 3px rgb(0 0 0 / 0.2); }
 .slot:hover { background: #fffaeb; }
 .slot[aria-pressed="true"] { border: 2px solid var(--ink); background: #ffe9a8; }
 .failed .slot { border: 2px solid var(--red); background: #fbdad2; }
+
+.remove {
+  position: absolute;
+  top: 12px;
+  right: 4px;
+  display: grid;
+  place-content: center;
+  width: 1.5rem;
+  height: 1.5rem;
+  border-radius: 50%;
+  color: var(--faded-ink);
+}
+
+.remove:hover { background: var(--red); color: white; }

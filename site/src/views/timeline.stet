@@ -1,13 +1,17 @@
 // The plan, a beat at a time, and the button that runs it.
 import icons { Icon }
+import ../rules/notation { describe, line_name }
+import ../rules/paper { Move }
 import ../state/game
+import ./tools { Tools }
 
 pub view Timeline() {
   <section class="timeline paper" aria-label="Timeline">
-    <Ignition/>
+    <Tools/>
     <ol>
-      for beat, _ in game.plan.slots key beat { <Slot beat={beat}/> }
+      for beat, move in game.plan.slots key beat { <Slot beat={beat} move={move}/> }
     </ol>
+    <Ignition/>
   </section>
 }
 
@@ -23,20 +27,45 @@ view Ignition() {
   </button>
 }
 
-view Slot(beat: Int) {
+view Slot(beat: Int, move: Move?) {
   played = (game.time - F64(beat)).clamp(0.0, 1.0)
-  is_selected = game.phase == :planning and beat == game.selected
-  has_failed = game.phase == :ended and game.outlook.ending is :stopped(_) and beat == game.selected
+  is_selected = beat == game.selected
+  has_failed = is_selected and game.phase == :ended and game.outlook.ending is :stopped(_)
+  contents = move.map(describe) else "no move"
 
   <li class.failed={has_failed}>
     <div class="progress"><div style.width="{played * 100.0}%"></div></div>
     <button
       class="slot plain"
-      aria-label="Beat {beat + 1}"
-      aria-pressed={is_selected}
+      class.filled={move is not none}
+      aria-label="Beat {beat + 1}: {contents}"
+      aria-pressed={is_selected and game.phase != :driving}
       on.click={game.select(beat)}
     >
       <small>"{beat + 1}"</small>
+      if move is some(planned) { <MoveLabel move={planned}/> }
     </button>
+    if move is not none {
+      <button
+        class="remove plain"
+        aria-label="Remove the move in beat {beat + 1}"
+        on.click={game.remove_move(beat)}
+      >
+        <Icon name={icons.x}/>
+      </button>
+    }
   </li>
+}
+
+view MoveLabel(move: Move) {
+  match move {
+    :fold(made) => {
+      <Icon name={if made.axis == :x { icons.fold_horizontal } else { icons.fold_vertical }}/>
+      <span>"{line_name(made.axis, made.from)} → {line_name(made.axis, made.to)}"</span>
+    }
+    :unfold => {
+      <Icon name={icons.map}/>
+      <span>"Unfold"</span>
+    }
+  }
 }

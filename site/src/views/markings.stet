@@ -1,0 +1,84 @@
+// The mat's grid, the letters that name its lines, and the diagram of a planned fold.
+import ../drawing/pose { Point, square_size }
+import ../rules/fold { Axis, Fold, Line }
+import ../rules/notation { line_name }
+import ../state/game
+import ../state/hand
+
+// How far outside the sheet the letters are.
+const pin_offset = -36.0
+
+fn last_line(axis: Axis) -> Int {
+  if axis == :x { game.level.town.width } else { game.level.town.height }
+}
+
+fn line_length(axis: Axis) -> F64 {
+  F64(last_line(if axis == :x { :y } else { :x })) * square_size
+}
+
+fn point_on(axis: Axis, line: Int, along: F64) -> Point {
+  across = F64(line) * square_size
+  if axis == :x { Point { x: across, y: along } } else { Point { x: along, y: across } }
+}
+
+fn line_path(axis: Axis, line: Int) -> Text {
+  "M{point_on(axis, line, -18.0).text()}L{point_on(axis, line, line_length(axis) + 12.0).text()}"
+}
+
+pub view Grid() {
+  for axis in Axis.all {
+    for line in 0..=last_line(axis) { <path class="rule" d={line_path(axis, line)}/> }
+  }
+}
+
+pub view Pins() {
+  for axis in Axis.all {
+    for line in 0..=last_line(axis) { <Pin axis={axis} line={line}/> }
+  }
+}
+
+view Pin(axis: Axis, line: Line) {
+  is_lifted = hand.lifted == (axis, line)
+
+  if is_lifted { <path class="guide" d={line_path(axis, line)}/> }
+  <g
+    class="pin"
+    class.landing={hand.fold_onto(axis, line) is not none}
+    transform="translate({point_on(axis, line, pin_offset).text()})"
+    role="button"
+    tabindex="0"
+    aria-label="Line {line_name(axis, line)}"
+    aria-pressed={is_lifted}
+    aria-disabled={not hand.can_lift(axis, line)}
+    on.click={hand.press_line(axis, line)}
+    on.keydown.enter={hand.press_line(axis, line)}
+    on.keydown.space.prevent={hand.press_line(axis, line)}
+  >
+    <circle class="target" r="32"/>
+    <circle class="head" r="17"/>
+    <text>{line_name(axis, line)}</text>
+  </g>
+}
+
+pub view Diagram() {
+  is_at_rest = game.phase == :planning and game.time == F64(game.selected)
+
+  if is_at_rest and game.plan.slots[game.selected] is some(:fold(made)) { <FoldMarks made={made}/> }
+}
+
+// As in an origami book, the crease is dashed, and an arrow arches over it.
+view FoldMarks(made: Fold) {
+  along = line_length(made.axis) - square_size / 2.0
+  from = point_on(made.axis, made.from, along)
+  peak = point_on(made.axis, made.crease(), along - 90.0)
+  to = point_on(made.axis, made.to, along)
+
+  <g class="diagram">
+    <marker id="arrowhead" orient="auto" overflow="visible">
+      <path class="tip" d="M1 0l-5-2.2v4.4z"/>
+    </marker>
+    <path class="ends" d="{line_path(made.axis, made.from)}{line_path(made.axis, made.to)}"/>
+    <path class="crease" d={line_path(made.axis, made.crease())}/>
+    <path class="arrow" d="M{from.text()}Q{peak.text()} {to.text()}" marker-end="url(#arrowhead)"/>
+  </g>
+}

@@ -1,0 +1,3 @@
+.tools { grid-area: tools; display: flex; flex-wrap: wrap; gap: 0.3rem; align-items: center; }
+h2 { font-size: 1.15rem; }
+p { margin: 0 auto 0 0.5rem; color: var(--faded-ink); }
