@@ -20,6 +20,8 @@
 
 html, body { background: var(--mat-dark); }
 
+h1, h2 { margin: 0; font-family: var(--font-heading); }
+
 .paper {
   padding: 0.7rem 0.9rem;
   border-radius: 0.25rem;

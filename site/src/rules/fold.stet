@@ -16,7 +16,8 @@ pub fn Cell.along(self, axis: Axis) -> Int {
 }
 
 // The mat's lines are named A to K one way, and P to Z the other.
-pub type Line = Int where 0 <= it <= 10
+pub const max_line = 10
+pub type Line = Int where 0 <= it <= max_line
 
 // The lines are an even distance apart, so that the crease is a grid line too.
 pub data Fold { axis: Axis, from: Line, to: Line } where from != to and (from + to) % 2 == 0

@@ -16,7 +16,7 @@ pub fn Level.empty_plan(self) -> Plan { Plan(@solution.size, @par() + spare_move
 pub const levels: List<Level> = [
   Level {
     name: "Nobridge",
-    brief: "The river has no bridge, and the van has no steering wheel. Fold the river away.",
+    brief: "The river has no bridge, and the van has no steering wheel. So drag line F onto line D, and the river is gone.",
     town: Town([
       "tcm~~ft",
       "D__~~_h",

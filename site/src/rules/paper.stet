@@ -1,5 +1,5 @@
 // A sheet of squares with some folds in it, and which of its faces can be seen from above.
-import ./fold { Axis, Cell, Fold, Place, place_after, squares_never_merge }
+import ./fold { Axis, Cell, Fold, Place, max_line, place_after, squares_never_merge }
 
 pub type Side = front | back
 
@@ -68,6 +68,12 @@ pub fn Paper.allows(self, move: Move) -> Bool {
     :fold(next) => @reaches(next.axis, next.from) and @reaches(next.axis, next.to)
     :unfold => not @folds.is_empty()
   }
+}
+
+// Every fold that could be made by lifting this line.
+pub fn Paper.folds_from(self, axis: Axis, from: Int) -> List<Fold> {
+  folds = List.filled_by(max_line + 1, to => to).filter_map(to => Fold.between(axis, from, to))
+  folds.filter(next => @allows(:fold(next)))
 }
 
 // A move that the paper doesn't allow leaves it as it is.

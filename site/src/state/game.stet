@@ -1,6 +1,6 @@
 // The town that's open, the plan for it, and the playhead.
 import page
-import ../drawing/scene { beat_at, beats_per_second, end_time, scene_at }
+import ../drawing/scene { beat_at, beats_per_second, end_time, move_share, scene_at }
 import ../rules/journey { drive }
 import ../rules/levels { levels }
 import ../rules/paper { Move }
@@ -29,11 +29,12 @@ pub fn select(beat: Int) {
 
 pub live can_add_move = @phase != :driving and @plan.has_room_at(@selected)
 
-// Plans a move for the selected beat, and goes on to the next beat to show what it did.
-pub fn add_move(move: Move) {
+// Plans a move for the selected beat, and goes on to the next beat to show what it did. A drag has
+// already shown some of the move.
+pub fn add_move(move: Move, already_done: F64 = 0.0) {
   if not @can_add_move or not @paper_in_hand.allows(move) { return }
   @plan.put(@selected, move)
-  @time = F64(@selected)
+  @time = F64(@selected) + already_done * move_share
   select(@selected + 1)
 }
 
@@ -42,7 +43,7 @@ pub fn remove_move(beat: Int) {
   jump_to(beat)
 }
 
-fn jump_to(beat: Int) {
+pub fn jump_to(beat: Int) {
   select(beat)
   @time = F64(@selected)
 }

@@ -1,5 +1,6 @@
 .rule { stroke: var(--chalk); stroke-opacity: 0.28; }
 .guide { stroke: #f2a516; stroke-width: 5; pointer-events: none; }
+.guide.faint { stroke-width: 3; opacity: 0.6; }
 
 .pin { cursor: pointer; outline: none; }
 .target { fill: transparent; }

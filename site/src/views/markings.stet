@@ -1,5 +1,6 @@
 // The mat's grid, the letters that name its lines, and the diagram of a planned fold.
 import ../drawing/pose { Point, square_size }
+import ../drawing/pull { nearest_line }
 import ../rules/fold { Axis, Fold, Line }
 import ../rules/notation { line_name }
 import ../state/game
@@ -31,13 +32,25 @@ pub view Grid() {
   }
 }
 
-pub view Pins() {
+// The two lines that a drag from here could lift.
+pub view NearestLines(at: Point) {
   for axis in Axis.all {
-    for line in 0..=last_line(axis) { <Pin axis={axis} line={line}/> }
+    line = nearest_line(at, axis)
+    if hand.can_lift(axis, line) { <path class="guide faint" d={line_path(axis, line)}/> }
   }
 }
 
-view Pin(axis: Axis, line: Line) {
+pub view Pins(on.grab: PointerEvent) {
+  for axis in Axis.all {
+    for line in 0..=last_line(axis) {
+      <Pin axis={axis} line={line} on.grab={on.grab(value)}/>
+    }
+  }
+}
+
+view Pin(axis: Axis, line: Line, on.grab: PointerEvent) {
+  // A drag that starts here ends with a click here, which isn't meant as a press.
+  var was_dragged = false
   is_lifted = hand.lifted == (axis, line)
 
   if is_lifted { <path class="guide" d={line_path(axis, line)}/> }
@@ -50,7 +63,10 @@ view Pin(axis: Axis, line: Line) {
     aria-label="Line {line_name(axis, line)}"
     aria-pressed={is_lifted}
     aria-disabled={not hand.can_lift(axis, line)}
-    on.click={hand.press_line(axis, line)}
+    on.pointerdown={on.grab(event)}
+    on.pointermove={}
+    on.pointerup={@was_dragged = hand.pulled is not none}
+    on.click={if not @was_dragged { hand.press_line(axis, line) }}
     on.keydown.enter={hand.press_line(axis, line)}
     on.keydown.space.prevent={hand.press_line(axis, line)}
   >
@@ -61,7 +77,7 @@ view Pin(axis: Axis, line: Line) {
 }
 
 pub view Diagram() {
-  is_at_rest = game.phase == :planning and game.time == F64(game.selected)
+  is_at_rest = game.phase == :planning and game.time == F64(game.selected) and hand.pulled is none
 
   if is_at_rest and game.plan.slots[game.selected] is some(:fold(made)) { <FoldMarks made={made}/> }
 }

@@ -1,1 +1,4 @@
-svg { width: 100%; height: 100%; min-height: 0; overflow: visible; user-select: none; }
+svg { width: 100%; height: 100%; min-height: 0; overflow: visible; user-select: none; touch-action: none; }
+rect { fill: transparent; }
+.ready { cursor: grab; }
+.ready:active { cursor: grabbing; }

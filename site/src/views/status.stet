@@ -1,4 +1,5 @@
 // The line under the mat, which says what to do next or how the run ended.
+import ../drawing/pull { falls_shut }
 import ../drawing/report { report_on }
 import ../rules/notation { describe, line_name }
 import ../state/game
@@ -32,7 +33,10 @@ view Advice() {
 }
 
 fn advice() -> Text {
-  if hand.lifted is some((axis, line)) {
+  if hand.pulled is some(swing) {
+    verb = if falls_shut(swing) { "Let go" } else { "Keep pulling" }
+    "{verb} to {describe(:fold(swing.fold))}."
+  } else if hand.lifted is some((axis, line)) {
     "Now choose the line to lay {line_name(axis, line)} on."
   } else if game.selected >= game.outlook.beats_driven() and game.outlook.ending == :delivered {
     "That's everyone. Start the engine!"
