@@ -1,4 +1,5 @@
 import ./state/game
+import ./views/flat_copy { FlatCopy }
 import ./views/mat { Mat }
 import ./views/scenery { Van }
 import ./views/status { Status }
@@ -15,6 +16,7 @@ view Page() {
         <Mat/>
         <Status/>
       </section>
+      <FlatCopy/>
       <Timeline/>
     </main>
   </div>

@@ -3,9 +3,16 @@
 import math { pi }
 import ../rules/fold { Cell, Fold, Part }
 import ../rules/paper { Face, Paper }
+import ../rules/town { Lane }
 
 // The side of a square, in the units of the drawings.
 pub const square_size = 100.0
+
+// How far down its square the middle of a street is.
+pub table lane_y(lane: Lane) -> F64 {
+  :high => 25.0
+  :low  => 75.0
+}
 
 pub data Point { x: F64, y: F64 }
 

@@ -1,7 +1,7 @@
 // The town that's open, the plan for it, and the playhead.
 import page
 import ../drawing/scene { beat_at, beats_per_second, end_time, move_share, scene_at }
-import ../rules/journey { drive }
+import ../rules/journey { Journey, drive }
 import ../rules/levels { levels }
 import ../rules/paper { Move }
 
@@ -13,6 +13,9 @@ pub var plan = levels[0].empty_plan()
 pub live outlook = drive(@level.town, @plan.slots)
 
 pub var phase = Phase.planning
+
+var last_run: Journey? = none
+pub live has_run = @last_run == @outlook
 
 // The beat that a new move goes in. While planning, the mat shows the start of it.
 pub var selected = 0
@@ -50,6 +53,7 @@ pub fn jump_to(beat: Int) {
 
 pub fn start_engine() {
   @time = 0.0
+  @last_run = none
   @phase = :driving
 }
 
@@ -57,6 +61,7 @@ pub fn stop_engine() { select(beat_at(@outlook, @time)) }
 
 fn finish_run() {
   select(@outlook.beats_driven())
+  @last_run = @outlook
   @phase = :ended
 }
 

@@ -1,12 +1,7 @@
 // The pictures that are printed on the squares. Each is 100 units across.
+import ../drawing/pose { lane_y }
 import ../rules/paper { Face }
-import ../rules/town { Lane, Town }
-
-// How far down its square the middle of a street is.
-pub table lane_y(lane: Lane) -> F64 {
-  :high => 25.0
-  :low  => 75.0
-}
+import ../rules/town { Town }
 
 pub view Square(town: Town, face: Face, is_served: Bool = false) {
   tile = town.tile(face)

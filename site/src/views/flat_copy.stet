@@ -1,0 +1,110 @@
+// Both sides of the sheet, never folded, with the van's journey traced on them.
+import ../drawing/pose { square_size }
+import ../drawing/scene { end_time, scene_at }
+import ../drawing/trail { Trail, corner_of, creases, top_of, trail_up_to, trouble_spot }
+import ../rules/paper { Face, Side }
+import ../state/game
+import ./scenery { Square }
+
+live town = game.level.town
+
+// Once a plan has been run, its whole trail stays on the copy until the plan is changed.
+live traced_scene = if game.has_run {
+  scene_at(game.outlook, end_time(game.outlook))
+} else {
+  game.showing
+}
+
+live visited = game.outlook.route[..@traced_scene.driven + 1]
+live crease_path = creases(game.showing.pose.paper)
+
+pub view FlatCopy() {
+  width = F64(@town.width) * square_size
+  height = top_of(@town, :back) + F64(@town.height) * square_size
+  served = @town.customers.count(customer => @visited.has(customer))
+  van = trail_up_to(@town, game.outlook, game.showing).van
+
+  <section class="paper" aria-label="Flat copy">
+    <header>
+      <h2>"Flat copy"</h2>
+      <p id="parcels">"{served} of {@town.customers.size.with_noun("parcel", "parcels")}"</p>
+    </header>
+    <svg
+      id="copy"
+      viewBox="-8 -56 {width + 16.0} {height + 64.0}"
+      role="img"
+      aria-label="The van's trail on the unfolded town"
+    >
+      for side in Side.all { <FlatSide side={side}/> }
+      <Tracing traced={trail_up_to(@town, game.outlook, @traced_scene)}/>
+      <circle class="van-dot" cx={van.x} cy={van.y} r="15"/>
+      if game.has_run { <Trouble/> }
+    </svg>
+    <Legend/>
+  </section>
+}
+
+table caption(side: Side, has_streets_on_back: Bool) -> Str {
+  :front | _     => "Front"
+  :back  | true  => "Back, as if seen through the paper"
+  :back  | false => "Back, which has no streets"
+}
+
+view FlatSide(side: Side) {
+  <text class="caption" y={top_of(@town, side) - 18.0}>
+    {caption(side, @town.has_streets_on_back())}
+  </text>
+  for home in @town.sheet.squares key home {
+    corner = corner_of(@town, Face { home, side })
+    <rect class="border" x={corner.x} y={corner.y} width="100" height="100"/>
+  }
+  for home in @town.sheet.squares key home {
+    face = Face { home, side }
+    <g transform="translate({corner_of(@town, face).text()})">
+      <Square town={@town} face={face} is_served={@visited.has(face)}/>
+    </g>
+  }
+  <path class="creases" d={@crease_path} transform="translate(0 {top_of(@town, side)})"/>
+}
+
+view Tracing(traced: Trail) {
+  <path id="track" class="track" d={traced.track}/>
+  for leap in traced.leaps {
+    <path class="leap" d="M{leap.from.text()}Q{leap.bulge(2.0).text()} {leap.to.text()}"/>
+    <g class="leap-beat" transform="translate({leap.bulge(1.0).text()})">
+      <circle r="19"/>
+      <text>"{leap.beat + 1}"</text>
+    </g>
+  }
+}
+
+view Trouble() {
+  spot = trouble_spot(@town, game.outlook) else return
+
+  if game.outlook.ending is :stopped(:missed(:no_street(met) | :out_of_line(met))) {
+    <rect
+      class="met"
+      transform="translate({corner_of(@town, met).text()})"
+      width="100"
+      height="100"
+    />
+  }
+  <g id="trouble" transform="translate({spot.text()})"><Cross/></g>
+}
+
+view Cross() {
+  <g class="cross"><circle r="23"/><path d="M-9-9l18 18m0-18l-18 18"/></g>
+}
+
+view Legend() {
+  <ul>
+    <Key label="Driven"><path class="road" d="M-25 0h50"/><path class="track" d="M-17 0h34"/></Key>
+    <Key label="Leap"><path class="leap" d="M-22 8q22-28 44 0"/></Key>
+    <Key label="Crease"><path class="creases" d="M0-22v44"/></Key>
+    <Key label="First miss"><Cross/></Key>
+  </ul>
+}
+
+view Key(label: Str, children: view()) {
+  <li><svg viewBox="-26 -26 52 52" aria-hidden="true">children()</svg>{label}</li>
+}
