@@ -1,7 +1,9 @@
+import widgets/tooltips
 import ./state/game
 import ./views/flat_copy { FlatCopy }
 import ./views/mat { Mat }
 import ./views/scenery { Van }
+import ./views/stamps { Stamps }
 import ./views/status { Status }
 import ./views/timeline { Timeline }
 
@@ -9,6 +11,7 @@ view Page() {
   <div class="desk light">
     <header>
       <h1><svg viewBox="14 38 74 52" aria-hidden="true"><Van/></svg>"The Folding Town Delivery"</h1>
+      <Stamps/>
     </header>
     <main>
       <section class="workbench" aria-label="Town">
@@ -19,6 +22,7 @@ view Page() {
       <FlatCopy/>
       <Timeline/>
     </main>
+    <tooltips.Tooltips/>
   </div>
 }
 

@@ -7,6 +7,8 @@ pub fn open_game() -> BrowserTab {
   tab
 }
 
+pub fn open_town(tab: BrowserTab, number: Int) { tab.click(css(".stamp:nth-child({number})")) }
+
 pub fn status(tab: BrowserTab) -> Text { tab.texts(css("#status"))[0] }
 
 pub fn slot(beat: Int) -> Text { css("li:nth-child({beat}) .slot") }

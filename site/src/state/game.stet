@@ -4,12 +4,13 @@ import ../drawing/scene { beat_at, beats_per_second, end_time, move_share, scene
 import ../rules/journey { Journey, drive }
 import ../rules/levels { levels }
 import ../rules/paper { Move }
+import ./progress
 
 pub type Phase = planning | driving | ended
 
-pub var level_index = 0
+pub var level_index = progress.last_opened()
 pub live level = levels[@level_index]
-pub var plan = levels[0].empty_plan()
+pub var plan = progress.plan_for(@level)
 pub live outlook = drive(@level.town, @plan.slots)
 
 pub var phase = Phase.planning
@@ -25,6 +26,14 @@ pub live paper_in_hand = @outlook.papers[@selected]
 pub var time = 0.0
 pub live showing = scene_at(@outlook, @time)
 
+pub fn open_level(index: Int) {
+  @level_index = index
+  @plan = progress.plan_for(@level)
+  @last_run = none
+  jump_to(0)
+  progress.record_opening(@level)
+}
+
 pub fn select(beat: Int) {
   @phase = :planning
   @selected = beat.clamp(0, @plan.slots.size - 1)
@@ -37,12 +46,14 @@ pub live can_add_move = @phase != :driving and @plan.has_room_at(@selected)
 pub fn add_move(move: Move, already_done: F64 = 0.0) {
   if not @can_add_move or not @paper_in_hand.allows(move) { return }
   @plan.put(@selected, move)
+  progress.record_plan(@level, @plan)
   @time = F64(@selected) + already_done * move_share
   select(@selected + 1)
 }
 
 pub fn remove_move(beat: Int) {
   @plan.remove(beat)
+  progress.record_plan(@level, @plan)
   jump_to(beat)
 }
 
@@ -63,6 +74,7 @@ fn finish_run() {
   select(@outlook.beats_driven())
   @last_run = @outlook
   @phase = :ended
+  if @outlook.ending == :delivered { progress.record_win(@level, @plan.move_count()) }
 }
 
 // Moves the playhead a frame at a time, at a multiple of its usual speed.

@@ -1,9 +1,12 @@
 // The line under the mat, which says what to do next or how the run ended.
+import icons { Icon }
 import ../drawing/pull { falls_shut }
 import ../drawing/report { report_on }
+import ../rules/levels { levels }
 import ../rules/notation { describe, line_name }
 import ../state/game
 import ../state/hand
+import ../state/progress
 
 pub view Status() {
   has_ended = game.phase == :ended
@@ -17,7 +20,21 @@ pub view Status() {
         :ended => <Verdict/>
       }
     </p>
+    if has_won { <Onward/> }
   </div>
+}
+
+// The next town is the first unsolved one after this, going round to the start if need be.
+view Onward() {
+  order = List.filled_by(levels.size, step => (game.level_index + step + 1) % levels.size)
+
+  if order.first_where(index => progress.stamp(levels[index]) == :unsolved) is some(next) {
+    <button class="primary" on.click={game.open_level(next)}>
+      "Next town"<Icon name={icons.arrow_right}/>
+    </button>
+  } else {
+    <strong>"Every town has had its parcels. Thank you, driver!"</strong>
+  }
 }
 
 view Verdict() {

@@ -1,0 +1,62 @@
+import test_tabs { css, open_tab, wait }
+import ../helpers { fold, is_van_at, moves, open_game, open_town, run_to_end, select_beat, status }
+
+with test_tabs
+
+test "the open town, its plan and the stamps outlast a reload" {
+  tab = open_game()
+  fold(tab, "FD")
+  expect tab.count(css(".perfect")) == 0
+  run_to_end(tab)
+  tab.click("Next town")
+  fold(tab, "EC")
+  tab.reload()
+  expect tab.texts(css("hgroup h2")) == ["Twin Fords"] and moves(tab) == ["1: E → C"]
+  tab.click("Town 1: Nobridge, solved at par")
+  expect moves(tab) == ["1: F → D"]
+}
+
+test "a stamp goes by the best run" {
+  tab = open_game()
+  for letters in ["FD", "TR"] { fold(tab, letters) }
+  run_to_end(tab)
+  expect tab.is_visible("Town 1: Nobridge, solved")
+  tab.click("Remove the move in beat 2")
+  run_to_end(tab)
+  select_beat(tab, 2)
+  fold(tab, "TR")
+  run_to_end(tab)
+  expect status(tab) == "All delivered! Your plan has 2 moves, but it can be done in 1."
+  expect tab.is_visible("Town 1: Nobridge, solved at par")
+}
+
+test "leaving a town during a run wins neither town" {
+  tab = open_game()
+  fold(tab, "FD")
+  tab.click("Start the engine")
+  wait(2s)
+  open_town(tab, 5)
+  wait(5s)
+  expect tab.count(css(".unsolved")) == 12 and status(tab).starts_with("Beat 1.")
+  expect is_van_at(tab, 0, 0)
+}
+
+test "two tabs keep each other's work" {
+  (first, second) = (open_game(), open_game())
+  open_town(second, 2)
+  fold(first, "FD")
+  fold(second, "EC")
+  third = open_tab("/")
+  expect moves(third) == ["1: E → C"]
+  open_town(third, 1)
+  expect moves(third) == ["1: F → D"]
+}
+
+test "a saved plan that's been tampered with still keeps to the limit" {
+  tab = open_game()
+  tab.store(:local, "folding-town", `{"open_town": "Oz", "plans": {"Nobridge": "KA ?? u u u"}}`)
+  tab.reload()
+  expect moves(tab) == ["1: K → A", "3: Unfold", "4: Unfold"]
+  run_to_end(tab)
+  expect status(tab).starts_with("The paper jammed in beat 1.")
+}

@@ -1,0 +1,36 @@
+nav { display: flex; flex-wrap: wrap; gap: 6px; }
+
+/* The dots of the background perforate the edge, and the span covers the rest of them. */
+.stamp {
+  position: relative;
+  display: grid;
+  width: 35px;
+  height: 42px;
+  padding: 3px;
+  border-radius: 0;
+  background: radial-gradient(circle, transparent 1.8px, var(--paper-front) 2.3px) -3.5px -3.5px / 7px 7px;
+  color: var(--ink);
+  font: bold 1rem var(--font-heading);
+  opacity: 0.72;
+  transition: transform 0.15s, opacity 0.15s;
+}
+
+span {
+  position: absolute;
+  inset: 3px;
+  display: grid;
+  place-content: center;
+  border: 2px solid var(--paper-front);
+  background: #e2d7b8;
+  line-height: 1;
+  text-align: center;
+}
+
+span::after { font-size: 0.65rem; }
+.solved span { background: var(--green); color: white; }
+.solved span::after { content: "✓"; }
+.perfect span { background: var(--gold); }
+.perfect span::after { content: "★"; }
+.stamp:hover, .solved, .perfect { opacity: 1; }
+.stamp[aria-current="true"] { opacity: 1; transform: rotate(-6deg) scale(1.15); }
+.unsolved[aria-current="true"] span { background: var(--red); color: white; }

@@ -1,0 +1,27 @@
+// The towns, as a row of postage stamps that are colored in as they're solved.
+import ../rules/levels { levels }
+import ../state/game
+import ../state/progress { Stamp }
+
+table standing(stamp: Stamp) -> Str {
+  :unsolved => ""
+  :solved   => ", solved"
+  :perfect  => ", solved at par"
+}
+
+pub view Stamps() {
+  <nav aria-label="Towns">
+    for index, level in levels key index {
+      stamp = progress.stamp(level)
+      <button
+        class="stamp plain {stamp.name}"
+        aria-label="Town {index + 1}: {level.name}{standing(stamp)}"
+        aria-current={if index == game.level_index { "true" } else { "false" }}
+        data-tip="{level.name}{standing(stamp)}"
+        on.click={game.open_level(index)}
+      >
+        <span>"{index + 1}"</span>
+      </button>
+    }
+  </nav>
+}
