@@ -1,15 +1,18 @@
 // A fold that the player has begun, by a letter or by a drag, and not yet put in the plan.
-import ../drawing/pose { Point, Swing }
+import page
+import ../drawing/pose { Point, Swing, square_size }
 import ../drawing/pull { falls_shut, swing_for }
 import ../rules/fold { Axis, Fold, Line }
 import ./game
 
-data Grip { pointer: Int, start: Point }
+// How far past the sheet's edges a drag can start, in the drawing's units.
+pub const grip_margin = 20.0
 
 // The line whose letter was pressed first.
 pub var lifted: (Axis, Line)? = none
 
-var grip: Grip? = none
+// The press that began a drag, and the fold that it's making.
+var grip: PointerEvent? = none
 pub var pulled: Swing? = none
 
 pub fn let_go() {
@@ -53,22 +56,32 @@ pub fn press_line(axis: Axis, line: Line) {
   }
 }
 
-pub fn take_hold(pointer: Int, at: Point) {
-  if not game.can_add_move or @pulled is not none { return }
-  @grip = Grip { pointer, start: at }
+// Where the pointer is on the sheet. The drawing needn't fill its element, so this measures against
+// a shape inside it.
+pub fn locate(event: PointerEvent) -> Point {
+  area = page.rect("#grip") else panic("the grip is always drawn")
+  scale = (F64(game.level.town.width) * square_size + 2.0 * grip_margin) / area.width
+  Point {
+    x: (event.client_x - area.x) * scale - grip_margin,
+    y: (event.client_y - area.y) * scale - grip_margin,
+  }
 }
 
-pub fn pull_to(pointer: Int, at: Point) {
-  if @grip is some(grip) and grip.pointer == pointer {
-    @pulled = swing_for(game.paper_in_hand, grip.start, at)
+pub fn take_hold(event: PointerEvent) {
+  if event.button == 0 and game.can_add_move and @pulled is none { @grip = event }
+}
+
+pub fn pull_to(event: PointerEvent) {
+  if @grip is some(grip) and grip.id == event.id {
+    @pulled = swing_for(game.paper_in_hand, locate(grip), locate(event))
     if @pulled is none { return }
     @lifted = none
     game.jump_to(game.selected)
   }
 }
 
-pub fn release(pointer: Int) {
-  if @grip?.pointer != pointer { return }
+pub fn release(event: PointerEvent) {
+  if @grip?.id != event.id { return }
   @grip = none
   if @pulled.take() is some(swing) and falls_shut(swing) {
     game.add_move(:fold(swing.fold), already_done: swing.closed)
