@@ -59,11 +59,12 @@ pub fn trail_up_to(town: Town, journey: Journey, now: Scene) -> Trail {
   Trail { track: "{track}L{van.text()}", leaps, van }
 }
 
-// A point beside the leap's middle. Its curve passes through 1, and is pulled toward 2.
+// A point to one side of the leap's middle. Its curve passes through `bulge(1.0)` when its control
+// point is `bulge(2.0)`.
 pub fn Leap.bulge(self, amount: F64) -> Point {
   (dx, dy) = (@to.x - @from.x, @to.y - @from.y)
   lean = amount * 45.0 / (dx * dx + dy * dy).sqrt()
-  Point { x: @from.x + dx / 2.0 + dy * lean, y: @from.y + dy / 2.0 - dx * lean }
+  Point { x: @from.x + dx / 2.0 - dy * lean, y: @from.y + dy / 2.0 + dx * lean }
 }
 
 // Where the run went wrong: at the street end that met nothing, or else at the van itself.

@@ -5,6 +5,7 @@ p { margin: 0; color: var(--faded-ink); }
 
 #copy { width: 100%; height: 100%; overflow: visible; }
 .caption { fill: var(--faded-ink); font: italic 32px var(--font-heading); }
+.backing { fill: var(--mat); }
 .border { stroke: #94845f; stroke-width: 5; }
 .creases { stroke: #3f6fb5; stroke-width: 5; stroke-dasharray: 15 10; }
 

@@ -7,6 +7,8 @@ import ../state/game
 import ./scenery { Square }
 
 live town = game.level.town
+live width = F64(@town.width) * square_size
+live side_height = F64(@town.height) * square_size
 
 // Once a plan has been run, its whole trail stays on the copy until the plan is changed.
 live traced_scene = if game.has_run {
@@ -19,8 +21,6 @@ live visited = game.outlook.route[..@traced_scene.driven + 1]
 live crease_path = creases(game.showing.pose.paper)
 
 pub view FlatCopy() {
-  width = F64(@town.width) * square_size
-  height = top_of(@town, :back) + F64(@town.height) * square_size
   served = @town.customers.count(customer => @visited.has(customer))
   van = trail_up_to(@town, game.outlook, game.showing).van
 
@@ -31,7 +31,7 @@ pub view FlatCopy() {
     </header>
     <svg
       id="copy"
-      viewBox="-8 -56 {width + 16.0} {height + 64.0}"
+      viewBox="-8 -56 {@width + 16.0} {top_of(@town, :back) + @side_height + 112.0}"
       role="img"
       aria-label="The van's trail on the unfolded town"
     >
@@ -51,9 +51,13 @@ table caption(side: Side, has_streets_on_back: Bool) -> Str {
 }
 
 view FlatSide(side: Side) {
-  <text class="caption" y={top_of(@town, side) - 18.0}>
+  top = top_of(@town, side)
+
+  // The captions keep out of the gap between the sides, which leaps cross.
+  <text class="caption" y={if side == :front { top - 18.0 } else { top + @side_height + 40.0 }}>
     {caption(side, @town.has_streets_on_back())}
   </text>
+  <rect class="backing" y={top} width={@width} height={@side_height}/>
   for home in @town.sheet.squares key home {
     corner = corner_of(@town, Face { home, side })
     <rect class="border" x={corner.x} y={corner.y} width="100" height="100"/>
@@ -64,7 +68,7 @@ view FlatSide(side: Side) {
       <Square town={@town} face={face} is_served={@visited.has(face)}/>
     </g>
   }
-  <path class="creases" d={@crease_path} transform="translate(0 {top_of(@town, side)})"/>
+  <path class="creases" d={@crease_path} transform="translate(0 {top})"/>
 }
 
 view Tracing(traced: Trail) {

@@ -33,7 +33,7 @@
 .window, .glass { fill: #cde8f0; }
 .bubble { fill: var(--gold); }
 .parcel { fill: #c98f55; stroke-width: 1.4; }
-.tick { stroke: white; stroke-width: 3.5; }
+.star { fill: white; stroke: none; }
 .served .bubble { fill: var(--green); }
 .served .window { fill: var(--gold); }
 

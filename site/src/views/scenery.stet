@@ -62,7 +62,10 @@ view Order(is_served: Bool) {
   <g class="order">
     <path class="bubble" d="M-12 9a15 15 0 1 1 7 5l-11 5z"/>
     if is_served {
-      <path class="tick" d="M-7 0l5 5l9-10"/>
+      <path
+        class="star"
+        d="M0-10l3 6.5l7 .8l-5.2 4.7l1.4 7l-6.2-3.5l-6.2 3.5l1.4-7l-5.2-4.7l7-.8z"
+      />
     } else {
       <path class="parcel" d="M-8-7h16v14h-16zM-2-7v6h4v-6"/>
     }

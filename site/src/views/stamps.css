@@ -11,7 +11,7 @@ nav { display: flex; flex-wrap: wrap; gap: 6px; }
   background: radial-gradient(circle, transparent 1.8px, var(--paper-front) 2.3px) -3.5px -3.5px / 7px 7px;
   color: var(--ink);
   font: bold 1rem var(--font-heading);
-  opacity: 0.72;
+  opacity: 0.88;
   transition: transform 0.15s, opacity 0.15s;
 }
 
