@@ -1,4 +1,6 @@
+import widgets/shortcuts
 import widgets/tooltips
+import ./state/commands { Command, perform }
 import ./state/game
 import ./views/flat_copy { FlatCopy }
 import ./views/mat { Mat }
@@ -8,7 +10,13 @@ import ./views/status { Status }
 import ./views/timeline { Timeline }
 
 view Page() {
-  <div class="desk light">
+  var listener = shortcuts.Listener()
+  live keys = Command.all.map(command => command.shortcut())
+
+  <div
+    class="desk light"
+    on.keydown={if @listener.press(event, @keys) is some(command) { perform(command) }}
+  >
     <header>
       <h1><svg viewBox="14 38 74 52" aria-hidden="true"><Van/></svg>"The Folding Town Delivery"</h1>
       <Stamps/>

@@ -1,12 +1,17 @@
 // The town that's open, the plan for it, and the playhead.
 import page
+import extra/undo
 import ../drawing/scene { beat_at, beats_per_second, end_time, move_share, scene_at }
 import ../rules/journey { Journey, drive }
 import ../rules/levels { levels }
 import ../rules/paper { Move }
+import ../rules/plan { Plan }
 import ./progress
 
 pub type Phase = planning | driving | ended
+
+// What Undo brings back.
+pub data Draft { plan: Plan, selected: Int }
 
 pub var level_index = progress.last_opened()
 pub live level = levels[@level_index]
@@ -26,7 +31,19 @@ pub live paper_in_hand = @outlook.papers[@selected]
 pub var time = 0.0
 pub live showing = scene_at(@outlook, @time)
 
+pub var history = undo.History<Draft>.new()
+
+// The solution's moves are shown as hints in the beats before this one.
+pub var hinted_beats = 0
+pub live next_hint = @level.solution[@hinted_beats..].find_where(slot => slot is not none)
+
+pub fn show_hint() {
+  if @next_hint is some(skipped) { @hinted_beats += skipped + 1 }
+}
+
 pub fn open_level(index: Int) {
+  @hinted_beats = 0
+  @history.clear()
   @level_index = index
   @plan = progress.plan_for(@level)
   @last_run = none
@@ -45,16 +62,45 @@ pub live can_add_move = @phase != :driving and @plan.has_room_at(@selected)
 // already shown some of the move.
 pub fn add_move(move: Move, already_done: F64 = 0.0) {
   if not @can_add_move or not @paper_in_hand.allows(move) { return }
-  @plan.put(@selected, move)
-  progress.record_plan(@level, @plan)
+  change_plan(it => it.put(@selected, move))
   @time = F64(@selected) + already_done * move_share
   select(@selected + 1)
 }
 
 pub fn remove_move(beat: Int) {
-  @plan.remove(beat)
-  progress.record_plan(@level, @plan)
+  change_plan(it => it.remove(beat))
   jump_to(beat)
+}
+
+pub fn clear_plan() {
+  change_plan(it => it.replace_with([]))
+  jump_to(0)
+}
+
+pub fn undo_edit() {
+  var draft = Draft { plan: @plan, selected: @selected }
+  if @history.undo(edit draft) { restore(draft) }
+}
+
+pub fn redo_edit() {
+  var draft = Draft { plan: @plan, selected: @selected }
+  if @history.redo(edit draft) { restore(draft) }
+}
+
+fn change_plan(change: fn(edit Plan)) {
+  before = Draft { plan: @plan, selected: @selected }
+  var changed = @plan
+  change(edit changed)
+  if changed == @plan { return }
+  @history.record(before)
+  @plan = changed
+  progress.record_plan(@level, @plan)
+}
+
+fn restore(draft: Draft) {
+  @plan = draft.plan
+  progress.record_plan(@level, @plan)
+  jump_to(draft.selected)
 }
 
 pub fn jump_to(beat: Int) {

@@ -55,3 +55,19 @@ li { position: relative; flex: 1; min-width: 0; margin: 0; padding: 0 3px; }
 }
 
 .remove:hover { background: var(--red); color: white; }
+
+.tip {
+  position: absolute;
+  top: -0.4rem;
+  left: 50%;
+  translate: -50%;
+  margin: 0;
+  padding: 0 0.45rem;
+  border-radius: 1rem;
+  background: var(--ink);
+  color: var(--gold);
+  font-size: 0.75rem;
+  font-weight: bold;
+  white-space: nowrap;
+  animation: pop 0.3s ease-out;
+}

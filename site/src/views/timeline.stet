@@ -2,6 +2,7 @@
 import icons { Icon }
 import ../rules/notation { describe, line_name }
 import ../rules/paper { Move }
+import ../state/commands { perform }
 import ../state/game
 import ./tools { Tools }
 
@@ -18,10 +19,7 @@ pub view Timeline() {
 view Ignition() {
   is_driving = game.phase == :driving
 
-  <button
-    class="ignition primary"
-    on.click={if is_driving { game.stop_engine() } else { game.start_engine() }}
-  >
+  <button class="ignition primary" on.click={perform(:engine)}>
     <Icon name={if is_driving { icons.square } else { icons.key_round }}/>
     if is_driving { "Stop the engine" } else { "Start the engine" }
   </button>
@@ -54,18 +52,23 @@ view Slot(beat: Int, move: Move?) {
         <Icon name={icons.x}/>
       </button>
     }
+    if beat < game.hinted_beats and game.level.solution[beat] is some(hinted) {
+      <p class="tip" role="status"><span>"Hint: "</span>{short_name(hinted)}</p>
+    }
   </li>
 }
 
 view MoveLabel(move: Move) {
-  match move {
-    :fold(made) => {
-      <Icon name={if made.axis == :x { icons.fold_horizontal } else { icons.fold_vertical }}/>
-      <span>"{line_name(made.axis, made.from)} → {line_name(made.axis, made.to)}"</span>
-    }
-    :unfold => {
-      <Icon name={icons.map}/>
-      <span>"Unfold"</span>
-    }
+  icon = match move {
+    :fold(made) => if made.axis == :x { icons.fold_horizontal } else { icons.fold_vertical }
+    :unfold => icons.map
   }
+
+  <Icon name={icon}/>
+  <span>{short_name(move)}</span>
+}
+
+fn short_name(move: Move) -> Text {
+  :fold(made) = move else return "Unfold"
+  "{line_name(made.axis, made.from)} → {line_name(made.axis, made.to)}"
 }

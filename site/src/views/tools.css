@@ -1,3 +1,5 @@
 .tools { grid-area: tools; display: flex; flex-wrap: wrap; gap: 0.3rem; align-items: center; }
 h2 { font-size: 1.15rem; }
 p { margin: 0 auto 0 0.5rem; color: var(--faded-ink); }
+.buttons { display: flex; gap: 0.3rem; }
+.unfold:enabled { background: var(--mat); color: white; }

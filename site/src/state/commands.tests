@@ -1,0 +1,57 @@
+import test_tabs { css, wait }
+import ../helpers { fold, moves, open_game, open_town, status }
+
+with test_tabs
+
+test "Undo brings back a cleared plan, and doesn't reach into another town" {
+  tab = open_game()
+  expect tab.is_disabled("Undo") and tab.is_disabled("Clear")
+  for letters in ["FD", "TR"] { fold(tab, letters) }
+  tab.click("Clear")
+  expect moves(tab) == []
+  tab.click("Undo")
+  tab.click("Undo")
+  expect moves(tab) == ["1: F → D"] and status(tab).starts_with("Beat 2.")
+  tab.click("Redo")
+  open_town(tab, 2)
+  expect tab.is_disabled("Undo") and tab.is_disabled("Redo")
+  open_town(tab, 1)
+  expect moves(tab) == ["1: F → D", "2: T → R"]
+}
+
+test "changing the plan during a run stops the engine" {
+  tab = open_game()
+  fold(tab, "FD")
+  tab.click("Start the engine")
+  wait(2s)
+  tab.click("Undo")
+  wait(5s)
+  expect status(tab).starts_with("Beat 1.") and tab.count(css(".unsolved")) == 12
+}
+
+test "each hint shows one more move, and leaves the plan alone" {
+  tab = open_game()
+  open_town(tab, 4)
+  tab.click("Hint")
+  expect tab.texts(css(".tip")) == ["Hint: P → R"] and tab.count(css("li:nth-child(2) .tip")) == 1
+  tab.click("Hint")
+  expect tab.texts(css("li:nth-child(5) .tip")) == ["Hint: Unfold"]
+  expect tab.is_disabled("Hint") and moves(tab) == []
+  open_town(tab, 5)
+  expect tab.count(css(".tip")) == 0
+}
+
+test "the keys work the timeline" {
+  tab = open_game()
+  fold(tab, "FD")
+  for key in ["right", "right", "u", "u"] { tab.press(key) }
+  expect moves(tab) == ["1: F → D", "4: Unfold"]
+  for key in ["left", "backspace"] { tab.press(key) }
+  expect moves(tab) == ["1: F → D"]
+  tab.click("Line A")
+  tab.press("escape")
+  expect tab.count(css(".landing")) == 0
+  tab.press("s")
+  wait(5s)
+  expect status(tab).starts_with("All delivered!")
+}
