@@ -20,7 +20,7 @@ pub fn select_beat(tab: BrowserTab, beat: Int) {
 
 pub fn run_to_end(tab: BrowserTab) {
   tab.click("Start the engine")
-  expect becomes_true(30s, () => tab.is_visible("Start the engine"))
+  expect becomes_true(30s, () => tab.count(css(".won, .lost")) == 1)
 }
 
 // Whether the van stands upright on this cell of the mat, and has rolled on by this many units.

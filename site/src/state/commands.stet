@@ -9,6 +9,8 @@ pub table Command | label: Str                 | keys: Str {
   next_beat       | "Go to the beat after"     | "right"
   unfold          | "Unfold here"              | "u"
   remove          | "Remove this beat's move"  | "backspace"
+  earlier         | "Make this move earlier"   | "shift+left"
+  later           | "Make this move later"     | "shift+right"
   let_go          | "Let go of the paper"      | "escape"
   undo            | "Undo"                     | "mod+z"
   redo            | "Redo"                     | "mod+shift+z"
@@ -24,7 +26,7 @@ pub fn is_available(command: Command) -> Bool {
   match command {
     :engine | :previous_beat | :next_beat | :let_go => true
     :unfold => game.can_add_move and game.paper_in_hand.allows(:unfold)
-    :remove => game.plan.slots[game.selected] is not none
+    :remove | :earlier | :later => game.plan.slots[game.selected] is not none
     :undo => game.history.can_undo()
     :redo => game.history.can_redo()
     :clear => game.plan.move_count() > 0
@@ -40,6 +42,8 @@ pub fn perform(command: Command) {
     :next_beat => game.select(game.selected + 1)
     :unfold => game.add_move(:unfold)
     :remove => game.remove_move(game.selected)
+    :earlier => game.reschedule(game.selected, game.selected - 1)
+    :later => game.reschedule(game.selected, game.selected + 1)
     :let_go => hand.let_go()
     :undo => game.undo_edit()
     :redo => game.redo_edit()

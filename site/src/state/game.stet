@@ -72,6 +72,13 @@ pub fn remove_move(beat: Int) {
   jump_to(beat)
 }
 
+// If the other beat has a move too, they trade places.
+pub fn reschedule(beat: Int, other: Int) {
+  if not 0 <= other < @plan.slots.size { return }
+  change_plan(it => it.swap(beat, other))
+  jump_to(other)
+}
+
 pub fn clear_plan() {
   change_plan(it => it.replace_with([]))
   jump_to(0)

@@ -33,6 +33,7 @@ li { position: relative; flex: 1; min-width: 0; margin: 0; padding: 0 3px; }
   border-radius: 0.4rem;
   font-weight: bold;
   white-space: nowrap;
+  user-select: none;
 }
 
 .slot small { position: absolute; top: 0.15rem; left: 0.4rem; color: var(--faded-ink); }
@@ -40,6 +41,7 @@ li { position: relative; flex: 1; min-width: 0; margin: 0; padding: 0 3px; }
 .slot.filled { border-style: solid; background: white; box-shadow: 0 2px 3px rgb(0 0 0 / 0.2); }
 .slot:hover { background: #fffaeb; }
 .slot[aria-pressed="true"] { border: 2px solid var(--ink); background: #ffe9a8; }
+.slot.carried { transform: translateY(-4px) rotate(-3deg); box-shadow: 0 6px 10px rgb(0 0 0 / 0.3); cursor: grabbing; }
 .failed .slot { border: 2px solid var(--red); background: #fbdad2; }
 
 .remove {

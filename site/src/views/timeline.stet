@@ -1,5 +1,7 @@
 // The plan, a beat at a time, and the button that runs it.
 import icons { Icon }
+import page
+import extra/sortable/dragging
 import ../rules/notation { describe, line_name }
 import ../rules/paper { Move }
 import ../state/commands { perform }
@@ -9,11 +11,64 @@ import ./tools { Tools }
 pub view Timeline() {
   <section class="timeline paper" aria-label="Timeline">
     <Tools/>
-    <ol>
-      for beat, move in game.plan.slots key beat { <Slot beat={beat} move={move}/> }
-    </ol>
+    <Slots key={game.level_index}/>
     <Ignition/>
   </section>
+}
+
+// A move that's being dragged out of one beat, and the beat that it's over.
+data Carry { from: Int, to: Int }
+
+// The beat whose move would be in this one if the drag ended now.
+fn Carry.source(self, beat: Int) -> Int {
+  if beat == @to { @from } else if beat == @from { @to } else { beat }
+}
+
+fn beat_under(pointer: dragging.Point) -> Int? {
+  for beat in 0..game.plan.slots.size {
+    box = try page.rect("#beats > :nth-child({beat + 1})")
+    is_level = box.y - box.height / 2.0 <= pointer.y <= box.y + box.height
+    if is_level and box.x <= pointer.x <= box.x + box.width { return beat }
+  }
+
+  none
+}
+
+view Slots() {
+  var carry: Carry? = none
+  live drag = dragging.drag<Int>(
+    on.lift: @carry = Carry { from: value, to: value },
+    on.follow: aim(),
+    on.drop: put_down(),
+    on.cancel: @carry = none,
+  )
+
+  fn aim() {
+    from = @carry?.from else return
+    @carry = Carry { from, to: beat_under(@drag.pointer) else from }
+  }
+
+  fn put_down() {
+    if @carry.take() is some(dropped) { game.reschedule(dropped.from, dropped.to) }
+  }
+
+  // A key can change the plan in the middle of a drag.
+  task cancel_when_plan_changes {
+    restart on game.plan
+
+    @carry = none
+  }
+
+  <ol id="beats" on.touchmove={if @drag.is_lifted { event.prevent_default() }}>
+    for beat, move in game.plan.slots key beat {
+      <Slot
+        beat={beat}
+        move={game.plan.slots[@carry?.source(beat) else beat]}
+        is_carried={@carry?.to == beat}
+        on.grab={if move is not none { @drag.begin(beat, value.handle) }}
+      />
+    }
+  </ol>
 }
 
 view Ignition() {
@@ -25,7 +80,7 @@ view Ignition() {
   </button>
 }
 
-view Slot(beat: Int, move: Move?) {
+view Slot(beat: Int, move: Move?, is_carried: Bool, on.grab: PointerEvent) {
   played = (game.time - F64(beat)).clamp(0.0, 1.0)
   is_selected = beat == game.selected
   has_failed = is_selected and game.phase == :ended and game.outlook.ending is :stopped(_)
@@ -35,9 +90,11 @@ view Slot(beat: Int, move: Move?) {
     <div class="progress"><div style.width="{played * 100.0}%"></div></div>
     <button
       class="slot plain"
+      class.carried={is_carried}
       class.filled={move is not none}
       aria-label="Beat {beat + 1}: {contents}"
       aria-pressed={is_selected and game.phase != :driving}
+      on.pointerdown={on.grab(event)}
       on.click={game.select(beat)}
     >
       <small>"{beat + 1}"</small>

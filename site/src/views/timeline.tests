@@ -1,0 +1,28 @@
+import test_tabs { css }
+import ../helpers { fold, moves, open_game, slot }
+
+with test_tabs
+
+test "a move is dragged to another beat, and trades places with one that's there" {
+  tab = open_game()
+  for letters in ["FD", "TR"] { fold(tab, letters) }
+  tab.drag(slot(1), slot(5))
+  expect moves(tab) == ["2: T → R", "5: F → D"]
+  tab.drag(slot(5), slot(2))
+  tab.reload()
+  expect moves(tab) == ["2: F → D", "5: T → R"]
+}
+
+test "a move that's dropped off the timeline stays where it was" {
+  tab = open_game()
+  fold(tab, "FD")
+  tab.drag(slot(1), css("#parcels"))
+  expect moves(tab) == ["1: F → D"] and tab.count(css(".carried")) == 0
+}
+
+test "the keys shift a move, but not off the end" {
+  tab = open_game()
+  fold(tab, "FD")
+  for key in ["left", "shift+left", "shift+right", "shift+right"] { tab.press(key) }
+  expect moves(tab) == ["3: F → D"]
+}
