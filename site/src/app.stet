@@ -3,6 +3,7 @@ import widgets/tooltips
 import ./state/commands { Command, perform }
 import ./state/game
 import ./views/flat_copy { FlatCopy }
+import ./views/help { Help }
 import ./views/mat { Mat }
 import ./views/scenery { Van }
 import ./views/stamps { Stamps }
@@ -20,6 +21,7 @@ view Page() {
     <header>
       <h1><svg viewBox="14 38 74 52" aria-hidden="true"><Van/></svg>"The Folding Town Delivery"</h1>
       <Stamps/>
+      <Help/>
     </header>
     <main>
       <section class="workbench" aria-label="Town">
