@@ -22,6 +22,7 @@ main {
 }
 
 .workbench {
+  position: relative;
   grid-area: bench;
   display: grid;
   grid-template: auto minmax(0, 1fr) auto / minmax(0, 1fr);

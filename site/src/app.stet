@@ -2,6 +2,7 @@ import widgets/shortcuts
 import widgets/tooltips
 import ./state/commands { Command, perform }
 import ./state/game
+import ./views/celebration { Celebration }
 import ./views/flat_copy { FlatCopy }
 import ./views/help { Help }
 import ./views/mat { Mat }
@@ -28,6 +29,12 @@ view Page() {
         <Brief/>
         <Mat/>
         <Status/>
+        if game.has_won {
+          <Celebration
+            town_name={game.level.name}
+            is_at_par={game.plan.move_count() <= game.level.par()}
+          />
+        }
       </section>
       <FlatCopy/>
       <Timeline/>

@@ -19,6 +19,8 @@ pub var plan = progress.plan_for(@level)
 pub live outlook = drive(@level.town, @plan.slots)
 
 pub var phase = Phase.planning
+pub live has_won = @phase == :ended and @outlook.ending == :delivered
+pub live has_lost = @phase == :ended and not @has_won
 
 var last_run: Journey? = none
 pub live has_run = @last_run == @outlook

@@ -17,12 +17,15 @@ test "the open town, its plan and the stamps outlast a reload" {
 }
 
 test "a stamp goes by the best run" {
+  set_time_limit(120s)
   tab = open_game()
   for letters in ["FD", "TR"] { fold(tab, letters) }
   run_to_end(tab)
   expect tab.is_visible("Town 1: Nobridge, solved")
+  expect tab.count(css(".postmark")) == 1 and tab.count(css(".postmark.gold")) == 0
   tab.click("Remove the move in beat 2")
   run_to_end(tab)
+  expect tab.count(css(".postmark.gold")) == 1
   select_beat(tab, 2)
   fold(tab, "TR")
   run_to_end(tab)

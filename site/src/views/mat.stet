@@ -20,7 +20,7 @@ live shown = match hand.pulled {
 
 live mood: Mood = match game.phase {
   :driving => :running
-  :ended => if game.outlook.ending == :delivered { :parked } else { :alarmed }
+  :ended => if game.has_won { :parked } else { :alarmed }
   :planning => if game.selected > game.outlook.beats_driven() { :left_behind } else { :parked }
 }
 

@@ -9,10 +9,7 @@ import ../state/hand
 import ../state/progress
 
 pub view Status() {
-  has_ended = game.phase == :ended
-  has_won = has_ended and game.outlook.ending == :delivered
-
-  <div class="notice" class.won={has_won} class.lost={has_ended and not has_won}>
+  <div class="notice" class.won={game.has_won} class.lost={game.has_lost}>
     <p id="status" role="status">
       match game.phase {
         :planning => <Advice/>
@@ -20,7 +17,7 @@ pub view Status() {
         :ended => <Verdict/>
       }
     </p>
-    if has_won { <Onward/> }
+    if game.has_won { <Onward/> }
   </div>
 }
 
