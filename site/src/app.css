@@ -37,3 +37,12 @@ main {
 hgroup { display: flex; gap: 0.1rem 1rem; align-items: center; min-height: 2.6rem; }
 h2 { flex: none; color: var(--gold); font-size: 1.6rem; font-style: italic; }
 hgroup p { margin: 0; color: var(--paper-front); line-height: 1.3; }
+
+@media (width < 60rem) {
+  .desk { height: auto; padding: 0.6rem; }
+  h1 { font-size: 1.2rem; }
+  main { grid-template: "bench" "timeline" "copy" / minmax(0, 1fr); gap: 0.6rem; }
+  .workbench { padding: 0.6rem; }
+  hgroup { flex-direction: column; align-items: start; }
+  h2 { font-size: 1.3rem; }
+}

@@ -1,5 +1,5 @@
 import test_tabs { css, wait }
-import ./helpers { fold, is_van_at, moves, open_game, run_to_end, select_beat, status }
+import ./helpers { fold, is_van_at, moves, open_game, open_town, run_to_end, select_beat, status }
 
 with test_tabs
 
@@ -91,4 +91,13 @@ test "an unfold whose fold was removed jams the paper" {
   tab.click("Remove the move in beat 1")
   run_to_end(tab)
   expect status(tab) == "The paper jammed in beat 2. There's no fold left to open."
+}
+
+test "the widest town and the longest timeline fit a phone" {
+  tab = open_game()
+  tab.resize(360, 740)
+  for town in [2, 9] {
+    open_town(tab, town)
+    expect not tab.overflows_horizontally(css("html"))
+  }
 }

@@ -24,3 +24,7 @@ p { margin: 0; color: var(--faded-ink); }
 ul { display: flex; flex-wrap: wrap; gap: 0 0.8rem; justify-content: center; margin: 0; padding: 0; }
 li { display: flex; gap: 0.25rem; align-items: center; margin: 0; color: var(--faded-ink); font-size: 0.8rem; }
 li svg { width: 1.25rem; }
+
+@media (width < 60rem) {
+  #copy { height: auto; max-height: 32rem; }
+}

@@ -18,3 +18,7 @@ h2 { font-size: 1.6rem; }
 figure { margin: 0; }
 figure > svg { width: 100%; border-radius: 0.5rem; background: var(--mat); }
 figcaption { color: var(--ink); font-size: inherit; }
+
+@media (width < 66rem) {
+  .opener span { display: none; }
+}

@@ -19,3 +19,8 @@ text { fill: var(--chalk); font-size: 18px; font-weight: bold; text-anchor: midd
 .ends { stroke-width: 2; }
 .crease { stroke-width: 3; stroke-dasharray: 10 10; }
 .tip { fill: var(--red); stroke: none; }
+
+@media (width < 36rem) {
+  .head { r: 25px; }
+  text { font-size: 30px; }
+}

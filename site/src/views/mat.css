@@ -2,3 +2,7 @@ svg { width: 100%; height: 100%; min-height: 0; overflow: visible; user-select: 
 rect { fill: transparent; }
 .ready { cursor: grab; }
 .ready:active { cursor: grabbing; }
+
+@media (width < 60rem) {
+  svg { height: auto; max-height: 70vh; }
+}

@@ -34,3 +34,9 @@ span::after { font-size: 0.65rem; }
 .stamp:hover, .solved, .perfect { opacity: 1; }
 .stamp[aria-current="true"] { opacity: 1; transform: rotate(-6deg) scale(1.15); }
 .unsolved[aria-current="true"] span { background: var(--red); color: white; }
+
+@media (width < 60rem) {
+  nav { order: 1; justify-content: space-between; gap: 2px; width: 100%; }
+  .stamp { width: 28px; }
+  span { border-width: 1px; font-size: 0.9rem; }
+}

@@ -16,3 +16,7 @@
 p { margin: 0; }
 .won { background: var(--gold); color: var(--ink); }
 .lost { background: #b93220; color: white; }
+
+@media (width < 36rem) {
+  .notice { min-height: 4.4rem; padding: 0.3rem 0.6rem; }
+}

@@ -73,3 +73,19 @@ li { position: relative; flex: 1; min-width: 0; margin: 0; padding: 0 3px; }
   white-space: nowrap;
   animation: pop 0.3s ease-out;
 }
+
+@media (width < 72rem) {
+  .tip span { display: none; }
+}
+
+@media (width < 60rem) {
+  .timeline { grid-template: "tools" "slots" "ignition" / minmax(0, 1fr); }
+  .ignition { flex-direction: row; height: 3rem; }
+  .ignition :global(svg) { width: 1.3rem; }
+}
+
+@media (width < 44rem) {
+  ol { display: grid; grid-template-columns: repeat(5, 1fr); row-gap: 0.5rem; }
+  .slot { height: 3.5rem; font-size: 0.8rem; }
+  .slot :global(svg) { width: 1.1rem; height: 1.1rem; margin-top: 0.9rem; }
+}

@@ -3,3 +3,9 @@ h2 { font-size: 1.15rem; }
 p { margin: 0 auto 0 0.5rem; color: var(--faded-ink); }
 .buttons { display: flex; gap: 0.3rem; }
 .unfold:enabled { background: var(--mat); color: white; }
+
+@media (width < 44rem) {
+  .buttons { width: 100%; }
+  button { flex: auto; min-height: 2.4rem; }
+  :is(.undo, .redo) span { display: none; }
+}
