@@ -59,9 +59,14 @@ pub fn Frame.matrix(self) -> Text {
   "matrix({steps.join(" ")} {@top_left.text()})"
 }
 
-fn Frame.is_mirrored(self) -> Bool {
-  (right, down) = (@step_to(@top_right), @step_to(@bottom_left))
-  right.x * down.y < right.y * down.x
+fn cross(a: Point, b: Point) -> F64 { a.x * b.y - a.y * b.x }
+
+fn Frame.is_mirrored(self) -> Bool { cross(@step_to(@top_right), @step_to(@bottom_left)) < 0.0 }
+
+fn Frame.contains(self, point: Point) -> Bool {
+  (right, down, offset) = (@step_to(@top_right), @step_to(@bottom_left), @step_to(point))
+  area = cross(right, down)
+  area != 0.0 and [cross(offset, down), cross(right, offset)].all(part => 0.0 <= part / area <= 1.0)
 }
 
 pub fn Pose.frame(
@@ -84,6 +89,12 @@ pub fn Pose.upright_frame(self, home: Cell) -> Frame {
   spot = @paper.place(home).spot
   flipped_along = if @frame(spot).is_mirrored() { @swing?.fold.axis } else { none }
   @frame(spot, is_mirrored_x: flipped_along == :x, is_mirrored_y: flipped_along == :y)
+}
+
+// Whether paper that's in the air is drawn over this point.
+pub fn Pose.overhangs(self, point: Point) -> Bool {
+  spots = @paper.squares.map(home => @paper.place(home).spot)
+  spots.any(spot => @part(spot) != :resting and @frame(spot).contains(point))
 }
 
 // The side of a square that's toward the eye.

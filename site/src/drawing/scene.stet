@@ -1,13 +1,16 @@
 // A journey as a film. Time is counted in beats, so 2.5 is halfway through the third.
 import ../rules/journey { Journey }
 import ../rules/paper { Face }
-import ./pose { Pose, Swing }
+import ./pose { Point, Pose, Swing }
 
 // How much of a beat its move takes. The van drives for the rest.
 pub const move_share = 0.62
 
 // How far the van rolls, in squares, before its bumper is at the end of the street.
 const braking_distance = 0.17
+
+// The corners of the van's picture within its square.
+const van_corners = [(19.0, 44.0), (82.0, 44.0), (19.0, 84.0), (82.0, 84.0)]
 
 // The van has `driven` whole squares, and is `advance` of the way from its face to the next.
 pub data Scene { pose: Pose, van: Face, driven: Int, advance: F64 }
@@ -68,12 +71,25 @@ pub fn is_tipped(journey: Journey) -> Bool {
   pose.part(pose.paper.place(journey.last_face().home).spot) == :turned
 }
 
-// A move that would cover the van is stopped in midair.
+// How much of a move that would cover the van is shown. It stops in midair, with the van in sight.
+fn shown_before_cover(journey: Journey) -> F64 {
+  if is_tipped(journey) { return 0.25 }
+  var done = 0.2
+  while done < 0.8 and not hides_van(journey, done + 0.05) { done += 0.05 }
+  done
+}
+
+fn hides_van(journey: Journey, done: F64) -> Bool {
+  pose = pose_during(journey, journey.beats_driven(), done)
+  origin = pose.upright_frame(journey.last_face().home).top_left
+  van_corners.any(((x, y)) => pose.overhangs(Point { x: origin.x + x, y: origin.y + y }))
+}
+
 pub fn end_time(journey: Journey) -> F64 {
   moving = moving_time(journey, journey.beats_driven())
   F64(journey.beats_driven()) + match journey.ending {
     :delivered | :out_of_fuel | :stopped(:jammed) => 0.0
-    :stopped(:covered) => moving * (if is_tipped(journey) { 0.25 } else { 0.6 })
+    :stopped(:covered) => moving * shown_before_cover(journey)
     :stopped(:missed(_)) => moving + braking_distance * (1.0 - moving)
   }
 }
