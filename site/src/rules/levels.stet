@@ -158,7 +158,7 @@ pub const levels: List<Level> = [
   },
   Level {
     name: "Longway Round",
-    brief: "Four customers live on two sides of the paper. Use everything that you know.",
+    brief: "Three customers live on two sides of the paper. Use everything that you know.",
     town: Town(
       [
         " tckcfmt",

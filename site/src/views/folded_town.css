@@ -1,9 +1,11 @@
+.shadow, .cut-edge, .piece, .shade, .van { pointer-events: none; }
+
 .shadow {
   fill: #04140f;
   stroke: #04140f;
-  stroke-width: 11;
+  stroke-width: 8;
   stroke-linejoin: round;
-  opacity: 0.2;
+  opacity: 0.17;
   transform: translateY(2px);
 }
 

@@ -40,6 +40,10 @@ pub view NearestLines(at: Point) {
   }
 }
 
+pub view LiftedLine() {
+  if hand.lifted is some((axis, line)) { <path class="guide" d={line_path(axis, line)}/> }
+}
+
 pub view Pins(on.grab: PointerEvent) {
   for axis in Axis.all {
     for line in 0..=last_line(axis) {
@@ -51,9 +55,7 @@ pub view Pins(on.grab: PointerEvent) {
 view Pin(axis: Axis, line: Line, on.grab: PointerEvent) {
   // A drag that starts here ends with a click here, which isn't meant as a press.
   var was_dragged = false
-  is_lifted = hand.lifted == (axis, line)
 
-  if is_lifted { <path class="guide" d={line_path(axis, line)}/> }
   <g
     class="pin"
     class.landing={hand.fold_onto(axis, line) is not none}
@@ -61,7 +63,7 @@ view Pin(axis: Axis, line: Line, on.grab: PointerEvent) {
     role="button"
     tabindex="0"
     aria-label="Line {line_name(axis, line)}"
-    aria-pressed={is_lifted}
+    aria-pressed={hand.lifted == (axis, line)}
     aria-disabled={not hand.can_lift(axis, line)}
     on.pointerdown={on.grab(event)}
     on.pointermove={}

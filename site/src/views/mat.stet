@@ -4,7 +4,7 @@ import ../drawing/scene { Scene }
 import ../state/game
 import ../state/hand { grip_margin }
 import ./folded_town { FoldedTown, Mood }
-import ./markings { Diagram, Grid, NearestLines, Pins }
+import ./markings { Diagram, Grid, LiftedLine, NearestLines, Pins }
 
 // These are distances from the sheet's edges, in the drawing's units.
 const margin = 62.0
@@ -35,6 +35,7 @@ pub view Mat() {
     on.pointercancel={hand.let_go()}
   >
     <Grid/>
+    <Pins on.grab={hand.take_hold(value)}/>
     <FoldedTown
       town={game.level.town}
       shown={@shown}
@@ -42,8 +43,8 @@ pub view Mat() {
       mood={@mood}
     />
     <Diagram/>
+    <LiftedLine/>
     <Grip/>
-    <Pins on.grab={hand.take_hold(value)}/>
   </svg>
 }
 
