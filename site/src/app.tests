@@ -101,3 +101,8 @@ test "the widest town and the longest timeline fit a phone" {
     expect not tab.overflows_horizontally(css("html"))
   }
 }
+
+test "the page survives being used at random" {
+  set_time_limit(120s)
+  open_game().run_random_steps(80)
+}

@@ -1,5 +1,5 @@
 import test_tabs { css }
-import ../helpers { fold, open_game, run_to_end, select_beat }
+import ../helpers { fold, open_game, open_town, run_to_end, select_beat, status }
 
 with test_tabs
 
@@ -23,4 +23,17 @@ test "the trail leaps the river, and says in which beat" {
   expect tab.attribute(css("#track"), "d") == "M50.0 175.0L300.0 175.0M500.0 175.0L650.0 175.0"
   expect tab.texts(css(".leap-beat")) == ["3"]
   expect tab.texts(css("#parcels")) == ["1 of 1 parcel"] and tab.count(css("#trouble")) == 0
+}
+
+test "a flap that is left over the street is marked on the back" {
+  tab = open_game()
+  open_town(tab, 4)
+  select_beat(tab, 2)
+  fold(tab, "PR")
+  run_to_end(tab)
+  expect status(tab) == "Missed connection in beat 5. The square ahead has no street on it."
+  expect tab.texts(css(".leap-beat")) == ["2", "3"]
+    and tab.texts(css("#parcels")) == ["1 of 3 parcels"]
+  expect tab.attribute(css("#trouble"), "transform") == "translate(500.0 175.0)"
+  expect tab.attribute(css(".met"), "transform") == "translate(500.0 490.0)"
 }

@@ -1,0 +1,38 @@
+import test_tabs { BrowserTab, css }
+import ../helpers { fold, open_game, open_town, run_to_end, slot, status }
+
+with test_tabs
+
+fn follow_hints(tab: BrowserTab) {
+  while tab.is_enabled(css(".hint")) { tab.click(css(".hint")) }
+  for beat in 1..=tab.count(css(".slot")) {
+    [tip] = tab.texts(css("li:nth-child({beat}) .tip")) else continue
+    tab.click(slot(beat))
+    if tip == "Hint: Unfold" {
+      tab.click("Unfold here")
+    } else {
+      fold(tab, tip.replace("Hint: ", "").replace(" → ", ""))
+    }
+  }
+}
+
+test "following the hints earns a gold stamp in every town" {
+  set_time_limit(120s)
+  number = each(1..=12)
+  tab = open_game()
+  open_town(tab, number)
+  follow_hints(tab)
+  run_to_end(tab)
+  expect status(tab).starts_with("All delivered!")
+  expect tab.texts(css(".perfect")) == ["{number}"]
+  expect tab.count(css("#copy .served")) == tab.count(css("#copy .house"))
+}
+
+test "solving the one town that's left ends the game" {
+  tab = open_game()
+  wins = levels[1..].map(level => "\"{level.name}\": 9").join(", ")
+  tab.store(:local, "folding-town", `{"fewest_moves": {` + wins + "}}")
+  fold(tab, "FD")
+  run_to_end(tab)
+  expect tab.is_visible("Every town has had its parcels. Thank you, driver!")
+}
