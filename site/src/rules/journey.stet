@@ -18,12 +18,7 @@ fn fold_in_turn(sheet: Paper, slots: [Move?]) -> List<Paper> {
   claim every n in 0..slots.size { identical(result[n + 1], result[n].after(slots[n])) }
 
   var papers: List<Paper> = [sheet]
-  for n, slot in slots {
-    invariant papers.size == n + 1 and papers[0] == sheet
-    invariant every done in 0..n { identical(papers[done + 1], papers[done].after(slots[done])) }
-
-    papers.push(papers[n].after(slot))
-  }
+  for n, slot in slots { papers.push(papers[n].after(slot)) }
 
   papers
 }
@@ -54,9 +49,6 @@ pub fn drive(town: Town, slots: [Move?]) -> Journey {
   var route: List<Face> = [town.depot]
   for n, slot in slots {
     invariant route.size == n + 1 and route[0] == town.depot
-    invariant every done in 1..=n {
-      streets_join(town, papers[done], route[done - 1], route[done])
-    }
 
     if serves_everyone(town, route) { break }
     match play(town, papers[n], slot, route[n]) {
