@@ -34,3 +34,11 @@ test "a fold can be made by the keys" {
   tab.press_in("Line D", "space")
   expect moves(tab) == ["1: F → D"]
 }
+
+test "a lifted line is dropped when the engine starts" {
+  tab = open_game()
+  tab.click("Line F")
+  expect tab.texts(css(".pin[aria-pressed=true]")) == ["F"]
+  tab.click("Start the engine")
+  expect tab.texts(css(".pin[aria-pressed=true]")) == []
+}

@@ -37,3 +37,16 @@ test "a flap that is left over the street is marked on the back" {
   expect tab.attribute(css("#trouble"), "transform") == "translate(500.0 175.0)"
   expect tab.attribute(css(".met"), "transform") == "translate(500.0 490.0)"
 }
+
+test "after a run, the creases and the van's dot still follow the chosen beat" {
+  tab = open_game()
+  open_town(tab, 4)
+  fold(tab, "PR")
+  run_to_end(tab)
+  select_beat(tab, 3)
+  expect tab.count(css("#copy .creases[d='M200.0 100.0h100M500.0 100.0h100M600.0 100.0h100']")) == 2
+
+  // The van is in the high lane on the back of the flap, and the back begins at 490.
+  expect tab.attribute(css(".van-dot"), "cx") == "250"
+  expect tab.attribute(css(".van-dot"), "cy") == "515"
+}

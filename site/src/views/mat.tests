@@ -45,3 +45,9 @@ test "a second finger doesn't take over, and a touch that's interrupted folds no
   tab.cancel_touch()
   expect moves(tab) == [] and tab.count(css("#mat .back")) == 0
 }
+
+test "paper that's pulled over the van is painted after it" {
+  tab = open_game()
+  pull_across(tab, 400.0, 0.0)
+  expect tab.count(css("#mat .van ~ .piece")) == 20
+}
