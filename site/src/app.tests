@@ -106,3 +106,10 @@ test "the page survives being used at random" {
   set_time_limit(120s)
   open_game().run_random_steps(80)
 }
+
+test "with reduced motion, choosing a beat jumps straight to it" {
+  tab = open_game()
+  tab.set_reduced_motion(true)
+  tab.click("Beat 3: no move")
+  expect is_van_at(tab, 2, 1)
+}

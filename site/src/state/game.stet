@@ -157,6 +157,9 @@ task follow_selection {
   restart on @selected
 
   target = F64(@selected)
-  if Window.matches_media("(prefers-reduced-motion: reduce)") { @time = target }
-  await play_to(target, 1.0 + (target - @time).abs())
+  if Window.matches_media("(prefers-reduced-motion: reduce)") {
+    @time = target
+  } else {
+    await play_to(target, 1.0 + (target - @time).abs())
+  }
 }
