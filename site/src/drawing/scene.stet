@@ -71,11 +71,12 @@ pub fn is_tipped(journey: Journey) -> Bool {
   pose.part(pose.paper.place(journey.last_face().home).spot) == :turned
 }
 
-// How much of a move that would cover the van is shown. It stops in midair, with the van in sight.
+// How much of a move that would cover the van is shown. It stops in midair, a little short of
+// hiding the van.
 fn shown_before_cover(journey: Journey) -> F64 {
   if is_tipped(journey) { return 0.25 }
   var done = 0.2
-  while done < 0.8 and not hides_van(journey, done + 0.05) { done += 0.05 }
+  while done < 0.8 and not hides_van(journey, done + 0.1) { done += 0.05 }
   done
 }
 

@@ -14,12 +14,12 @@ test "the van waits while the paper moves, and an unfold runs backward" {
   expect unfolding.pose.swing?.closed.to_fixed(2) == "0.75" and unfolding.van.home.x == 3
 }
 
-test "a fold that would cover the van stops just before it hides it" {
+test "a fold that would cover the van stops a tenth of its swing before it would hide it" {
   journey = drive(Town(["D__h"]), read_plan("EA"))
 
   // The flap's edge is drawn at 95 when it's 0.7 closed and at 70 when it's 0.75. The van ends
   // at 82.
-  expect scene_at(journey, end_time(journey)).pose.swing?.closed.to_fixed(2) == "0.70"
+  expect scene_at(journey, end_time(journey)).pose.swing?.closed.to_fixed(2) == "0.65"
   expect not is_tipped(journey) and is_tipped(drive(Town(["D__h"]), read_plan("AC")))
 }
 

@@ -26,7 +26,7 @@
 .slate { fill: #b0b7c2; }
 .muzzle { fill: #8c8468; }
 .wall { fill: #fffcf2; }
-.brick { fill: #d98a63; }
+.concrete { fill: #a7b4ad; }
 .lamp { fill: var(--gold); }
 
 .roof, .door { fill: #3f6fb5; }

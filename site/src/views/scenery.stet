@@ -74,7 +74,7 @@ view Order(is_served: Bool) {
 
 view Depot() {
   <g class="inked">
-    <path class="brick" d="M12 58v-34l25-12v12l25-12v12l26-12v46z"/>
+    <path class="concrete" d="M12 58v-34l25-12v12l25-12v12l26-12v46z"/>
     <path class="wall" d="M20 58v-24h34v24zM20 40h34M20 46h34M20 52h34"/>
     <path class="wall" d="M62 34h18v12h-18zM62 34l9 7l9-7"/>
   </g>
