@@ -37,6 +37,26 @@ pub spec fn streets_join(town: Town, paper: Paper, from: Face, to: Face) -> Bool
     and street_point(paper, from, from_lane, 4) == street_point(paper, to, to_lane, 0)
 }
 
+// This square lies on the cell just to the right of the van's.
+spec fn is_ahead(paper: Paper, van: Face, home: Cell) -> Bool {
+  (here, there) = (paper.place(van.home).spot, paper.place(home).spot)
+  there.x == here.x + 1 and there.y == here.y
+}
+
+// The miss is what a player sees ahead of the van, and any face that it names is the one on top
+// there.
+spec fn is_seen_ahead(town: Town, paper: Paper, van: Face, miss: Miss) -> Bool {
+  match miss {
+    :no_paper => every home in paper.squares { not is_ahead(paper, van, home) }
+    :no_street(met) =>
+      is_ahead(paper, van, met.home) and is_on_surface(paper, met) and town.tile(met).lane is none
+    :out_of_line(met) => is_ahead(paper, van, met.home)
+      and is_on_surface(paper, met)
+      and town.tile(met).lane is not none
+      and not streets_join(town, paper, van, met)
+  }
+}
+
 pub fn play(town: Town, before: Paper, move: Move?, van: Face) -> Outcome {
   spec is_jam = move is some(made) and not before.allows(made)
   claim (result is :stopped(:jammed)) == is_jam
@@ -48,6 +68,9 @@ pub fn play(town: Town, before: Paper, move: Move?, van: Face) -> Outcome {
   claim if result is :stopped(:missed(_)) {
     every face: Face { not streets_join(town, before.after(move), van, face) }
   }
+
+  // The message and the flat copy's outline go by which miss it was.
+  claim if result is :stopped(:missed(miss)) { is_seen_ahead(town, before.after(move), van, miss) }
 
   if move is some(made) and not before.allows(made) { return :stopped(:jammed) }
   paper = before.after(move)

@@ -40,3 +40,8 @@ test "the van stops at a hole, and at a move that can't be made" {
   expect play(town, town.sheet, none, town.depot) == :stopped(:missed(:no_paper))
   expect play(town, town.sheet, Move.unfold, town.depot) == :stopped(:jammed)
 }
+
+test "a hole that comes down around the van doesn't cover it" {
+  town = Town(["D.. ", "...."], back: ["..h"])
+  expect fold_and_drive(town, :x, 4, 0) == :drove_to(back(2, 0))
+}
