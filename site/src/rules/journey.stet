@@ -37,6 +37,20 @@ pub fn drive(town: Town, slots: [Move?]) -> Journey {
     streets_join(town, result.papers[n], result.route[n - 1], result.route[n])
   }
 
+  // The run never goes on past a jam, or any other mishap.
+  claim every n in 0..driven {
+    if slots[n] is some(made) { result.papers[n].allows(made) }
+  }
+
+  claim every n in 0..driven {
+    play(town, result.papers[n], slots[n], result.route[n]) == :drove_to(result.route[n + 1])
+  }
+
+  // The van drives only while someone is waiting.
+  claim every n in 0..driven {
+    any customer in town.customers { not result.route[..n + 1].has(customer) }
+  }
+
   claim (result.ending == :delivered)
     == (every customer in town.customers { result.route.has(customer) })
   claim if result.ending == :out_of_fuel { driven == slots.size }

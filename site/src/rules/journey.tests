@@ -33,3 +33,13 @@ test "the last drop of fuel can make the last delivery" {
   expect drive(Town(["D_h"]), [none]).ending == :out_of_fuel
   expect drive(Town(["D_h"]), []).ending == :out_of_fuel
 }
+
+test "a jam ends the run, though the street goes on" {
+  journey = drive(Town(["D__h"]), [none, some(:unfold), none])
+  expect columns(journey) == [0, 1]
+  expect journey.ending == :stopped(:jammed)
+}
+
+test "a move after the last delivery can't spoil the run" {
+  expect drive(Town(["Dh__"]), [none, some(each(pleat, Move.unfold))]).ending == :delivered
+}
