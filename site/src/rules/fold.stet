@@ -123,3 +123,42 @@ pub proof fn paper_never_tears(
     paper_never_tears(a, a_right, a_down, b, b_right, b_down, folds[..folds.size - 1])
   }
 }
+
+// Where a fold takes a grid line that runs the same way as its crease. Real paper is mirrored about
+// the crease, and whatever then lies past `to` is mirrored back.
+spec fn line_after(made: Fold, line: Int) -> Int {
+  mirrored = made.from + made.to - line
+  if made.from > made.to {
+    if line <= mirrored { line } else { max(mirrored, 2 * made.to - mirrored) }
+  } else {
+    if line >= mirrored { line } else { min(mirrored, 2 * made.to - mirrored) }
+  }
+}
+
+// A fold lays the lifted line on the other, and takes every corner where real paper would.
+pub proof fn corners_follow_the_fold(made: Fold, place: Place, right: Bool, down: Bool) {
+  spec start = corner(place, right, down)
+  spec end = corner(made.move(place), right, down)
+  claim line_after(made, made.from) == made.to and line_after(made, made.to) == made.to
+  claim if made.axis == :x {
+    end == (line_after(made, start.0), start.1)
+  } else {
+    end == (start.0, line_after(made, start.1))
+  }
+}
+
+// Paper never passes through paper. A pile keeps its order, or is reversed if it's turned over. Of
+// two piles that come together, the one from farther toward the lifted side is on top.
+pub proof fn piles_keep_their_order(made: Fold, a: Place, b: Place) {
+  require a.layers == b.layers
+
+  spec first = made.move(a)
+  spec second = made.move(b)
+  claim if a.spot == b.spot and a.layer > b.layer {
+    (first.layer > second.layer) == (first.is_face_up() == a.is_face_up())
+  }
+
+  claim if a.spot.along(made.axis) > b.spot.along(made.axis) and first.spot == second.spot {
+    (first.layer > second.layer) == (made.from > made.to)
+  }
+}

@@ -62,8 +62,20 @@ pub fn Paper.reaches(self, axis: Axis, line: Int) -> Bool {
   @squares.any(home => line - 1 <= @place(home).spot.along(axis) <= line)
 }
 
+spec fn has_edge_on(paper: Paper, axis: Axis, line: Int) -> Bool {
+  any home in paper.squares {
+    paper.place(home).spot.along(axis) == line or paper.place(home).spot.along(axis) + 1 == line
+  }
+}
+
 // A fold has to lift the paper and lay it on itself. An unfold needs a fold to open.
 pub fn Paper.allows(self, move: Move) -> Bool {
+  claim if move is :fold(next) {
+    result == (has_edge_on(self, next.axis, next.from) and has_edge_on(self, next.axis, next.to))
+  } else {
+    result == (@folds.size > 0)
+  }
+
   match move {
     :fold(next) => @reaches(next.axis, next.from) and @reaches(next.axis, next.to)
     :unfold => not @folds.is_empty()
@@ -79,6 +91,11 @@ pub fn Paper.folds_from(self, axis: Axis, from: Int) -> List<Fold> {
 // A move that the paper doesn't allow leaves it as it is.
 pub fn Paper.after(self, move: Move?) -> Paper {
   claim result.squares == @squares
+  claim match move {
+    some(:fold(next)) if @allows(:fold(next)) => result.folds == @folds + [next]
+    some(:unfold) if @folds.size > 0 => result.folds == @folds[..@folds.size - 1]
+    else => result.folds == @folds
+  }
 
   var folds = copy @folds
   if move is some(made) and @allows(made) {
@@ -89,6 +106,12 @@ pub fn Paper.after(self, move: Move?) -> Paper {
   }
 
   Paper { squares: @squares, folds }
+}
+
+// A fold takes every square, in every layer, from where the earlier folds left it.
+pub proof fn a_fold_takes_every_square(paper: Paper, made: Fold, home: Cell) {
+  require paper.allows(:fold(made))
+  claim paper.after(Move.fold(made)).place(home) == made.move(paper.place(home))
 }
 
 // Unfolding gives back the very paper that was folded, so every square has its old place, layer and
@@ -107,4 +130,5 @@ pub proof fn the_last_unfold_flattens(paper: Paper, home: Cell) {
 
   spec place = paper.after(Move.unfold).place(home)
   claim place.spot == home and not place.is_mirrored_x and not place.is_mirrored_y
+  claim place.is_face_up()
 }
