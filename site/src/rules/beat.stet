@@ -82,3 +82,9 @@ pub fn play(town: Town, before: Paper, move: Move?, van: Face) -> Outcome {
   if lane != lane_on_mat(town, paper, van) { return :stopped(:missed(:out_of_line(ahead))) }
   :drove_to(ahead)
 }
+
+// No beat takes the van to the other half of its cell, so its picture can stay in the depot's lane.
+pub proof fn the_van_keeps_its_lane(town: Town, before: Paper, move: Move?, van: Face, next: Face) {
+  require is_on_surface(before, van) and streets_join(town, before.after(move), van, next)
+  claim lane_on_mat(town, before.after(move), next) == lane_on_mat(town, before, van)
+}

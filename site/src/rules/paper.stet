@@ -132,3 +132,17 @@ pub proof fn the_last_unfold_flattens(paper: Paper, home: Cell) {
   claim place.spot == home and not place.is_mirrored_x and not place.is_mirrored_y
   claim place.is_face_up()
 }
+
+// An unfold never lays another square on a face. It hides one only by turning it over, which is the
+// only reason that the page gives.
+pub proof fn unfolding_hides_only_by_turning(paper: Paper, face: Face, other: Cell) {
+  require is_on_surface(paper, face) and paper.squares.has(other)
+
+  spec own = paper.after(Move.unfold).place(face.home)
+  spec rival = paper.after(Move.unfold).place(other)
+  claim if paper.place(other) returns _ and own.spot == rival.spot and own.layer < rival.layer {
+    own.is_face_up() != paper.place(face.home).is_face_up()
+  }
+
+  squares_never_merge(face.home, other, paper.after(Move.unfold).folds)
+}
