@@ -5,6 +5,9 @@ pub type Plan { pub readonly slots: List<Move?>, pub readonly limit: Size }
   claim @slots.count(slot => slot is not none) <= @limit
 
 pub fn Plan.new(beats: Size, limit: Size) -> Plan {
+  claim result.limit == limit and result.slots.size == beats
+  claim every slot in result.slots { slot is none }
+
   Plan { slots: List.filled(beats, none), limit }
 }
 
@@ -12,22 +15,46 @@ pub fn Plan.move_count(self) -> Size { @slots.count(slot => slot is not none) }
 
 // Replacing a move doesn't use up another.
 pub fn Plan.has_room_at(self, beat: Int) -> Bool {
+  spec moves = @slots.count(slot => slot is not none)
+  claim result
+    == (0 <= beat < @slots.size
+      and (if @slots[beat] is none { moves + 1 } else { moves }) <= @limit)
+
   0 <= beat < @slots.size and (@slots[beat] is not none or @move_count() < @limit)
+}
+
+// An edit gains no moves and no fuel, and changes only the beats that it names.
+spec fn differs_only_at(plan: Plan, earlier: Plan, beats: [Int]) -> Bool {
+  plan.limit == earlier.limit
+    and plan.slots.size == earlier.slots.size
+    and every n in 0..plan.slots.size { beats.has(n) or plan.slots[n] == earlier.slots[n] }
 }
 
 // This does nothing if there's no room.
 pub fn Plan.put(edit self, beat: Int, move: Move) {
   claim if old @has_room_at(beat) { @slots[beat] == move } else { identical(self, old self) }
+  claim differs_only_at(self, old self, [beat])
 
   if @has_room_at(beat) { @slots[beat] = move }
 }
 
-pub fn Plan.remove(edit self, beat: Int) { @slots[beat] = none }
+pub fn Plan.remove(edit self, beat: Int) {
+  claim @slots[beat] is none and differs_only_at(self, old self, [beat])
 
-pub fn Plan.swap(edit self, beat: Int, other: Int) { @slots.swap(beat, other) }
+  @slots[beat] = none
+}
+
+pub fn Plan.swap(edit self, beat: Int, other: Int) {
+  claim @slots[beat] == old @slots[other] and @slots[other] == old @slots[beat]
+  claim differs_only_at(self, old self, [beat, other])
+
+  @slots.swap(beat, other)
+}
 
 // Takes as many of the moves as fit, since saved ones may have been written by anyone.
 pub fn Plan.replace_with(edit self, slots: [Move?]) {
+  claim @limit == old @limit and @slots.size == old @slots.size
+
   self = Plan(@slots.size, @limit)
   for beat, slot in slots {
     if slot is some(move) { @put(beat, move) }
