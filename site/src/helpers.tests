@@ -1,8 +1,18 @@
 // Steps and questions that the page tests share.
-import test_tabs { BrowserTab, becomes_true, css, open_tab, wait }
+import test_tabs { BrowserTab, becomes_true, css, open_blank_tab, open_tab, wait }
 
 pub fn open_game() -> BrowserTab {
   tab = open_tab("/")
+  tab.set_frame_rate(10)
+  tab
+}
+
+// Opens the game as if this plan had been made on an earlier visit.
+pub fn open_plan(town: Str, plan: Str) -> BrowserTab {
+  tab = open_blank_tab()
+  saved = `{"open_town": "TOWN", "plans": {"TOWN": "PLAN"}}`
+  tab.store(:local, "folding-town", saved.replace("TOWN", town).replace("PLAN", plan))
+  tab.visit("/")
   tab.set_frame_rate(10)
   tab
 }
