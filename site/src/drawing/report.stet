@@ -14,6 +14,14 @@ table explain(miss: Miss) -> Str {
 }
 
 pub fn report_on(journey: Journey, slots: [Move?], par: Int) -> Report {
+  // A run that would cover the van says so, and only a run that was won is called delivered.
+  claim if journey.ending == :stopped(:covered) {
+    result.headline == "Stopped in beat {journey.route.size}: the van would be covered."
+  }
+
+  claim (result.headline == "All delivered!") == (journey.ending == :delivered)
+  claim not result.detail.is_empty()
+
   beat = journey.beats_driven() + 1
   match journey.ending {
     :delivered => Report {

@@ -69,9 +69,17 @@ pub fn Leap.bulge(self, amount: F64) -> Point {
 
 // Where the run went wrong: at the street end that met nothing, or else at the van itself.
 pub fn trouble_spot(town: Town, journey: Journey) -> Point? {
+  claim (result is none) == (journey.ending == :delivered)
+
   if journey.ending == :delivered { return none }
   advance = if journey.ending is :stopped(:missed(_)) { 0.5 } else { 0.0 }
   van_point(town, journey, journey.beats_driven(), advance)
+}
+
+// The square that the van found ahead of it, if it missed a connection where there was paper.
+pub fn face_met(journey: Journey) -> Face? {
+  :stopped(:missed(:no_street(met) | :out_of_line(met))) = journey.ending else return none
+  met
 }
 
 // An SVG path along every edge where the paper is bent.

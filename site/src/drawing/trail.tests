@@ -15,3 +15,10 @@ test "a pleat leaves two creases" {
   journey = drive(Town(["D..h"]), read_plan("DB"))
   expect journey.papers.map(creases) == ["", "M200.0 0.0v100M300.0 0.0v100"]
 }
+
+test "a street in the other lane is marked at the van's end, and its square is named" {
+  town = Town(["D_H"])
+  journey = drive(town, read_plan(". ."))
+  expect trouble_spot(town, journey) == Point { x: 200.0, y: 75.0 }
+  expect face_met(journey) == Face { home: Cell { x: 2, y: 0 } }
+}

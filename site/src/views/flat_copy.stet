@@ -1,7 +1,7 @@
 // Both sides of the sheet, never folded, with the van's journey traced on them.
 import ../drawing/pose { square_size }
 import ../drawing/scene { end_time, scene_at }
-import ../drawing/trail { Trail, corner_of, creases, top_of, trail_up_to, trouble_spot }
+import ../drawing/trail { Trail, corner_of, creases, face_met, top_of, trail_up_to, trouble_spot }
 import ../rules/paper { Face, Side }
 import ../state/game
 import ./scenery { Square }
@@ -85,7 +85,7 @@ view Tracing(traced: Trail) {
 view Trouble() {
   spot = trouble_spot(@town, game.outlook) else return
 
-  if game.outlook.ending is :stopped(:missed(:no_street(met) | :out_of_line(met))) {
+  if face_met(game.outlook) is some(met) {
     <rect
       class="met"
       transform="translate({corner_of(@town, met).text()})"

@@ -1,5 +1,5 @@
 import test_tabs { css }
-import ../helpers { fold, open_game, open_town, run_to_end, select_beat, status }
+import ../helpers { fold, open_game, open_plan, open_town, run_to_end, select_beat, status }
 
 with test_tabs
 
@@ -49,4 +49,52 @@ test "after a run, the creases and the van's dot still follow the chosen beat" {
   // The van is in the high lane on the back of the flap, and the back begins at 490.
   expect tab.attribute(css(".van-dot"), "cx") == "250"
   expect tab.attribute(css(".van-dot"), "cy") == "515"
+}
+
+test "a run that ends covered, jammed or out of fuel says why, and is marked at the van" {
+  set_time_limit(120s)
+  covered = "the van would be covered."
+  (name, plan, mark, verdict) = each(
+    (
+      "Nobridge",
+      ". FB",
+      "150.0 175.0",
+      "Stopped in beat 2: {covered} That fold would come down on top of it.",
+    ),
+    (
+      "Nobridge",
+      ". . DB",
+      "250.0 175.0",
+      "Stopped in beat 3: {covered} That fold would turn the van's square face down.",
+    ),
+    (
+      "Drawbridge",
+      ". PR u",
+      "250.0 515.0",
+      "Stopped in beat 3: {covered} Unfolding would turn the van's square face down.",
+    ),
+    ("Nobridge", "u", "50.0 175.0", "The paper jammed in beat 1. There's no fold left to open."),
+    (
+      "Land's End",
+      ". CE u BH u RT . . . .",
+      "650.0 175.0",
+      "Out of fuel. Someone is still waiting for a parcel.",
+    ),
+  )
+
+  tab = open_plan(name, plan)
+  run_to_end(tab)
+  expect status(tab) == verdict
+  expect tab.attribute(css("#trouble"), "transform") == "translate({mark})"
+  expect tab.is_visible(css("#trouble .cross")) and tab.count(css(".met")) == 0
+  expect tab.count(css(".lost")) == 1 and tab.count(css("#mat .alarm")) == 1
+  expect tab.count(css(".unsolved")) == 12 and tab.count(css(".postmark")) == 0
+}
+
+test "a street that ends at a hole is marked there, with no square outlined" {
+  tab = open_plan("Land's End", ".")
+  run_to_end(tab)
+  expect status(tab) == "Missed connection in beat 2. There's no paper ahead of the van."
+  expect tab.attribute(css("#trouble"), "transform") == "translate(200.0 175.0)"
+  expect tab.count(css(".met")) == 0 and tab.count(css(".unsolved")) == 12
 }
