@@ -3,6 +3,7 @@ import ../rules/levels { levels }
 import ../rules/notation { read_plan }
 import ../rules/paper { Move }
 import ../rules/town { Town }
+import ./detours { detours }
 
 test "the van waits while the paper moves, and an unfold runs backward" {
   journey = drive(Town(["D.._h"]), read_plan("DB u"))
@@ -27,4 +28,18 @@ test "any plan's film ends with the van where its journey does" (slots: List<Mov
   journey = drive(levels[8].town, slots)
   last = scene_at(journey, end_time(journey))
   expect last.van == journey.last_face() and last.advance <= braking_distance
+}
+
+test "a run that would cover the van ends in midair, with the van still in sight" {
+  for journey in detours(levels[each(0..12)]) {
+    if journey.ending != :stopped(:covered) { continue }
+    (van, pose) = (journey.last_face(), scene_at(journey, end_time(journey)).pose)
+    expect is_tipped(journey) == (journey.papers[journey.route.size].upper_face(van.home) != van)
+    expect pose.swing is some(swing) and 0.0 < swing.closed < 1.0
+    expect pose.panels().any(panel => panel.pieces.any(piece => piece.face == van))
+
+    corner = pose.upright_frame(van.home).top_left
+    expect is_tipped(journey)
+      or not pose.overhangs(Point { x: corner.x + 50.0, y: corner.y + 64.0 })
+  }
 }

@@ -1,6 +1,8 @@
 import ../rules/journey { drive }
+import ../rules/levels { levels }
 import ../rules/notation { read_plan }
-import ./scene { scene_at }
+import ./detours { detours }
+import ./scene { end_time, scene_at }
 
 test "on the back of a flap, the trail runs from right to left" {
   town = Town(["D....", "h...."], back: ["...__"])
@@ -21,4 +23,38 @@ test "a street in the other lane is marked at the van's end, and its square is n
   journey = drive(town, read_plan(". ."))
   expect trouble_spot(town, journey) == Point { x: 200.0, y: 75.0 }
   expect face_met(journey) == Face { home: Cell { x: 2, y: 0 } }
+}
+
+// Where a point of the copy would be within the face's cell of the mat, if the copy were folded.
+fn once_folded(town: Town, paper: Paper, face: Face, point: Point) -> Point {
+  (corner, place) = (corner_of(town, face), paper.place(face.home))
+  (x, y) = (point.x - corner.x, point.y - corner.y)
+  Point {
+    x: if place.is_mirrored_x { 100.0 - x } else { x },
+    y: if place.is_mirrored_y { 100.0 - y } else { y },
+  }
+}
+
+test "each leap joins the street ends that met on the mat, and the mark is where the van stopped" {
+  level = levels[each(0..12)]
+  town = level.town
+  for journey in detours(level) {
+    trail = trail_up_to(town, journey, scene_at(journey, end_time(journey)))
+    expect trail.leaps.all(leap => leap.beat < journey.beats_driven())
+    for beat in 0..journey.beats_driven() {
+      (paper, from, to) = (journey.papers[beat + 1], journey.route[beat], journey.route[beat + 1])
+      are_neighbors =
+        from.side == to.side and from.home.y == to.home.y and (from.home.x - to.home.x).abs() == 1
+      found = trail.leaps.first_where(leap => leap.beat == beat)
+      expect (found is none) == are_neighbors
+      leap = found else continue
+      expect once_folded(town, paper, from, leap.from) == Point { x: 100.0, y: 75.0 }
+      expect once_folded(town, paper, to, leap.to) == Point { x: 0.0, y: 75.0 }
+    }
+
+    mark = trouble_spot(town, journey) else continue
+    x = if journey.ending is :stopped(:missed(_)) { 100.0 } else { 50.0 }
+    last_paper = journey.papers[journey.beats_driven()]
+    expect once_folded(town, last_paper, journey.last_face(), mark) == Point { x, y: 75.0 }
+  }
 }
