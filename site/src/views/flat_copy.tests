@@ -49,6 +49,10 @@ test "after a run, the creases and the van's dot still follow the chosen beat" {
   // The van is in the high lane on the back of the flap, and the back begins at 490.
   expect tab.attribute(css(".van-dot"), "cx") == "250"
   expect tab.attribute(css(".van-dot"), "cy") == "515"
+
+  // The run ends with the flap down, but it begins flat.
+  select_beat(tab, 1)
+  expect tab.count(css("#copy .creases[d='']")) == 2
 }
 
 test "a run that ends covered, jammed or out of fuel says why, and is marked at the van" {
