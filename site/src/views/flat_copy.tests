@@ -21,6 +21,7 @@ test "the trail leaps the river, and says in which beat" {
   fold(tab, "FD")
   run_to_end(tab)
   expect tab.attribute(css("#track"), "d") == "M50.0 175.0L300.0 175.0M500.0 175.0L650.0 175.0"
+  expect tab.attribute(css("#copy .leap"), "d") == "M300.0 175.0Q400.0 265.0 500.0 175.0"
   expect tab.texts(css(".leap-beat")) == ["3"]
   expect tab.texts(css("#parcels")) == ["1 of 1 parcel"] and tab.count(css("#trouble")) == 0
 }
@@ -45,6 +46,7 @@ test "after a run, the creases and the van's dot still follow the chosen beat" {
   run_to_end(tab)
   select_beat(tab, 3)
   expect tab.count(css("#copy .creases[d='M200.0 100.0h100M500.0 100.0h100M600.0 100.0h100']")) == 2
+  expect tab.count(css("#copy .creases[transform='translate(0 490)']")) == 1
 
   // The van is in the high lane on the back of the flap, and the back begins at 490.
   expect tab.attribute(css(".van-dot"), "cx") == "250"
@@ -101,4 +103,22 @@ test "a street that ends at a hole is marked there, with no square outlined" {
   expect status(tab) == "Missed connection in beat 2. There's no paper ahead of the van."
   expect tab.attribute(css("#trouble"), "transform") == "translate(200.0 175.0)"
   expect tab.count(css(".met")) == 0 and tab.count(css(".unsolved")) == 12
+}
+
+test "a parcel counts only once the van has reached it" {
+  tab = open_plan("Twin Fords", ". EC . GE . .")
+  for (beat, served) in [(2, 0), (3, 1), (4, 2)] {
+    select_beat(tab, beat)
+    expect tab.texts(css("#parcels")) == ["{served} of 3 parcels"]
+    expect tab.count(css("#copy .served")) == served
+  }
+}
+
+test "running a plan again wipes its trail and its mark" {
+  tab = open_game()
+  run_to_end(tab)
+  expect tab.count(css("#trouble")) == 1
+  tab.click("Start the engine")
+  expect tab.count(css("#trouble")) == 0
+  expect tab.attribute(css("#track"), "d") == "M50.0 175.0L50.0 175.0"
 }

@@ -1,5 +1,5 @@
-import test_tabs { BrowserTab, css }
-import ../helpers { moves, open_game, status }
+import test_tabs { BrowserTab, css, wait }
+import ../helpers { is_van_at, moves, open_game, open_plan, select_beat, status }
 
 with test_tabs
 
@@ -50,4 +50,31 @@ test "paper that's pulled over the van is painted after it" {
   tab = open_game()
   pull_across(tab, 400.0, 0.0)
   expect tab.count(css("#mat .van ~ .piece")) == 20
+}
+
+test "a van that's driving or alarmed is painted over all the paper" {
+  tab = open_plan("Nobridge", "FD . FB")
+  tab.click("Start the engine")
+  wait(1800ms)
+  expect tab.count(css("#mat .van.running")) == 1 and tab.count(css("#mat .van ~ .piece")) == 0
+  wait(3s)
+  expect tab.count(css("#mat .van.alarmed")) == 1 and tab.count(css("#mat .van ~ .piece")) == 0
+}
+
+test "a drag takes the paper as it's already folded" {
+  tab = open_plan("Nobridge", "FD")
+  select_beat(tab, 2)
+  pull_across(tab, 300.0, 700.0)
+
+  // The paper now ends at F. Turning over the pleat's three layers brings up two columns of backs.
+  expect status(tab) == "Beat 2. Let go to fold D onto F."
+  expect tab.count(css("#mat .back")) == 8
+}
+
+test "the van fades only in beats that it never reaches" {
+  tab = open_game()
+  select_beat(tab, 3)
+  expect tab.count(css("#mat .left_behind")) == 0
+  select_beat(tab, 4)
+  expect tab.count(css("#mat .left_behind")) == 1 and is_van_at(tab, 2, 1)
 }
