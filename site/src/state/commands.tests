@@ -1,5 +1,5 @@
 import test_tabs { css, wait }
-import ../helpers { fold, moves, open_game, open_town, status }
+import ../helpers { fold, moves, open_game, open_plan, open_town, status }
 
 with test_tabs
 
@@ -54,4 +54,10 @@ test "the keys work the timeline" {
   tab.press("s")
   wait(5s)
   expect status(tab).starts_with("All delivered!")
+}
+
+test "making a move that's already there leaves nothing more to undo" {
+  tab = open_plan("Nobridge", "FD")
+  fold(tab, "FD")
+  expect moves(tab) == ["1: F → D"] and tab.is_disabled("Undo")
 }

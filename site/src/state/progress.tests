@@ -1,5 +1,7 @@
 import test_tabs { css, open_tab, wait }
-import ../helpers { fold, is_van_at, moves, open_game, open_town, run_to_end, select_beat, status }
+import ../helpers {
+  fold, is_van_at, moves, open_game, open_plan, open_town, run_to_end, select_beat, status,
+}
 
 with test_tabs
 
@@ -62,4 +64,29 @@ test "a saved plan that's been tampered with still keeps to the limit" {
   expect moves(tab) == ["1: K → A", "3: Unfold", "4: Unfold"]
   run_to_end(tab)
   expect status(tab).starts_with("The paper jammed in beat 1.")
+}
+
+test "a move after the last delivery still counts against par" {
+  tab = open_plan("Nobridge", "FD . . . . u")
+  run_to_end(tab)
+  expect status(tab) == "All delivered! Your plan has 2 moves, but it can be done in 1."
+  expect tab.is_visible("Town 1: Nobridge, solved") and tab.count(css(".postmark.gold")) == 0
+}
+
+test "if two tabs edit one town, the later edit is kept" {
+  (first, second) = (open_game(), open_game())
+  fold(second, "TR")
+  select_beat(first, 2)
+  fold(first, "FD")
+  second.reload()
+  expect moves(second) == ["2: F → D"]
+}
+
+test "with saved progress that can't be read, the game starts afresh and saves again" {
+  tab = open_game()
+  tab.store(:local, "folding-town", each(`{"plans": {"Nobr`, `{"plans": 7}`))
+  tab.reload()
+  fold(tab, "FD")
+  tab.reload()
+  expect moves(tab) == ["1: F → D"]
 }

@@ -25,4 +25,18 @@ test "the keys shift a move, but not off the end" {
   fold(tab, "FD")
   for key in ["left", "shift+left", "shift+right", "shift+right"] { tab.press(key) }
   expect moves(tab) == ["3: F → D"]
+  tab.press("shift+left")
+  expect moves(tab) == ["2: F → D"]
+}
+
+test "a drag is canceled if a key changes the plan under it" {
+  tab = open_game()
+  for letters in ["FD", "TR"] { fold(tab, letters) }
+  tab.hover(slot(1))
+  tab.pointer_down()
+  for beat in [3, 5] { tab.point_at(slot(beat), 20.0, 20.0) }
+  expect moves(tab) == ["2: T → R", "5: F → D"]
+  tab.press("ctrl+z")
+  tab.pointer_up()
+  expect moves(tab) == ["1: F → D"]
 }

@@ -1,0 +1,23 @@
+import test_tabs { css }
+import ../helpers { fold, open_game, open_plan, run_to_end, select_beat, status }
+
+with test_tabs
+
+test "the advice says that's everyone only once the last parcel is delivered" {
+  tab = open_plan("Nobridge", ". . FD")
+  select_beat(tab, 3)
+  expect status(tab) == "Beat 3. The plan is to fold F onto D. A new move here will replace that."
+  select_beat(tab, 4)
+  expect status(tab).starts_with("Beat 4. Drag the paper")
+  select_beat(tab, 5)
+  expect status(tab) == "Beat 5. That's everyone. Start the engine!"
+}
+
+test "Next town passes over the towns that are solved" {
+  tab = open_game()
+  tab.store(:local, "folding-town", `{"fewest_moves": {"Twin Fords": 2, "Overleaf": 3}}`)
+  fold(tab, "FD")
+  run_to_end(tab)
+  tab.click("Next town")
+  expect tab.texts(css("hgroup h2")) == ["Drawbridge"]
+}
