@@ -21,22 +21,30 @@ Drag a move to another beat to reschedule it. Finishing at par earns a gold stam
 
 ## The rules that it keeps
 
-These are proved, for any town and any plan, of calls that return:
+These are proved, for any town and any plan:
 
 - **Streets join only when their ends coincide exactly on the visible surface.** Each step of a journey is between two streets that face up, have no paper over them, and meet at one point. A connection is never called missed when such a street is there.
-- **A fold that would cover the van stops the run.** A beat whose move can be made ends as "covered" exactly when the van would be left under paper or face down. A run that stops gives its last beat's reason.
-- **Unfolding returns every square to its place and orientation.** An unfold gives back the paper as it was before the fold, and the last one leaves every square at home, the right way round.
-- Folding never tears the paper, or puts two squares in the same layer of one cell.
-- A run is won exactly when the van has passed every customer.
-- A plan never holds more moves than its limit.
+- **A fold that would cover the van stops the run, and says so.** A beat whose move can be made ends as "covered" exactly when the van would be left under paper or face down. The report's headline then says that the van would be covered, and in which beat. An unfold can cover it only by turning it over.
+- **Unfolding returns every square to its place and orientation.** An unfold gives back the paper as it was before the latest fold, and the last one leaves every square at home, the right way round.
+- A miss is what lies ahead of the van: no paper, a square with no street, or a street that doesn't meet the van's. Any square that it names is the one on top there.
+- A run ends at its first jam, cover or miss, and gives that reason. It runs out of fuel only at the end of the timeline.
+- A run is won exactly when the van has passed every customer, and the van then drives no farther. Only such a run has the headline "All delivered!", and every other has a spot to mark on the flat copy.
+- A fold can be made exactly when the paper touches both of its lines, and an unfold when there's a fold to open. Nothing else changes the paper.
+- A fold takes every corner where a flap or a pleat would, and keeps the layers in order. It never tears the paper, or puts two squares in the same layer of one cell.
+- No beat takes the van to the other lane.
+- A plan never holds more moves than its limit, and takes any move that fits. No edit changes its limit or its length. Adding, removing or swapping moves leaves the other beats alone.
+
+The proofs stop at plain values, so none says what the page draws or what a handler passes to the rules. They take a town's tiles and customers as given. They're about calls that return: the count of layers would overflow at 40 folds, and no plan here holds more than 7 moves.
 
 These are only tested:
 
-- That a fold does what real paper would. The visible surface is compared with loose cards that are flipped by hand, on generated folds.
-- Which moves the paper allows, and how the maps are read.
-- That each town can be solved at par and not in fewer moves, by trying every plan.
-- All that the page shows and says, including the message that the van would be covered, the folded drawing and the flat copy.
-- Dragging, the keys, Undo, hints and saving. One test plays all twelve towns through the page.
+- That the drawn streets are the ones that the rules go by. Chromium measures them, and the van's wheels, at the start of each beat of every town's solution.
+- That the proofs' idea of a fold is real paper's. Loose cards are folded and unfolded by hand, and have to agree on each square's place, layer, side and orientation.
+- That the page shows the report and the mark, what the explanation under the headline says, and where the mark and the trail go. Each kind of ending is run through the page, except a street in the other lane, which is tested on a made-up town without the page. The trail and the mark are also checked on every run that's one move from a solution.
+- How the maps are read, and that each town can be solved at par and not in fewer moves, by trying every plan.
+- The animation, dragging, the keys, Undo, hints, stamps and saving. One test plays all twelve towns through the page.
+
+Indexes and arithmetic that the compiler couldn't prove safe are checked at run time. So are the drawing's assumptions that the van is on a street, and that only a move can jam the paper or cover the van.
 
 ## Where the brief was silent
 
