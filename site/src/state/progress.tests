@@ -82,6 +82,26 @@ test "if two tabs edit one town, the later edit is kept" {
   expect moves(second) == ["2: F → D"]
 }
 
+test "an edit in a tab that was left open keeps the plan that another tab has made" {
+  (first, second) = (open_game(), open_game())
+  for letters in ["FD", "TR"] { fold(second, letters) }
+  select_beat(first, 5)
+  fold(first, "AC")
+  second.reload()
+  expect moves(second) == ["1: F → D", "2: T → R", "5: A → C"]
+}
+
+test "Undo doesn't erase what another tab has planned since" {
+  (first, second) = (open_game(), open_game())
+  fold(first, "FD")
+  second.reload()
+  select_beat(second, 2)
+  fold(second, "TR")
+  first.press("ctrl+z")
+  second.reload()
+  expect moves(second) == ["1: F → D", "2: T → R"]
+}
+
 test "with saved progress that can't be read, the game starts afresh and saves again" {
   tab = open_game()
   tab.store(:local, "folding-town", each(`{"plans": {"Nobr`, `{"plans": 7}`))
