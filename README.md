@@ -53,7 +53,8 @@ Indexes and arithmetic that the compiler couldn't prove safe are checked at run 
 - A street runs through the upper or the lower half of its square, so mirroring can put it out of line.
 - A move that an earlier edit has made impossible jams the paper, and stops the run.
 - A plan may have two moves more than par. Every move in it counts, even one after the last delivery. The fuel lasts as long as the timeline.
-- Every town is open from the start, and hints cost nothing. If two tabs edit one town, the later edit is kept.
+- Every town is open from the start, and hints cost nothing.
+- Tabs share each town's plan. An edit in one shows in the others, where it stops a run of that town and empties Undo.
 
 ## The code
 

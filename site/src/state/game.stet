@@ -112,6 +112,19 @@ fn restore(draft: Draft) {
   jump_to(draft.selected)
 }
 
+live saved_plan = progress.plan_for(@level)
+
+// Another tab may edit this town's plan. A run of the old plan then means nothing, and Undo would
+// erase that tab's work.
+task follow_other_tabs {
+  restart on @saved_plan
+
+  if @saved_plan == @plan { return }
+  @history.clear()
+  @plan = @saved_plan
+  jump_to(@selected)
+}
+
 pub fn jump_to(beat: Int) {
   select(beat)
   @time = F64(@selected)

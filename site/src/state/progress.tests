@@ -73,15 +73,6 @@ test "a move after the last delivery still counts against par" {
   expect tab.is_visible("Town 1: Nobridge, solved") and tab.count(css(".postmark.gold")) == 0
 }
 
-test "if two tabs edit one town, the later edit is kept" {
-  (first, second) = (open_game(), open_game())
-  fold(second, "TR")
-  select_beat(first, 2)
-  fold(first, "FD")
-  second.reload()
-  expect moves(second) == ["2: F → D"]
-}
-
 test "an edit in a tab that was left open keeps the plan that another tab has made" {
   (first, second) = (open_game(), open_game())
   for letters in ["FD", "TR"] { fold(second, letters) }
@@ -100,6 +91,27 @@ test "Undo doesn't erase what another tab has planned since" {
   first.press("ctrl+z")
   second.reload()
   expect moves(second) == ["1: F → D", "2: T → R"]
+}
+
+test "another tab's edit stops a run only if it's in the same town" {
+  (town, verdict, stamps) = each((1, "Beat 1.", 0), (2, "All delivered!", 1))
+  (first, second) = (open_plan("Nobridge", ". . FD"), open_game())
+  open_town(second, town)
+  first.click("Start the engine")
+  fold(second, "TR")
+  wait(5s)
+  expect status(first).starts_with(verdict) and first.count(css(".solved, .perfect")) == stamps
+}
+
+test "with no room to save, plans and Undo last as long as the tab, and the page says so" {
+  tab = open_plan("Nobridge", ". . FD")
+  tab.set_storage_full(true)
+  fold(tab, "TR")
+  tab.hide()
+  tab.show()
+  expect tab.is_enabled("Undo") and tab.is_visible("Your changes couldn't be saved on this device.")
+  for town in [2, 1] { open_town(tab, town) }
+  expect moves(tab) == ["1: T → R", "3: F → D"]
 }
 
 test "with saved progress that can't be read, the game starts afresh and saves again" {
