@@ -61,3 +61,11 @@ test "making a move that's already there leaves nothing more to undo" {
   fold(tab, "FD")
   expect moves(tab) == ["1: F → D"] and tab.is_disabled("Undo")
 }
+
+test "a cleared plan can be brought back after pressing the open town's own stamp" {
+  tab = open_plan("Nobridge", "FD TR")
+  tab.click("Clear")
+  open_town(tab, 1)
+  tab.press("ctrl+z")
+  expect moves(tab) == ["1: F → D", "2: T → R"]
+}
