@@ -1,5 +1,5 @@
 import test_tabs { css, wait }
-import ../helpers { fold, moves, open_game, open_plan, open_town, status }
+import ../helpers { fold, moves, open_game, open_plan, open_town, run_to_end, slot, status }
 
 with test_tabs
 
@@ -68,4 +68,26 @@ test "a cleared plan can be brought back after pressing the open town's own stam
   open_town(tab, 1)
   tab.press("ctrl+z")
   expect moves(tab) == ["1: F → D", "2: T → R"]
+}
+
+test "a control that neither edits the plan nor leaves the town keeps Undo, Redo, hints and the mark" {
+  set_time_limit(120s)
+  tab = open_plan("Nobridge", "u u u")
+  for beat in [3, 2] { tab.click("Remove the move in beat {beat}") }
+  for label in ["Undo", "Hint"] { tab.click(label) }
+  run_to_end(tab)
+
+  controls = List.filled_by(6, i => slot(i + 1))
+    + "ABCDEFGHPQRST".bytes.map(letter => "Line {Char(letter)}")
+    + ["Town 1: Nobridge", "How to play"]
+  for control in controls {
+    tab.press_in(control, "enter")
+    tab.press("escape")
+    kept = [
+      tab.is_enabled("Undo"), tab.is_enabled("Redo"), tab.is_visible(css(".tip")),
+      tab.is_visible(css("#trouble")),
+    ]
+    expect (control, kept) == (control, [true; 4])
+    expect moves(tab) == ["1: Unfold", "2: Unfold"]
+  }
 }
