@@ -44,6 +44,7 @@ pub fn show_hint() {
 }
 
 pub fn open_level(index: Int) {
+  if index == @level_index { return }
   @hinted_beats = 0
   @history.clear()
   @level_index = index
