@@ -91,3 +91,10 @@ test "a control that neither edits the plan nor leaves the town keeps Undo, Redo
     expect moves(tab) == ["1: Unfold", "2: Unfold"]
   }
 }
+
+test "holding H a little too long gives away only one move" {
+  tab = open_plan("Pocket Borough", ".")
+  tab.key_down("h")
+  for _ in 0..4 { tab.key_repeat("h") }
+  expect tab.texts(css(".tip")) == ["Hint: D → B"]
+}
