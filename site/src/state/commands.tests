@@ -98,3 +98,28 @@ test "holding H a little too long gives away only one move" {
   for _ in 0..4 { tab.key_repeat("h") }
   expect tab.texts(css(".tip")) == ["Hint: D → B"]
 }
+
+test "a held key acts once, unless it steps along the timeline or through Undo" {
+  set_time_limit(120s)
+  command = Command.all[each(0..Command.all.size)]
+  keys = command.keys.replace("mod", "ctrl").split('+').list().map(key => "{key}")
+  last_key = keys[keys.size - 1]
+
+  // From here, a second press of almost any key would change something more.
+  tab = open_plan("Land's End", "IG TR GE . . AC u")
+  tab.press_in(slot(7), "enter")
+  for _ in 0..2 {
+    for key in ["shift+right", "shift+left"] { tab.press(key) }
+  }
+
+  for _ in 0..2 { tab.press("ctrl+z") }
+  tab.press_in(slot(6), "enter")
+  tab.press_in("Line A", "enter")
+
+  at_first = tab.screen()
+  for key in keys { tab.key_down(key) }
+  after_press = tab.screen()
+  tab.key_repeat(last_key)
+  expect after_press != at_first
+  expect (tab.screen() != after_press) == (last_key is "left" | "right" | "z")
+}
