@@ -17,7 +17,10 @@ view Page() {
 
   <div
     class="desk light"
-    on.keydown={if @listener.press(event, @keys) is some(command) { perform(command) }}
+    on.keydown={
+      command = @listener.press(event, @keys) else return
+      if command.repeats_when_held or not event.repeat { perform(command) }
+    }
   >
     <header>
       <h1><svg viewBox="14 38 74 52" aria-hidden="true"><Van/></svg>"The Folding Town Delivery"</h1>

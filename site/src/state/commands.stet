@@ -3,19 +3,19 @@ import widgets/shortcuts
 import ./game
 import ./hand
 
-pub table Command | label: Str                 | keys: Str {
-  engine          | "Start or stop the engine" | "s"
-  previous_beat   | "Go to the beat before"    | "left"
-  next_beat       | "Go to the beat after"     | "right"
-  unfold          | "Unfold here"              | "u"
-  remove          | "Remove this beat's move"  | "backspace"
-  earlier         | "Make this move earlier"   | "shift+left"
-  later           | "Make this move later"     | "shift+right"
-  let_go          | "Let go of the paper"      | "escape"
-  undo            | "Undo"                     | "mod+z"
-  redo            | "Redo"                     | "mod+shift+z"
-  clear           | "Clear"                    | "c"
-  hint            | "Hint"                     | "h"
+pub table Command | label: Str                 | keys: Str     | repeats_when_held: Bool {
+  engine          | "Start or stop the engine" | "s"           | false
+  previous_beat   | "Go to the beat before"    | "left"        | true
+  next_beat       | "Go to the beat after"     | "right"       | true
+  unfold          | "Unfold here"              | "u"           | false
+  remove          | "Remove this beat's move"  | "backspace"   | false
+  earlier         | "Make this move earlier"   | "shift+left"  | true
+  later           | "Make this move later"     | "shift+right" | true
+  let_go          | "Let go of the paper"      | "escape"      | false
+  undo            | "Undo"                     | "mod+z"       | true
+  redo            | "Redo"                     | "mod+shift+z" | true
+  clear           | "Clear"                    | "c"           | false
+  hint            | "Hint"                     | "h"           | false
 }
 
 pub fn Command.shortcut(self) -> shortcuts.Command<Command> {
