@@ -123,3 +123,11 @@ test "a held key acts once, unless it steps along the timeline or through Undo" 
   expect after_press != at_first
   expect (tab.screen() != after_press) == (last_key is "left" | "right" | "z")
 }
+
+test "Backspace during a run doesn't remove a move from a beat that the van has left" {
+  tab = open_plan("Nobridge", "FD")
+  tab.press("s")
+  wait(2s)
+  tab.press("backspace")
+  expect moves(tab) == ["1: F → D"]
+}
