@@ -131,3 +131,13 @@ test "Backspace during a run doesn't remove a move from a beat that the van has 
   tab.press("backspace")
   expect moves(tab) == ["1: F → D"]
 }
+
+test "during a run no beat is chosen, so only a command about the whole plan can change it" {
+  set_time_limit(120s)
+  command = Command.all[each(0..Command.all.size)]
+  tab = open_plan("Nobridge", "FD TR")
+  for key in ["right", "s"] { tab.press(key) }
+  expect tab.count(css(".slot[aria-pressed=true]")) == 0
+  tab.press(command.keys.replace("mod", "ctrl"))
+  expect moves(tab).join(", ") == if command == :clear { "" } else { "1: F → D, 2: T → R" }
+}
