@@ -46,6 +46,18 @@ test "a second finger doesn't take over, and a touch that's interrupted folds no
   expect moves(tab) == [] and tab.count(css("#mat .back")) == 0
 }
 
+test "a drag keeps hold of its line when the page is scrolled" {
+  tab = open_game()
+  tab.resize(800, 600)
+  tab.point_at(css("#mat"), 350.0, 100.0)
+  tab.pointer_down()
+  tab.point_at(css("#mat"), 350.0, 200.0)
+  tab.scroll_by(css("#mat"), 0.0, 100.0)
+  tab.point_at(css("#mat"), 350.0, 300.0)
+  tab.pointer_up()
+  expect moves(tab) == ["1: Q → S"]
+}
+
 test "paper that's pulled over the van is painted after it" {
   tab = open_game()
   pull_across(tab, 400.0, 0.0)
