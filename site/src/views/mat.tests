@@ -58,6 +58,28 @@ test "a drag keeps hold of its line when the page is scrolled" {
   expect moves(tab) == ["1: Q → S"]
 }
 
+test "a drag lays the line that it took on the line where it's let go, wherever the mat has gone" {
+  set_time_limit(120s)
+  window = each((1280, 800), (1000, 700), (600, 900))
+  tab = open_game()
+  for (start, end, made) in [
+    ((500.0, 150.0), (300.0, 150.0), "F → D"),
+    ((100.0, -36.0), (700.0, -36.0), "B → H"),
+    ((350.0, 400.0), (350.0, 0.0), "T → P"),
+    ((-36.0, 100.0), (-36.0, 300.0), "Q → S"),
+  ] {
+    tab.resize(1280, 800)
+    tab.point_at(css("#mat"), start.0, start.1)
+    tab.pointer_down()
+    tab.point_at(css("#mat"), (start.0 + end.0) / 2.0, (start.1 + end.1) / 2.0)
+    tab.resize(window.0, window.1)
+    tab.point_at(css("#mat"), end.0, end.1)
+    tab.pointer_up()
+    expect moves(tab) == ["1: {made}"]
+    tab.press("c")
+  }
+}
+
 test "paper that's pulled over the van is painted after it" {
   tab = open_game()
   pull_across(tab, 400.0, 0.0)
