@@ -11,8 +11,11 @@ pub const grip_margin = 20.0
 // The line whose letter was pressed first.
 pub var lifted: (Axis, Line)? = none
 
-// The press that began a drag, and the fold that it's making.
-var grip: PointerEvent? = none
+// `start` is where a drag began on the sheet. It's measured just once, since the mat may then move.
+data Grip { press: PointerEvent, start: Point? = none }
+
+// The pointer that's down on the mat, and the fold that it's making.
+var grip: Grip? = none
 pub var pulled: Swing? = none
 
 pub fn let_go() {
@@ -68,12 +71,14 @@ pub fn locate(event: PointerEvent) -> Point {
 }
 
 pub fn take_hold(event: PointerEvent) {
-  if event.button == 0 and game.can_add_move and @pulled is none { @grip = event }
+  if event.button == 0 and game.can_add_move and @pulled is none { @grip = Grip { press: event } }
 }
 
 pub fn pull_to(event: PointerEvent) {
-  if @grip is some(grip) and grip.id == event.id {
-    @pulled = swing_for(game.paper_in_hand, locate(grip), locate(event))
+  if @grip is some(grip) and grip.press.id == event.id {
+    start = grip.start else locate(grip.press)
+    @grip = Grip { ..grip, start }
+    @pulled = swing_for(game.paper_in_hand, start, locate(event))
     if @pulled is none { return }
     @lifted = none
     game.jump_to(game.selected)
@@ -81,7 +86,7 @@ pub fn pull_to(event: PointerEvent) {
 }
 
 pub fn release(event: PointerEvent) {
-  if @grip?.id != event.id { return }
+  if @grip?.press.id != event.id { return }
   @grip = none
   if @pulled.take() is some(swing) and falls_shut(swing) {
     game.add_move(:fold(swing.fold), already_done: swing.closed)
