@@ -26,6 +26,24 @@ test "dragging a letter plans a fold, and doesn't press the letter too" {
   expect tab.texts(css(".landing")) == ["P", "R"]
 }
 
+test "dragging a letter that has nowhere to land doesn't fold another line onto it" {
+  tab = open_game()
+  tab.click("Line E")
+  pull_across(tab, 600.0, 720.0, y: -36.0)
+  tab.pointer_up()
+  expect moves(tab) == []
+}
+
+test "on a phone, a tap on a letter counts though the finger slips a little" {
+  tab = open_game()
+  tab.resize(360, 740)
+  tab.tap("Line F")
+  tab.finger_down(css("#mat"), 300.0, -36.0)
+  tab.finger_move(css("#mat"), 315.0, -36.0)
+  tab.finger_up()
+  expect moves(tab) == ["1: F → D"]
+}
+
 test "paper that's barely lifted springs back" {
   tab = open_game()
   pull_across(tab, 500.0, 460.0)
