@@ -44,6 +44,31 @@ test "on a phone, a tap on a letter counts though the finger slips a little" {
   expect moves(tab) == ["1: F → D"]
 }
 
+test "a letter is pressed just when the pointer stays on it, and Escape doesn't come first" {
+  set_time_limit(120s)
+  tab = open_game()
+  tab.resize(each(360, 1280), 800)
+
+  // F can be folded to the right, and G can't.
+  (letter, x) = each(("F", 500.0), ("G", 600.0))
+  for (farthest, last, is_escaped, is_press) in [
+    (0.0, 0.0, false, true),
+    (6.0, 6.0, false, true),
+    (30.0, 30.0, false, false),
+    (30.0, 0.0, false, false),
+    (30.0, 30.0, true, false),
+    (0.0, 0.0, true, false),
+  ] {
+    units_per_pixel = 740.0 / tab.bounding_box(css("#grip")).width
+    pull_across(tab, x, x + farthest * units_per_pixel, y: -36.0)
+    tab.point_at(css("#mat"), x + last * units_per_pixel, -36.0)
+    if is_escaped { tab.press("escape") }
+    tab.pointer_up()
+    expect tab.texts(css(".pin[aria-pressed=true]")).join("") == if is_press { letter } else { "" }
+    for key in ["escape", "c"] { tab.press(key) }
+  }
+}
+
 test "paper that's barely lifted springs back" {
   tab = open_game()
   pull_across(tab, 500.0, 460.0)
