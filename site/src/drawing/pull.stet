@@ -4,7 +4,7 @@ import ../rules/fold { Axis, Fold }
 import ../rules/paper { Paper }
 import ./pose { Point, Swing, square_size }
 
-// Anything shorter than this, in squares, is a click.
+// A drag that's shorter than this, in squares, lifts no paper.
 const least_drag = 0.12
 
 fn squares_along(point: Point, axis: Axis) -> F64 {

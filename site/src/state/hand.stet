@@ -8,6 +8,9 @@ import ./game
 // How far past the sheet's edges a drag can start, in the drawing's units.
 pub const grip_margin = 20.0
 
+// How far a press can slip, in the screen's pixels, before it becomes a drag.
+const most_slip = 10.0
+
 // The line whose letter was pressed first.
 pub var lifted: (Axis, Line)? = none
 
@@ -17,6 +20,9 @@ data Grip { press: PointerEvent, start: Point? = none }
 // The pointer that's down on the mat, and the fold that it's making.
 var grip: Grip? = none
 pub var pulled: Swing? = none
+
+// Whether a press is under way, which hasn't become a drag or been let go.
+pub live is_pressing = @grip is some(grip) and grip.start is none
 
 pub fn let_go() {
   @lifted = none
@@ -76,6 +82,9 @@ pub fn take_hold(event: PointerEvent) {
 
 pub fn pull_to(event: PointerEvent) {
   if @grip is some(grip) and grip.press.id == event.id {
+    (dx, dy) = (event.client_x - grip.press.client_x, event.client_y - grip.press.client_y)
+    if grip.start is none and (dx * dx + dy * dy).sqrt() <= most_slip { return }
+
     start = grip.start else locate(grip.press)
     @grip = Grip { ..grip, start }
     @pulled = swing_for(game.paper_in_hand, start, locate(event))

@@ -67,7 +67,7 @@ view Pin(axis: Axis, line: Line, on.grab: PointerEvent) {
     aria-disabled={not hand.can_lift(axis, line)}
     on.pointerdown={on.grab(event)}
     on.pointermove={}
-    on.pointerup={@was_dragged = hand.pulled is not none}
+    on.pointerup={@was_dragged = not hand.is_pressing}
     on.click={if not @was_dragged { hand.press_line(axis, line) }}
     on.keydown.enter={hand.press_line(axis, line)}
     on.keydown.space.prevent={hand.press_line(axis, line)}
