@@ -69,6 +69,14 @@ test "a letter is pressed just when the pointer stays on it, and Escape doesn't 
   }
 }
 
+test "on a phone, the part of a letter that's nearest the paper can be tapped" {
+  tab = open_game()
+  tab.resize(360, 740)
+  tab.finger_down(css("#mat"), 300.0, -16.0)
+  tab.finger_up()
+  expect status(tab) == "Beat 1. Now choose the line to lay D on."
+}
+
 test "paper that's barely lifted springs back" {
   tab = open_game()
   pull_across(tab, 500.0, 460.0)
