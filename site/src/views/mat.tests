@@ -77,6 +77,23 @@ test "on a phone, the part of a letter that's nearest the paper can be tapped" {
   expect status(tab) == "Beat 1. Now choose the line to lay D on."
 }
 
+test "a letter can be pressed on each side, as far out as it's drawn" {
+  set_time_limit(120s)
+  tab = open_game()
+  tab.resize(each(360, 1280), 800)
+  for (letter, x, y) in [("A", 0.0, -36.0), ("D", 300.0, -36.0), ("P", -36.0, 0.0)] {
+    head = tab.bounding_box(css("[aria-label='Line {letter}'] .head"))
+    reach = 0.42 * head.width * 740.0 / tab.bounding_box(css("#grip")).width
+    for (right, down) in [(reach, 0.0), (0.0, reach), (-reach, 0.0), (0.0, -reach)] {
+      tab.point_at(css("#mat"), x + right, y + down)
+      tab.pointer_down()
+      tab.pointer_up()
+      expect tab.texts(css(".pin[aria-pressed=true]")) == [letter]
+      tab.press("escape")
+    }
+  }
+}
+
 test "paper that's barely lifted springs back" {
   tab = open_game()
   pull_across(tab, 500.0, 460.0)
