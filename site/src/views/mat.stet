@@ -25,6 +25,8 @@ live mood: Mood = match game.phase {
 }
 
 pub view Mat() {
+  var hover: Point? = none
+
   <svg
     id="mat"
     viewBox="{-margin} {-margin} {@width + margin + narrow_margin} {@height + margin + narrow_margin}"
@@ -35,6 +37,7 @@ pub view Mat() {
     on.pointercancel={hand.let_go()}
   >
     <Grid/>
+    <Grip hover={edit @hover}/>
     <Pins on.grab={hand.take_hold(value)}/>
     <FoldedTown
       town={game.level.town}
@@ -44,17 +47,14 @@ pub view Mat() {
     />
     <Diagram/>
     <LiftedLine/>
-    <Grip/>
+    if @hover is some(at) and hand.pulled is none and game.phase == :planning {
+      <NearestLines at={at}/>
+    }
   </svg>
 }
 
-// A clear sheet over the town, which keeps the pointer while the squares move underneath it.
-view Grip() {
-  var hover: Point? = none
-
-  if @hover is some(at) and hand.pulled is none and game.phase == :planning {
-    <NearestLines at={at}/>
-  }
+// A clear sheet under the town and its letters, which keeps the pointer while the squares move.
+view Grip(edit hover: Point?) {
   <rect
     id="grip"
     class.ready={game.can_add_move}
