@@ -102,6 +102,13 @@ test "the widest town and the longest timeline fit a phone" {
   }
 }
 
+test "on a small phone, Hint is on the screen" {
+  tab = open_game()
+  tab.resize(320, 640)
+  hint = tab.bounding_box("Hint")
+  expect hint.x + hint.width <= 320.0
+}
+
 test "the page survives being used at random" {
   set_time_limit(120s)
   open_game().run_random_steps(80)
