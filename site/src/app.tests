@@ -1,5 +1,7 @@
 import test_tabs { css, wait }
-import ./helpers { fold, is_van_at, moves, open_game, open_town, run_to_end, select_beat, status }
+import ./helpers {
+  fold, is_van_at, moves, open_game, open_plan, open_town, run_to_end, select_beat, status,
+}
 
 with test_tabs
 
@@ -107,6 +109,16 @@ test "on a small phone, Hint is on the screen" {
   tab.resize(320, 640)
   hint = tab.bounding_box("Hint")
   expect hint.x + hint.width <= 320.0
+}
+
+test "each part of the page holds its contents, on both sides of each change of layout" {
+  set_time_limit(120s)
+  tab = open_plan("Land's End", ". RT . . . . u HB . u")
+  for width in [320, 360, 390, 575, 576, 703, 704, 959, 960, 1151, 1152, 1920] {
+    tab.resize(width, 740)
+    parts = ["html", "header", ".workbench", ".tools", ".timeline", "section.paper"]
+    expect parts.filter(part => tab.overflows_horizontally(css(part))) == []
+  }
 }
 
 test "the page survives being used at random" {
