@@ -25,6 +25,14 @@ test "a street in the other lane is marked at the van's end, and its square is n
   expect face_met(journey) == Face { home: Cell { x: 2, y: 0 } }
 }
 
+test "a leap that's made twice shows both of its beats" {
+  town = levels[8].town
+  journey = drive(town, read_plan(". CE u BH u CE"))
+  leaps = trail_up_to(town, journey, scene_at(journey, end_time(journey))).leaps
+  expect leaps.map(leap => leap.beat + 1) == [2, 4, 6]
+  expect leaps[0].to == leaps[2].to and leaps[0].bulge(1.0) != leaps[2].bulge(1.0)
+}
+
 // Where a point of the copy would be within the face's cell of the mat, if the copy were folded.
 fn once_folded(town: Town, paper: Paper, face: Face, point: Point) -> Point {
   (corner, place) = (corner_of(town, face), paper.place(face.home))
