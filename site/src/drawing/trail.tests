@@ -1,7 +1,7 @@
 import ../rules/journey { drive }
 import ../rules/levels { levels }
 import ../rules/notation { read_plan }
-import ./detours { detours }
+import ./detours { detours, every_drive }
 import ./scene { end_time, scene_at }
 
 test "on the back of a flap, the trail runs from right to left" {
@@ -31,6 +31,24 @@ test "a leap that's made twice shows both of its beats" {
   leaps = trail_up_to(town, journey, scene_at(journey, end_time(journey))).leaps
   expect leaps.map(leap => leap.beat + 1) == [2, 4, 6]
   expect leaps[0].to == leaps[2].to and leaps[0].bulge(1.0) != leaps[2].bulge(1.0)
+}
+
+test "whatever the plan, each leap's number is clear of the others" {
+  set_time_limit(120s)
+  level = levels[each(0..12)]
+  journeys = every_drive(level)
+  expect journeys.any(journey => journey.ending == :delivered)
+  for journey in journeys {
+    leaps = trail_up_to(level.town, journey, scene_at(journey, end_time(journey))).leaps
+    labels = leaps.map(leap => leap.bulge(1.0))
+    for i, label in labels {
+      for earlier in labels[..i] {
+        // A number's disc is 38 units across.
+        (dx, dy) = (label.x - earlier.x, label.y - earlier.y)
+        expect (dx * dx + dy * dy).sqrt() >= 38.0
+      }
+    }
+  }
 }
 
 // Where a point of the copy would be within the face's cell of the mat, if the copy were folded.
