@@ -38,8 +38,11 @@ fn van_point(town: Town, journey: Journey, beat: Int, advance: F64) -> Point {
   street_point(town, paper, journey.route[beat + 1], advance - 1.0)
 }
 
-// A crossing between street ends that touch only on the folded paper.
-pub data Leap { key beat: Int, from: Point, to: Point }
+// A crossing between street ends that touch only on the folded paper. Its arc rises by
+// `height` to the label that has its beat.
+pub data Leap { key beat: Int, from: Point, to: Point, height: F64 = 45.0 }
+
+pub const label_radius = 19.0
 
 // `track` is an SVG path of the streets that were driven.
 pub data Trail { track: Text, leaps: List<Leap>, van: Point }
@@ -52,7 +55,11 @@ pub fn trail_up_to(town: Town, journey: Journey, now: Scene) -> Trail {
     to = street_point(town, journey.papers[beat + 1], journey.route[beat + 1], -0.5)
     if from == to { continue }
     track += "L{from.text()}M{to.text()}"
-    leaps.push(Leap { beat, from, to })
+
+    // A van that goes round in a loop makes the same leap again.
+    var leap = Leap { beat, from, to }
+    while leaps.any(earlier => leap.hides_label_of(earlier)) { leap.height += label_radius + 3.0 }
+    leaps.push(leap)
   }
 
   van = van_point(town, journey, now.driven, now.advance)
@@ -63,8 +70,13 @@ pub fn trail_up_to(town: Town, journey: Journey, now: Scene) -> Trail {
 // point is `bulge(2.0)`.
 pub fn Leap.bulge(self, amount: F64) -> Point {
   (dx, dy) = (@to.x - @from.x, @to.y - @from.y)
-  lean = amount * 45.0 / (dx * dx + dy * dy).sqrt()
+  lean = amount * @height / (dx * dx + dy * dy).sqrt()
   Point { x: @from.x + dx / 2.0 - dy * lean, y: @from.y + dy / 2.0 + dx * lean }
+}
+
+fn Leap.hides_label_of(self, other: Leap) -> Bool {
+  (own, theirs) = (@bulge(1.0), other.bulge(1.0))
+  (own.x - theirs.x).hypot(own.y - theirs.y) < 2.0 * label_radius
 }
 
 // Where the run went wrong: at the street end that met nothing, or else at the van itself.

@@ -1,7 +1,9 @@
 // Both sides of the sheet, never folded, with the van's journey traced on them.
 import ../drawing/pose { square_size }
 import ../drawing/scene { end_time, scene_at }
-import ../drawing/trail { Trail, corner_of, creases, face_met, top_of, trail_up_to, trouble_spot }
+import ../drawing/trail {
+  Trail, corner_of, creases, face_met, label_radius, top_of, trail_up_to, trouble_spot,
+}
 import ../rules/paper { Face, Side }
 import ../state/game
 import ./scenery { Square }
@@ -76,7 +78,7 @@ view Tracing(traced: Trail) {
   for leap in traced.leaps {
     <path class="leap" d="M{leap.from.text()}Q{leap.bulge(2.0).text()} {leap.to.text()}"/>
     <g class="leap-beat" transform="translate({leap.bulge(1.0).text()})">
-      <circle r="19"/>
+      <circle r={label_radius}/>
       <text>"{leap.beat + 1}"</text>
     </g>
   }
