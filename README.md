@@ -32,7 +32,7 @@ These are proved, for any town and any plan:
 - A fold can be made exactly when the paper touches both of its lines, and an unfold when there's a fold to open. Nothing else changes the paper.
 - A fold takes every corner where a flap or a pleat would, and keeps the layers in order. It never tears the paper, or puts two squares in the same layer of one cell.
 - No beat takes the van to the other lane.
-- A plan never holds more moves than its limit, and takes any move that fits. No edit changes its limit or its length. Adding, removing or swapping moves leaves the other beats alone.
+- A plan never holds more moves than its limit, and takes any move that fits. No edit changes its limit or its length. Adding, removing or swapping moves leaves the other beats alone. Loading a plan that fits gives every move back, and clearing one leaves none.
 
 The proofs stop at plain values, so none says what the page draws or what a handler passes to the rules. They take a town's tiles and customers as given. They're about calls that return: the count of layers would overflow at 40 folds, and no plan here holds more than 7 moves.
 

@@ -84,7 +84,19 @@ pub fn Paper.allows(self, move: Move) -> Bool {
 
 // Every fold that could be made by lifting this line.
 pub fn Paper.folds_from(self, axis: Axis, from: Int) -> List<Fold> {
-  folds = List.filled_by(max_line + 1, to => to).filter_map(to => Fold.between(axis, from, to))
+  // A drag chooses among all the folds that the rules allow, and no others.
+  claim every made: Fold {
+    result.has(made) == (made.axis == axis and made.from == from and @allows(:fold(made)))
+  }
+
+  lines = List.filled_by(max_line + 1, to => to)
+  folds = lines.filter_map(to => Fold.between(axis, from, to))
+  prove every made: Fold {
+    if made.axis == axis and made.from == from { folds.has(made) }
+  } by {
+    prove Fold.between(axis, from, lines[made.to]) == made
+  }
+
   folds.filter(next => @allows(:fold(next)))
 }
 

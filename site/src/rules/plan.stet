@@ -55,6 +55,15 @@ pub fn Plan.swap(edit self, beat: Int, other: Int) {
 pub fn Plan.replace_with(edit self, slots: [Move?]) {
   claim @limit == old @limit and @slots.size == old @slots.size
 
+  // No move is left over or made up, and a plan that fits comes back whole.
+  claim every n in 0..@slots.size {
+    @slots[n] is none or (n < slots.size and @slots[n] == slots[n])
+  }
+
+  claim if slots.size == @slots.size and slots.count(slot => slot is not none) <= @limit {
+    @slots == slots
+  }
+
   self = Plan(@slots.size, @limit)
   for beat, slot in slots {
     if slot is some(move) { @put(beat, move) }
