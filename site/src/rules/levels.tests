@@ -10,6 +10,9 @@ test "every town is solved by its solution, and has its own name" {
   expect levels.count(other => other.name == level.name) == 1 and levels.size == 12
 }
 
+// The proofs say nothing once the count of layers overflows, which takes 40 folds.
+expect levels.all(level => level.empty_plan().limit < 40)
+
 // All that matters about a run that's under way.
 data Position { folds: List<Fold>, van: Face, waiting: List<Face>, moves_left: Int }
 

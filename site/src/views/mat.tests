@@ -114,6 +114,24 @@ test "a second finger doesn't take over, and a touch that's interrupted folds no
   expect moves(tab) == [] and tab.count(css("#mat .back")) == 0
 }
 
+// A test can't drag with the right button, but a press that took hold would take it from the
+// finger.
+test "the right button doesn't take hold of the paper" {
+  tab = open_game()
+  tab.finger_down(css("#mat"), 500.0, 150.0)
+  tab.right_click(css("#grip"))
+  tab.finger_move(css("#mat"), 300.0, 150.0)
+  expect status(tab) == "Beat 1. Let go to fold F onto D."
+}
+
+test "pointing at the paper shows the two lines that a drag could lift, on top of it" {
+  tab = open_game()
+  tab.point_at(css("#mat"), 310.0, 190.0)
+  for line in ["M300.0 -18.0L300.0 412.0", "M-18.0 200.0L712.0 200.0"] {
+    expect tab.count(css(".piece ~ .guide[d='{line}']")) == 1
+  }
+}
+
 test "a drag keeps hold of its line when the page is scrolled" {
   tab = open_game()
   tab.resize(800, 600)
