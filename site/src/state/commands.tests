@@ -124,6 +124,19 @@ test "a held key acts once, unless it steps along the timeline or through Undo" 
   expect (tab.screen() != after_press) == (last_key is "left" | "right" | "z")
 }
 
+test "holding Enter or Space presses a control once" {
+  set_time_limit(120s)
+  (control, key) =
+    each(("Hint", "enter"), ("Start the engine", "enter"), ("Line D", "enter"), ("Line D", "space"))
+  tab = open_plan("Pocket Borough", ".")
+  tab.focus(control)
+  at_first = tab.screen()
+  tab.key_down(key)
+  after_press = tab.screen()
+  tab.key_repeat(key)
+  expect after_press != at_first and tab.screen() == after_press
+}
+
 test "Backspace during a run doesn't remove a move from a beat that the van has left" {
   tab = open_plan("Nobridge", "FD")
   tab.press("s")
