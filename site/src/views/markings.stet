@@ -69,8 +69,8 @@ view Pin(axis: Axis, line: Line, on.grab: PointerEvent) {
     on.pointermove={}
     on.pointerup={@was_dragged = not hand.is_pressing}
     on.click={if not @was_dragged { hand.press_line(axis, line) }}
-    on.keydown.enter={hand.press_line(axis, line)}
-    on.keydown.space.prevent={hand.press_line(axis, line)}
+    on.keydown.enter={if not event.repeat { hand.press_line(axis, line) }}
+    on.keydown.space.prevent={if not event.repeat { hand.press_line(axis, line) }}
   >
     <circle class="target" r="32"/>
     <circle class="head" r="17"/>
