@@ -40,9 +40,10 @@ These are only tested:
 
 - That the drawn streets are the ones that the rules go by. Chromium measures them, and the van's wheels, at the start of each beat of every town's solution.
 - That the proofs' idea of a fold is real paper's. Loose cards are folded and unfolded by hand, and have to agree on each square's place, layer, side and orientation.
-- That the page shows the report and the mark, what the explanation under the headline says, and where the mark and the trail go. Each kind of ending is run through the page, except a street in the other lane, which is tested on a made-up town without the page. The trail and the mark are also checked on every run that's one move from a solution.
+- That the page shows the report and the mark, what the explanation under the headline says, and where the mark and the trail go. Each kind of ending is run through the page, except a street in the other lane, which is tested on a made-up town without the page. The trail and the mark are also checked on every run that's one move from a solution, and the leaps' numbers on every drive that a plan can make.
 - How the maps are read, and that each town can be solved at par and not in fewer moves, by trying every plan.
-- The animation, dragging, the keys, Undo, hints, stamps and saving. One test plays all twelve towns through the page.
+- The animation, dragging, the keys, Undo, hints, stamps and saving. One test plays all twelve towns through the page, and another makes generated edits in two tabs.
+- That the page fits windows from 320 to 1920 pixels wide.
 
 Indexes and arithmetic that the compiler couldn't prove safe are checked at run time. So are the drawing's assumptions that the van is on a street, and that only a move can jam the paper or cover the van.
 
@@ -50,11 +51,12 @@ Indexes and arithmetic that the compiler couldn't prove safe are checked at run 
 
 - A fold takes every layer, right across the sheet, and has to land within the paper's present width and height. Its two lines are an even distance apart, so that the crease is a grid line.
 - Turning the van's own square over, by a fold or an unfold, counts as covering it. A hole that comes down around the van doesn't.
-- A street runs through the upper or the lower half of its square, so mirroring can put it out of line.
+- A street runs through the upper or the lower half of its square, so mirroring can put it out of line. No plan in these twelve towns ends that way.
 - A move that an earlier edit has made impossible jams the paper, and stops the run.
 - A plan may have two moves more than par. Every move in it counts, even one after the last delivery. The fuel lasts as long as the timeline.
-- Every town is open from the start, and hints cost nothing.
-- Tabs share each town's plan. An edit in one shows in the others, where it stops a run of that town and empties Undo.
+- Every town is open from the start, and hints cost nothing. Undo and hints last until the player leaves the town or reloads.
+- Tabs share each town's plan. An edit in one shows in the others, where it stops a run of that town and empties Undo. If two tabs save within a few milliseconds of each other, one change may be lost.
+- A held key acts once, apart from the arrows, Undo and Redo. The keys that edit the chosen beat do nothing during a run.
 
 ## The code
 
