@@ -13,11 +13,11 @@ It's a page of HTML and SVG, written in Stet. Stet's pages are experimental, and
 
 In each beat of the timeline, the paper can make one move, and then the van drives one square to the right. It has to pass every blue house.
 
-1. Choose a beat. The mat shows the town as that beat begins.
+1. Choose a beat. The mat shows the town as that beat begins, and **End** shows it as the plan leaves it. End takes no move, and adds no fuel.
 2. Drag a grid line onto another, or press their two letters. An edge makes a flap, which shows its back. Any other line makes a pleat, which carries the paper beyond it, van and all. **Unfold here** opens the latest fold.
-3. Start the engine. The flat copy traces the journey over both sides of the sheet, and marks the first missed connection.
+3. Start the engine. The flat copy traces the journey over both sides of the sheet, which are lettered as the mat is. A cross marks the first missed connection, or where the van was covered, was stopped by a jam or ran out of fuel, and the legend says which.
 
-Drag a move to another beat to reschedule it. Finishing at par earns a gold stamp, and **Hint** gives away one move at a time. **How to play** lists the keys. Plans and stamps are kept in the browser.
+Drag a move to another beat to reschedule it. Winning with no more than par moves played earns a gold stamp, and **Hint** gives away one move at a time. **How to play** lists the keys. Plans and stamps are kept in the browser.
 
 ## The rules that it keeps
 
@@ -51,9 +51,12 @@ Indexes and arithmetic that the compiler couldn't prove safe are checked at run 
 
 - A fold takes every layer, right across the sheet, and has to land within the paper's present width and height. Its two lines are an even distance apart, so that the crease is a grid line.
 - Turning the van's own square over, by a fold or an unfold, counts as covering it. A hole that comes down around the van doesn't.
-- A street runs through the upper or the lower half of its square, so mirroring can put it out of line. No plan in these twelve towns ends that way.
+- A street runs through the upper or the lower half of its square, so mirroring can put it out of line. Overleaf, with no moves, ends at a street in the other lane.
 - A move that an earlier edit has made impossible jams the paper, and stops the run.
-- A plan may have two moves more than par. Every move in it counts, even one after the last delivery. The fuel lasts as long as the timeline.
+- A plan may have two moves more than par. Every move in it counts toward that limit. Against par, a move in the beat of the last delivery counts, and a later one doesn't, since it isn't played. The fuel lasts as long as the timeline.
+- While planning, a van that's under paper or face down is drawn as an outline, upright on the cell where its square lies. If the run would end by covering it, the line under the mat says so in every later beat and at End, even while a fold is being made. Misses and jams wait for the engine.
+- Pressing a letter that the lifted line can't land on lifts that one instead, and the line under the mat says why.
+- At 390 by 844, a run shows the town, the verdict, the engine's button and both sides of the flat copy together. At 844 by 390, the town, the line under it, the beats and that button share one screen.
 - Every town is open from the start, and hints cost nothing. Undo and hints last until the player leaves the town or reloads.
 - Tabs share each town's plan. An edit in one shows in the others, where it stops a run of that town and empties Undo. If two tabs save within a few milliseconds of each other, one change may be lost.
 - A held key acts once, apart from the arrows, Undo and Redo. The keys that edit the chosen beat do nothing during a run.
