@@ -1,5 +1,5 @@
 import test_tabs { css }
-import ../helpers { fold, moves, open_game, slot }
+import ../helpers { fold, moves, open_game, open_plan, select_beat, slot }
 
 with test_tabs
 
@@ -39,4 +39,12 @@ test "a drag is canceled if a key changes the plan under it" {
   tab.press("ctrl+z")
   tab.pointer_up()
   expect moves(tab) == ["1: F → D"]
+}
+
+test "a fold in the last beat stays folded" {
+  tab = open_plan("Nobridge", ".")
+  select_beat(tab, 6)
+  fold(tab, "TR")
+  expect moves(tab) == ["6: T → R"]
+  expect tab.count(css("#mat .back")) == 7
 }
