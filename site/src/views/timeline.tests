@@ -1,4 +1,4 @@
-import test_tabs { css }
+import test_tabs { css, wait }
 import ../helpers { fold, moves, open_game, open_plan, select_beat, slot }
 
 with test_tabs
@@ -47,4 +47,27 @@ test "a fold in the last beat stays folded" {
   fold(tab, "TR")
   expect moves(tab) == ["6: T → R"]
   expect tab.count(css("#mat .back")) == 7
+}
+
+test "once a move is planned, in any beat of any length of timeline, the mat shows it made" {
+  set_time_limit(120s)
+
+  // T onto R turns over the bottom row, which has this many squares.
+  (town, beats, bottom_row) =
+    each(("Nobridge", 6, 7), ("Scrapton", 7, 6), ("Drawbridge", 8, 6), ("Land's End", 10, 8))
+  tab = open_plan(town, ".")
+  for beat in reverse 1..=beats {
+    tab.press_in(slot(beat), "enter")
+    fold(tab, "TR")
+    expect (beat, tab.count(css("#mat .back"))) == (beat, bottom_row)
+    if beat > 1 { tab.click("Undo") }
+  }
+
+  for beat in 2..=beats {
+    tab.press_in(slot(beat), "enter")
+    tab.click("Unfold here")
+    wait(2s)
+    expect (beat, tab.count(css("#mat .back"))) == (beat, 0)
+    tab.click("Undo")
+  }
 }
