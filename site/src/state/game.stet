@@ -25,8 +25,11 @@ pub live has_lost = @phase == :ended and not @has_won
 var last_run: Journey? = none
 pub live has_run = @last_run == @outlook
 
-// The beat that a new move goes in. While planning, the mat shows the start of it.
+// The beat that a new move goes in. While planning, the mat shows the start of it. One past
+// the last beat is End, which has a paper to show but no slot in the plan.
 pub var selected = 0
+pub live is_at_end = @selected == @plan.slots.size
+pub live selected_move = if @is_at_end { none } else { @plan.slots[@selected] }
 pub live paper_in_hand = @outlook.papers[@selected]
 
 // The playhead, in beats.
@@ -56,7 +59,7 @@ pub fn open_level(index: Int) {
 
 pub fn select(beat: Int) {
   @phase = :planning
-  @selected = beat.clamp(0, @plan.slots.size - 1)
+  @selected = beat.clamp(0, @plan.slots.size)
 }
 
 pub live can_add_move = @phase != :driving and @plan.has_room_at(@selected)

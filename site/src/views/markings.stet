@@ -81,7 +81,7 @@ view Pin(axis: Axis, line: Line, on.grab: PointerEvent) {
 pub view Diagram() {
   is_at_rest = game.phase == :planning and game.time == F64(game.selected) and hand.pulled is none
 
-  if is_at_rest and game.plan.slots[game.selected] is some(:fold(made)) { <FoldMarks made={made}/> }
+  if is_at_rest and game.selected_move is some(:fold(made)) { <FoldMarks made={made}/> }
 }
 
 // As in an origami book, the crease is dashed, and an arrow arches over it.

@@ -42,7 +42,9 @@ view Verdict() {
 }
 
 view Advice() {
-  <strong>"Beat {game.selected + 1}."</strong>
+  <strong>
+    if game.is_at_end { "End." } else { "Beat {game.selected + 1}." }
+  </strong>
   " {advice()}"
 }
 
@@ -56,7 +58,9 @@ fn advice() -> Text {
     "That's everyone. Start the engine!"
   } else if game.selected > game.outlook.beats_driven() {
     "The van won't get past beat {game.outlook.beats_driven() + 1}. Start the engine to see why."
-  } else if game.plan.slots[game.selected] is some(move) {
+  } else if game.is_at_end {
+    "This is how the plan leaves the town. Choose a beat to change it, or start the engine."
+  } else if game.selected_move is some(move) {
     "The plan is to {describe(move)}. A new move here will replace that."
   } else if not game.can_add_move {
     "You have no moves left. Remove one, or start the engine."

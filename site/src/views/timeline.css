@@ -16,6 +16,7 @@
 
 ol { grid-area: slots; display: flex; margin: 0; padding: 0; list-style: none; }
 li { position: relative; flex: 1; min-width: 0; margin: 0; padding: 0 3px; }
+.last { flex: 0 0 3.5rem; align-self: end; }
 
 .progress { height: 5px; margin: 0 -3px 6px; background: #ddd2b4; }
 .progress div { height: 100%; background: var(--red); }
@@ -39,6 +40,7 @@ li { position: relative; flex: 1; min-width: 0; margin: 0; padding: 0 3px; }
 .slot small { position: absolute; top: 0.15rem; left: 0.4rem; color: var(--faded-ink); }
 .slot :global(svg) { width: 1.4rem; height: 1.4rem; margin-top: 0.4rem; color: var(--red); }
 .slot.filled { border-style: solid; background: white; box-shadow: 0 2px 3px rgb(0 0 0 / 0.2); }
+.slot:where(.last *) { border-style: solid; background: #eee5cb; }
 .slot:hover { background: #fffaeb; }
 .slot[aria-pressed="true"] { border: 2px solid var(--ink); background: #ffe9a8; }
 .slot.carried { transform: translateY(-4px) rotate(-3deg); box-shadow: 0 6px 10px rgb(0 0 0 / 0.3); cursor: grabbing; }

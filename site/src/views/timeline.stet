@@ -68,7 +68,20 @@ view Slots() {
         on.grab={if move is not none { @drag.begin(beat, value.handle) }}
       />
     }
+    <End/>
   </ol>
+}
+
+view End() {
+  <li class="last">
+    <button
+      class="slot plain"
+      aria-pressed={game.is_at_end and game.phase != :driving}
+      on.click={game.select(game.plan.slots.size)}
+    >
+      "End"
+    </button>
+  </li>
 }
 
 view Ignition() {

@@ -1,5 +1,7 @@
 import test_tabs { css, wait }
-import ../helpers { fold, moves, open_game, open_plan, select_beat, slot }
+import ../helpers {
+  fold, is_van_at, moves, open_game, open_plan, run_to_end, select_beat, slot, status,
+}
 
 with test_tabs
 
@@ -70,4 +72,50 @@ test "once a move is planned, in any beat of any length of timeline, the mat sho
     expect (beat, tab.count(css("#mat .back"))) == (beat, 0)
     tab.click("Undo")
   }
+}
+
+test "End shows what the plan leaves, and takes no move" {
+  set_time_limit(120s)
+  planned: List<Text> = ["3: F → D", "6: T → R"]
+  tab = open_plan("Nobridge", ". . FD")
+  select_beat(tab, 6)
+  fold(tab, "TR")
+  expect status(tab) == "End. That's everyone. Start the engine!" and is_van_at(tab, 4, 1)
+
+  tab.point_at(css("#mat"), 500.0, 150.0)
+  tab.pointer_down()
+  tab.point_at(css("#mat"), 300.0, 150.0)
+  tab.pointer_up()
+  for letter in ["A", "C"] { tab.press_in("Line {letter}", "enter") }
+  for key in ["u", "backspace", "shift+left", "shift+right", "right"] { tab.press(key) }
+  expect moves(tab) == planned and tab.texts(css(".slot[aria-pressed=true]")) == ["End"]
+
+  // The paper is five squares by three.
+  squares = tab.bounding_boxes(css("#mat .ground"))
+  first = squares[0]
+  expect squares.map(box => ((box.x - first.x) / first.width).round()).max() == 4.0
+  expect squares.map(box => ((box.y - first.y) / first.width).round()).max() == 2.0
+
+  for key in ["left", "shift+right"] { tab.press(key) }
+  expect status(tab).starts_with("Beat 6.") and moves(tab) == planned
+  tab.drag(slot(6), "End")
+  expect moves(tab) == planned
+}
+
+test "End is chosen by a press or by the arrow, and keeps quiet about the fuel" {
+  tab = open_plan("Land's End", ". CE u BH u RT")
+  tab.click("End")
+  expect status(tab).starts_with("End. This is how the plan leaves the town.")
+  tab.press("left")
+  expect status(tab).starts_with("Beat 10.")
+  tab.press("right")
+  expect status(tab).starts_with("End.")
+}
+
+test "End adds no fuel, and is where a run that uses it all stops" {
+  set_time_limit(120s)
+  tab = open_plan("Land's End", ". CE u BH u RT")
+  run_to_end(tab)
+  expect status(tab).starts_with("Out of fuel.") and is_van_at(tab, 6, 3)
+  expect tab.texts(css(".slot[aria-pressed=true]")) == ["End"] and tab.count(css(".failed")) == 0
 }
