@@ -36,3 +36,10 @@ test "solving the one town that's left ends the game" {
   run_to_end(tab)
   expect tab.is_visible("Every town has had its parcels. Thank you, driver!")
 }
+
+test "at 340 pixels, the last two stamps are side by side" {
+  tab = open_game()
+  tab.resize(340, 740)
+  stamps = tab.bounding_boxes(css(".stamp"))
+  expect stamps[11].x - stamps[10].x < 2.0 * stamps[10].width
+}
