@@ -43,3 +43,22 @@ test "at 340 pixels, the last two stamps are side by side" {
   stamps = tab.bounding_boxes(css(".stamp"))
   expect stamps[11].x - stamps[10].x < 2.0 * stamps[10].width
 }
+
+test "at any width, the stamps are in order and evenly spaced, and each row starts under the first" {
+  set_time_limit(120s)
+  tab = open_game()
+  for width in List.filled_by(15, step => 320 + 5 * step) + [575, 844, 959, 960, 1920] {
+    tab.resize(width, 740)
+
+    // The open town's stamp is drawn larger, so this goes by their middles.
+    middles = tab.bounding_boxes(css(".stamp"))
+      .map(box => (box.x + box.width / 2.0, box.y + box.height / 2.0))
+    (left, spacing) = (middles[0].0, middles[1].0 - middles[0].0)
+    expect spacing >= 28.0
+    for i in 1..middles.size {
+      ((x, y), (last_x, last_y)) = (middles[i], middles[i - 1])
+      expect y > last_y - 1.0
+      expect (x - (if y > last_y + 1.0 { left } else { last_x + spacing })).abs() < 1.0
+    }
+  }
+}
