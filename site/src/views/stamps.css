@@ -36,7 +36,15 @@ span::after { font-size: 0.65rem; }
 .unsolved[aria-current="true"] span { background: var(--red); color: white; }
 
 @media (width < 60rem) {
-  nav { order: 1; justify-content: space-between; gap: 2px; width: 100%; }
+  nav {
+    order: 1;
+    display: grid;
+    grid-template-columns: repeat(auto-fit, 28px);
+    justify-content: space-between;
+    gap: 2px;
+    width: 100%;
+  }
+
   .stamp { width: 28px; }
   span { border-width: 1px; font-size: 0.9rem; }
 }
