@@ -29,6 +29,7 @@ These are proved, for any town and any plan:
 - A miss is what lies ahead of the van: no paper, a square with no street, or a street that doesn't meet the van's. Any square that it names is the one on top there.
 - A run ends at its first jam, cover or miss, and gives that reason. It runs out of fuel only at the end of the timeline.
 - A run is won exactly when the van has passed every customer, and the van then drives no farther. Only such a run has the headline "All delivered!", and every other has a spot to mark on the flat copy.
+- **A run earns gold exactly when it's won with no more than par moves played.** Those are the moves up to and including the beat of the last delivery. A run that leaves someone waiting earns no stamp. That the verdict, the postmark and the saved stamp show this is only tested.
 - A fold can be made exactly when the paper touches both of its lines, and an unfold when there's a fold to open. Nothing else changes the paper.
 - A fold takes every corner where a flap or a pleat would, and keeps the layers in order. It never tears the paper, or puts two squares in the same layer of one cell.
 - No beat takes the van to the other lane.

@@ -33,10 +33,7 @@ view Page() {
         <Mat/>
         <Status/>
         if game.has_won {
-          <Celebration
-            town_name={game.level.name}
-            is_at_par={game.plan.move_count() <= game.level.par()}
-          />
+          <Celebration town_name={game.level.name} is_at_par={game.earns_gold}/>
         }
       </section>
       <FlatCopy/>

@@ -39,7 +39,7 @@ test "folding the river away delivers the parcel" {
   expect tab.texts(css("#budget")) == ["1 of 3 moves · par 1"]
   expect tab.count(css("#mat .served")) == 0
   run_to_end(tab)
-  expect status(tab) == "All delivered! Your plan has 1 move, and nobody could use fewer."
+  expect status(tab) == "All delivered! You played 1 move, and nobody could use fewer."
   expect is_van_at(tab, 4, 1) and tab.count(css("#mat .served")) == 1
 }
 

@@ -3,6 +3,7 @@ import ../rules/beat { Miss }
 import ../rules/journey { Journey }
 import ../rules/notation { describe }
 import ../rules/paper { Move }
+import ../rules/score { moves_played, stamp_for }
 import ./scene { is_tipped }
 
 pub data Report { headline: Text, detail: Text }
@@ -24,10 +25,7 @@ pub fn report_on(journey: Journey, slots: [Move?], par: Int) -> Report {
 
   beat = journey.beats_driven() + 1
   match journey.ending {
-    :delivered => Report {
-      headline: "All delivered!",
-      detail: praise(slots.count(slot => slot is not none), par),
-    }
+    :delivered => Report { headline: "All delivered!", detail: praise(journey, slots, par) }
     :out_of_fuel => Report {
       headline: "Out of fuel.",
       detail: "Someone is still waiting for a parcel.",
@@ -51,9 +49,18 @@ fn last_move(journey: Journey, slots: [Move?]) -> Move {
   slots[journey.beats_driven()] else panic("only a move can jam the paper or cover the van")
 }
 
-fn praise(moves: Int, par: Int) -> Text {
-  verdict = if moves <= par { "and nobody could use fewer" } else { "but it can be done in {par}" }
-  "Your plan has {moves.with_noun("move", "moves")}, {verdict}."
+fn praise(journey: Journey, slots: [Move?], par: Int) -> Text {
+  played = moves_played(journey, slots) else panic("only a win is praised")
+  unplayed = slots.count(slot => slot is not none) - played
+  is_gold = stamp_for(played, par) == :perfect
+  verdict = if is_gold { "and nobody could use fewer" } else { "but it can be done in {par}" }
+  rest = if unplayed > 0 {
+    " {unplayed.with_noun("move wasn't", "moves weren't")} played."
+  } else {
+    ""
+  }
+
+  "You played {played.with_noun("move", "moves")}, {verdict}.{rest}"
 }
 
 table explain_cover(move: Move, is_turned_over: Bool) -> Str {

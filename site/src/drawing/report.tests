@@ -7,8 +7,13 @@ fn told(street: Str, plan: Str) -> Text {
   "{report.headline} {report.detail}"
 }
 
-expect told("D..h", "DB") == "All delivered! Your plan has 1 move, and nobody could use fewer."
-expect told("D.._h", "DB u") == "All delivered! Your plan has 2 moves, but it can be done in 1."
+expect told("D..h", "DB") == "All delivered! You played 1 move, and nobody could use fewer."
+expect told("D.._h", "DB u") == "All delivered! You played 2 moves, but it can be done in 1."
+expect told("D..h", "DB u").ends_with("1 move, and nobody could use fewer. 1 move wasn't played.")
+
+expect told("D.._h", "DB u DB u")
+  .ends_with("2 moves, but it can be done in 1. 2 moves weren't played.")
+
 expect told("D_h", ".") == "Out of fuel. Someone is still waiting for a parcel."
 expect told("D_ h", ". .") == "Missed connection in beat 2. There's no paper ahead of the van."
 expect told("DH", ".").ends_with("in the other lane, so the ends don't meet.")

@@ -26,8 +26,7 @@ pub fn is_available(command: Command) -> Bool {
   match command {
     :engine | :previous_beat | :next_beat | :let_go => true
     :unfold => game.can_add_move and game.paper_in_hand.allows(:unfold)
-    :remove | :earlier | :later =>
-      game.phase != :driving and game.selected_move is not none
+    :remove | :earlier | :later => game.phase != :driving and game.selected_move is not none
     :undo => game.history.can_undo()
     :redo => game.history.can_redo()
     :clear => game.plan.move_count() > 0

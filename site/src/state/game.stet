@@ -6,6 +6,7 @@ import ../rules/journey { Journey, drive }
 import ../rules/levels { levels }
 import ../rules/paper { Move }
 import ../rules/plan { Plan }
+import ../rules/score { moves_played, stamp_for }
 import ./progress
 
 pub type Phase = planning | driving | ended
@@ -17,6 +18,8 @@ pub var level_index = progress.last_opened()
 pub live level = levels[@level_index]
 pub var plan = progress.plan_for(@level)
 pub live outlook = drive(@level.town, @plan.slots)
+live played = moves_played(@outlook, @plan.slots)
+pub live earns_gold = stamp_for(@played, @level.par()) == :perfect
 
 pub var phase = Phase.planning
 pub live has_won = @phase == :ended and @outlook.ending == :delivered
@@ -146,7 +149,7 @@ fn finish_run() {
   select(@outlook.beats_driven())
   @last_run = @outlook
   @phase = :ended
-  if @outlook.ending == :delivered { progress.record_win(@level, @plan.move_count()) }
+  if @played is some(moves) { progress.record_win(@level, moves) }
 }
 
 // Moves the playhead a frame at a time, at a multiple of its usual speed.

@@ -4,6 +4,7 @@ import storage
 import ../rules/levels { Level, levels }
 import ../rules/notation { read_plan, write_plan }
 import ../rules/plan { Plan }
+import ../rules/score { Stamp, stamp_for }
 
 data Progress {
   open_town: Text = "",
@@ -15,11 +16,8 @@ Progress is Json
 
 live saved = storage.slot("folding-town", Progress {})
 
-pub type Stamp = unsolved | solved | perfect
-
 pub fn stamp(level: Level) -> Stamp {
-  fewest = @saved.value.fewest_moves.get(level.name) else return :unsolved
-  if fewest <= level.par() { :perfect } else { :solved }
+  stamp_for(@saved.value.fewest_moves.get(level.name), level.par())
 }
 
 pub fn record_win(level: Level, moves: Int) {

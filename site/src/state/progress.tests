@@ -1,4 +1,4 @@
-import test_tabs { css, open_tab, wait }
+import test_tabs { css, open_blank_tab, open_tab, wait }
 import ../helpers {
   fold, is_van_at, moves, open_game, open_plan, open_town, run_to_end, select_beat, status,
 }
@@ -31,7 +31,7 @@ test "a stamp goes by the best run" {
   select_beat(tab, 2)
   fold(tab, "TR")
   run_to_end(tab)
-  expect status(tab) == "All delivered! Your plan has 2 moves, but it can be done in 1."
+  expect status(tab) == "All delivered! You played 2 moves, but it can be done in 1."
   expect tab.is_visible("Town 1: Nobridge, solved at par")
 }
 
@@ -66,11 +66,35 @@ test "a saved plan that's been tampered with still keeps to the limit" {
   expect status(tab).starts_with("The paper jammed in beat 1.")
 }
 
-test "a move after the last delivery still counts against par" {
-  tab = open_plan("Nobridge", "FD . . . . u")
+test "a move after the beat of the last delivery counts toward the limit, but not against par" {
+  set_time_limit(120s)
+  tab = open_plan("Nobridge", each(". . FD . . TR", ". . FD . TR", "FD . . . . u"))
   run_to_end(tab)
-  expect status(tab) == "All delivered! Your plan has 2 moves, but it can be done in 1."
+  expect status(tab)
+    == "All delivered! You played 1 move, and nobody could use fewer. 1 move wasn't played."
+  expect tab.is_visible("Town 1: Nobridge, solved at par") and tab.count(css(".postmark.gold")) == 1
+  expect tab.texts(css("#budget")) == ["2 of 3 moves · par 1"]
+}
+
+test "a move in the beat of the last delivery counts against par" {
+  tab = open_plan("Nobridge", ". . FD TR")
+  run_to_end(tab)
+  expect status(tab) == "All delivered! You played 2 moves, but it can be done in 1."
   expect tab.is_visible("Town 1: Nobridge, solved") and tab.count(css(".postmark.gold")) == 0
+}
+
+test "plans and stamps from when every move counted are kept, and a new run can better them" {
+  tab = open_blank_tab()
+  plans = `"plans":{"Nobridge":". . FD . . TR","Overleaf":". . HD . . ."}`
+  stamps = `"fewest_moves":{"Nobridge":2,"Overleaf":1}`
+  tab.store(:local, "folding-town", `{"open_town":"Overleaf",` + "{plans},{stamps}" + "}")
+  tab.visit("/")
+  tab.set_frame_rate(10)
+  expect moves(tab) == ["3: H → D"] and tab.is_visible("Town 3: Overleaf, solved at par")
+  tab.click("Town 1: Nobridge, solved")
+  expect moves(tab) == ["3: F → D", "6: T → R"]
+  run_to_end(tab)
+  expect tab.texts(css(".perfect")) == ["1", "3"]
 }
 
 test "an edit in a tab that was left open keeps the plan that another tab has made" {

@@ -53,10 +53,12 @@ view Rules() {
     <li>"Streets join only if their ends meet exactly, in the same lane, on top of the paper."</li>
     <li>"Unfold opens the latest fold, and counts as a move. The van stays on its square."</li>
     <li>
-      "Choose a beat to see the town as that beat begins. Drag a move to another beat to reschedule it."
+      "Choose a beat to see the town as that beat begins, or End to see how the plan leaves it. "
+      "Drag a move to another beat to reschedule it."
     </li>
     <li>
-      "The fuel lasts as long as the timeline. Finish at par, the fewest moves there can be, for a gold stamp."
+      "The fuel lasts as long as the timeline. Finish at par, the fewest moves there can be, for a gold stamp. "
+      "Moves after the beat of the last delivery aren't played, and don't count against par."
     </li>
   </ul>
   <details>

@@ -1,7 +1,8 @@
 // The towns, as a row of postage stamps that are colored in as they're solved.
 import ../rules/levels { levels }
+import ../rules/score { Stamp }
 import ../state/game
-import ../state/progress { Stamp }
+import ../state/progress
 
 table standing(stamp: Stamp) -> Str {
   :unsolved => ""
