@@ -42,7 +42,7 @@ pub const levels: List<Level> = [
     town: Town(
       [
         "tckc.tt",
-        "D_h..f.",
+        "D_h^.f.",
         "s.ffm.t",
         "~~~~~~~",
       ],

@@ -1,5 +1,6 @@
+import ../drawing/detours { every_drive }
 import ./beat { play }
-import ./fold { Axis, Fold }
+import ./fold { Axis, Cell, Fold }
 import ./journey { drive }
 import ./paper { Face, Paper }
 
@@ -65,4 +66,15 @@ test "par is the fewest moves that solve a town" {
   level = levels[each(0..12)]
   expect not can_be_solved(level, level.par() - 1)
   expect can_be_solved(level, level.par())
+}
+
+test "Overleaf's street in the upper lane neither makes a win nor spoils one" {
+  level = levels[2]
+  street = Face { home: Cell { x: 3, y: 1 } }
+  expect level.town.tile(street) == :high_street and level.par() == 1
+
+  var without = copy level
+  without.town.tiles[street] = :meadow
+  expect every_drive(level).filter(journey => journey.ending == :delivered)
+    == every_drive(without).filter(journey => journey.ending == :delivered)
 }

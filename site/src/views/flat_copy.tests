@@ -122,3 +122,12 @@ test "running a plan again wipes its trail and its mark" {
   expect tab.count(css("#trouble")) == 0
   expect tab.attribute(css("#track"), "d") == "M50.0 175.0L50.0 175.0"
 }
+
+test "with no moves, Overleaf's van meets a street in the other lane" {
+  tab = open_plan("Overleaf", ".")
+  run_to_end(tab)
+  expect status(tab)
+    == "Missed connection in beat 3. The street ahead is in the other lane, so the ends don't meet."
+  expect tab.attribute(css(".met"), "transform") == "translate(300.0 100.0)"
+  expect tab.is_visible("First miss")
+}

@@ -1,5 +1,5 @@
 import test_tabs { BrowserTab, css }
-import ../helpers { fold, open_game, open_town, run_to_end, slot, status }
+import ../helpers { fold, open_game, open_plan, open_town, run_to_end, slot, status }
 
 with test_tabs
 
@@ -61,4 +61,10 @@ test "at any width, the stamps are in order and evenly spaced, and each row star
       expect (x - (if y > last_y + 1.0 { left } else { last_x + spacing })).abs() < 1.0
     }
   }
+}
+
+test "H onto D wins gold in Overleaf in any of the first three beats" {
+  tab = open_plan("Overleaf", each("HD", ". HD", ". . HD"))
+  run_to_end(tab)
+  expect tab.texts(css(".perfect")) == ["3"]
 }
