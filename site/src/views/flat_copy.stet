@@ -4,6 +4,7 @@ import ../drawing/scene { end_time, scene_at }
 import ../drawing/trail {
   Trail, corner_of, creases, face_met, label_radius, top_of, trail_up_to, trouble_spot,
 }
+import ../rules/journey { Ending }
 import ../rules/paper { Face, Side }
 import ../state/game
 import ./scenery { Square }
@@ -102,12 +103,22 @@ view Cross() {
   <g class="cross"><circle r="23"/><path d="M-9-9l18 18m0-18l-18 18"/></g>
 }
 
+table cross_label(ending: Ending?) -> Str {
+  some(:stopped(:covered)) => "Van covered"
+  some(:stopped(:jammed))  => "Jam"
+  some(:out_of_fuel)       => "Out of fuel"
+  else                     => "First miss"
+}
+
 view Legend() {
+  // The legend mustn't give away how a plan ends before it has been run.
+  marked: Ending? = if game.has_run { game.outlook.ending } else { none }
+
   <ul>
     <Key label="Driven"><path class="road" d="M-25 0h50"/><path class="track" d="M-17 0h34"/></Key>
     <Key label="Leap"><path class="leap" d="M-22 8q22-28 44 0"/></Key>
     <Key label="Crease"><path class="creases" d="M0-22v44"/></Key>
-    <Key label="First miss"><Cross/></Key>
+    <Key label={cross_label(marked)}><Cross/></Key>
   </ul>
 }
 

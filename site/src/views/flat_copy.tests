@@ -131,3 +131,22 @@ test "with no moves, Overleaf's van meets a street in the other lane" {
   expect tab.attribute(css(".met"), "transform") == "translate(300.0 100.0)"
   expect tab.is_visible("First miss")
 }
+
+test "the legend names what the cross marks, for as long as the cross is there" {
+  set_time_limit(120s)
+  (name, plan, label) = each(
+    ("Drawbridge", ". TP", "Van covered"),
+    ("Nobridge", "u", "Jam"),
+    ("Land's End", ". CE u BH u RT", "Out of fuel"),
+  )
+
+  tab = open_plan(name, plan)
+  legend = css("[aria-label='Flat copy'] li:last-child")
+  expect tab.texts(legend) == ["First miss"]
+  run_to_end(tab)
+  expect tab.texts(legend) == [label]
+  select_beat(tab, 1)
+  expect tab.texts(legend) == [label] and tab.count(css("#trouble")) == 1
+  tab.click("Clear")
+  expect tab.texts(legend) == ["First miss"]
+}
