@@ -14,6 +14,9 @@ const most_slip = 10.0
 // The line whose letter was pressed first.
 pub var lifted: (Axis, Line)? = none
 
+// The line that was put down when that one was lifted, because it couldn't land there.
+pub var refused: (Axis, Line)? = none
+
 // `start` is where a drag began on the sheet. It's measured just once, since the mat may then move.
 data Grip { press: PointerEvent, start: Point? = none }
 
@@ -61,6 +64,7 @@ pub fn press_line(axis: Axis, line: Line) {
     let_go()
   } else {
     game.select(game.selected)
+    @refused = @lifted
     @lifted = (axis, line)
   }
 }

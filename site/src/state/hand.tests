@@ -42,3 +42,25 @@ test "a lifted line is dropped when the engine starts" {
   tab.click("Start the engine")
   expect tab.texts(css(".pin[aria-pressed=true]")) == []
 }
+
+test "a letter that the lifted line can't land on is lifted instead, and the line says why" {
+  tab = open_game()
+  fold(tab, "FE")
+  expect moves(tab) == [] and tab.texts(css(".pin[aria-pressed=true]")) == ["E"]
+  expect status(tab)
+    == "Beat 1. F and E are an odd distance apart, so F can't land there. Now choose the line to lay E on."
+  tab.click("Line Q")
+  expect moves(tab) == [] and tab.texts(css(".pin[aria-pressed=true]")) == ["Q"]
+  expect status(tab)
+    == "Beat 1. E and Q cross, so E can't land there. Now choose the line to lay Q on."
+  tab.click("Line S")
+  expect moves(tab) == ["1: Q → S"]
+}
+
+test "the reason isn't given again for the next line that's lifted" {
+  tab = open_game()
+  fold(tab, "FE")
+  tab.press(each("escape", "right"))
+  tab.click("Line A")
+  expect status(tab)[8..] == "Now choose the line to lay A on."
+}

@@ -2,6 +2,7 @@
 import icons { Icon }
 import ../drawing/pull { falls_shut }
 import ../drawing/report { report_on }
+import ../rules/fold { Axis, Line }
 import ../rules/levels { levels }
 import ../rules/notation { describe, line_name }
 import ../state/game
@@ -53,7 +54,7 @@ fn advice() -> Text {
     verb = if falls_shut(swing) { "Let go" } else { "Keep pulling" }
     "{verb} to {describe(:fold(swing.fold))}."
   } else if hand.lifted is some((axis, line)) {
-    "Now choose the line to lay {line_name(axis, line)} on."
+    "{refusal(axis, line)}Now choose the line to lay {line_name(axis, line)} on."
   } else if game.selected >= game.outlook.beats_driven() and game.outlook.ending == :delivered {
     "That's everyone. Start the engine!"
   } else if game.selected > game.outlook.beats_driven() {
@@ -67,4 +68,13 @@ fn advice() -> Text {
   } else {
     "Drag the paper to fold it, or press two letters. Then choose another beat, or start the engine."
   }
+}
+
+// Why the line that was lifted before couldn't land on this one. The paper reaches them both, which
+// leaves just two reasons.
+fn refusal(axis: Axis, line: Line) -> Text {
+  (first_axis, first_line) = hand.refused else return ""
+  (first, second) = (line_name(first_axis, first_line), line_name(axis, line))
+  reason = if first_axis == axis { "are an odd distance apart" } else { "cross" }
+  "{first} and {second} {reason}, so {first} can't land there. "
 }
