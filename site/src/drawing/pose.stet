@@ -59,11 +59,17 @@ pub fn Frame.matrix(self) -> Text {
   "matrix({steps.join(" ")} {@top_left.text()})"
 }
 
+// Where this point of the picture is drawn.
+pub fn Frame.point(self, x: F64, y: F64) -> Point {
+  (right, down) = (@step_to(@top_right), @step_to(@bottom_left))
+  Point { x: @top_left.x + x * right.x + y * down.x, y: @top_left.y + x * right.y + y * down.y }
+}
+
 fn cross(a: Point, b: Point) -> F64 { a.x * b.y - a.y * b.x }
 
 fn Frame.is_mirrored(self) -> Bool { cross(@step_to(@top_right), @step_to(@bottom_left)) < 0.0 }
 
-fn Frame.contains(self, point: Point) -> Bool {
+pub fn Frame.contains(self, point: Point) -> Bool {
   (right, down, offset) = (@step_to(@top_right), @step_to(@bottom_left), @step_to(point))
   area = cross(right, down)
   area != 0.0 and [cross(offset, down), cross(right, offset)].all(part => 0.0 <= part / area <= 1.0)

@@ -15,6 +15,16 @@ const van_corners = [(19.0, 44.0), (82.0, 44.0), (19.0, 84.0), (82.0, 84.0)]
 // The van has `driven` whole squares, and is `advance` of the way from its face to the next.
 pub data Scene { pose: Pose, van: Face, driven: Int, advance: F64 }
 
+// Whether a van that stands on its square is face down, or has paper painted over some of it. This
+// goes by the drawing, since the paper may be in midair.
+pub fn Scene.is_van_hidden(self) -> Bool {
+  pieces = @pose.panels().flat_map(panel => panel.pieces)
+  own = pieces.find_where(piece => piece.face == @van) else return true
+  frame = @pose.upright_frame(@van.home)
+  corners = van_corners.map(((x, y)) => frame.point(x, y))
+  pieces[own + 1..].any(piece => corners.any(corner => piece.frame.contains(corner)))
+}
+
 pub fn beat_at(journey: Journey, time: F64) -> Int {
   time.floor().to_int_clamped(0, journey.papers.size - 1)
 }

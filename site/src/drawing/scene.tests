@@ -1,7 +1,8 @@
+import ../rules/fold { Fold }
 import ../rules/journey { drive }
 import ../rules/levels { levels }
 import ../rules/notation { read_plan }
-import ../rules/paper { Move }
+import ../rules/paper { Move, Paper }
 import ../rules/town { Town }
 import ./detours { detours }
 
@@ -41,5 +42,27 @@ test "a run that would cover the van ends in midair, with the van still in sight
     corner = pose.upright_frame(van.home).top_left
     expect is_tipped(journey)
       or not pose.overhangs(Point { x: corner.x + 50.0, y: corner.y + 64.0 })
+  }
+}
+
+test "at the start of each beat, and at End, the van is hidden just when the rules say so" {
+  set_time_limit(120s)
+  for journey in detours(levels[each(0..12)]) {
+    for beat, paper in journey.papers {
+      scene = scene_at(journey, F64(beat))
+      expect scene.is_van_hidden() != paper.shows(scene.van)
+    }
+  }
+}
+
+test "after any three folds, a van on any face is hidden just when the rules say so" (
+  first: Fold,
+  second: Fold,
+  third: Fold,
+) {
+  paper = Paper { ..levels[3].town.sheet, folds: [first, second, third] }
+  for van, _ in levels[3].town.tiles {
+    scene = Scene { pose: Pose { paper }, van, driven: 0, advance: 0.0 }
+    expect scene.is_van_hidden() != paper.shows(van)
   }
 }

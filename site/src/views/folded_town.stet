@@ -3,7 +3,7 @@ import ../drawing/pose { Panel, square_size }
 import ../drawing/scene { Scene }
 import ../rules/paper { Face }
 import ../rules/town { Town }
-import ./scenery { Square, Van }
+import ./scenery { Square, Van, van_outline }
 
 // A van that's `left_behind` stopped in an earlier beat than the one that's being planned.
 pub type Mood = parked | running | alarmed | left_behind
@@ -45,5 +45,12 @@ view PlacedVan(shown: Scene, mood: Mood) {
         <g class="alarm"><circle r="17"/><path d="M0-8v9m0 7v.1"/></g>
       </g>
     }
+  </g>
+}
+
+pub view VanOutline(shown: Scene) {
+  <g class="van-outline" transform={shown.pose.upright_frame(shown.van.home).matrix()} role="img" aria-label="The van, hidden by the paper">
+    <path class="halo" d={van_outline}/>
+    <path d={van_outline}/>
   </g>
 }

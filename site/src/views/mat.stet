@@ -3,7 +3,7 @@ import ../drawing/pose { Point, Pose, square_size }
 import ../drawing/scene { Scene }
 import ../state/game
 import ../state/hand { grip_margin }
-import ./folded_town { FoldedTown, Mood }
+import ./folded_town { FoldedTown, Mood, VanOutline }
 import ./markings { Diagram, Grid, LiftedLine, NearestLines, Pins }
 
 // These are distances from the sheet's edges, in the drawing's units.
@@ -45,6 +45,7 @@ pub view Mat() {
       visited={game.outlook.route[..@shown.driven + 1]}
       mood={@mood}
     />
+    if game.phase == :planning and @shown.is_van_hidden() { <VanOutline shown={@shown}/> }
     <Diagram/>
     <LiftedLine/>
     if @hover is some(at) and hand.pulled is none and game.phase == :planning {

@@ -1,5 +1,5 @@
 import test_tabs { BrowserTab, css, wait }
-import ../helpers { is_van_at, moves, open_game, open_plan, select_beat, status }
+import ../helpers { is_van_at, moves, open_game, open_plan, run_to_end, select_beat, status }
 
 with test_tabs
 
@@ -197,4 +197,44 @@ test "the van fades only in beats that it never reaches" {
   expect tab.count(css("#mat .left_behind")) == 0
   select_beat(tab, 4)
   expect tab.count(css("#mat .left_behind")) == 1 and is_van_at(tab, 2, 1)
+}
+
+test "a van that's under paper or face down is outlined on top, where its square now lies" {
+  set_time_limit(120s)
+  (name, plan, beat, x, y) = each(
+    ("Drawbridge", ". TP", 3, 1.0, 1.0),
+    ("Nobridge", "AC", 2, 1.0, 1.0),
+    // A later fold carries the covered square away.
+    ("Nobridge", "CA QS", 3, 0.0, 2.0),
+    // An unfold turns it over.
+    ("Drawbridge", ". PR u", 4, 2.0, 0.0),
+    // It's covered after a miss, and at End after a win.
+    ("Nobridge", ". . . TP", 5, 2.0, 1.0),
+    ("Nobridge", "FD . . . . TP", 7, 4.0, 1.0),
+  )
+
+  tab = open_plan(name, plan)
+  expect tab.count(css(".van-outline")) == 0
+  select_beat(tab, beat)
+  expect tab.count(css(".van-outline ~ .piece")) == 0
+
+  (outline, grip) = (tab.bounding_box(css(".van-outline")), tab.bounding_box(css("#grip")))
+  square = grip.height / 4.4
+  (left, top) = (grip.x + (0.2 + x) * square, grip.y + (0.2 + y) * square)
+  expect left < outline.x and outline.x + outline.width < left + square
+  expect top < outline.y and outline.y + outline.height < top + square
+}
+
+test "the van is outlined as soon as paper is pulled over it" {
+  tab = open_game()
+  pull_across(tab, 400.0, 250.0)
+  expect tab.count(css(".van-outline")) == 0
+  tab.point_at(css("#mat"), 40.0, 150.0)
+  expect tab.count(css(".van-outline")) == 1
+}
+
+test "a run that would cover the van shows the van itself" {
+  tab = open_plan("Drawbridge", ". TP")
+  run_to_end(tab)
+  expect is_van_at(tab, 1, 1) and tab.count(css(".van-outline")) == 0
 }

@@ -138,6 +138,9 @@ view Water() {
   <path class="ripples" d="M16 28q5-6 10 0t10 0t10 0M54 54q5-6 10 0t10 0t10 0M24 80q5-6 10 0t10 0"/>
 }
 
+// The line round the van's body and wheels.
+pub const van_outline = "M19 77v-27q0-6 6-6h36q5 0 7 4l6 12q8 2 8 8v9h-7a7 7 0 0 1-14 0h-21a7 7 0 0 1-14 0z"
+
 // The van, as it stands in the low lane of a square.
 pub view Van(is_running: Bool = false) {
   <ellipse class="van-shadow" cx="50" cy="84" rx="32" ry="4"/>
