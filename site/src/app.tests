@@ -47,7 +47,8 @@ test "a fold that would cover the van stops the run and says so" {
   tab = open_game()
   select_beat(tab, 2)
   fold(tab, "FB")
-  expect status(tab) == "Beat 3. The van won't get past beat 2. Start the engine to see why."
+  expect status(tab)
+    == "Beat 3. The van would be covered in beat 2. Change that move, or remove it."
   run_to_end(tab)
   expect status(tab).starts_with("Stopped in beat 2: the van would be covered.")
   expect is_van_at(tab, 1, 1)

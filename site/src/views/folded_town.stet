@@ -49,7 +49,12 @@ view PlacedVan(shown: Scene, mood: Mood) {
 }
 
 pub view VanOutline(shown: Scene) {
-  <g class="van-outline" transform={shown.pose.upright_frame(shown.van.home).matrix()} role="img" aria-label="The van, hidden by the paper">
+  <g
+    class="van-outline"
+    transform={shown.pose.upright_frame(shown.van.home).matrix()}
+    role="img"
+    aria-label="The van, hidden by the paper"
+  >
     <path class="halo" d={van_outline}/>
     <path d={van_outline}/>
   </g>

@@ -139,7 +139,8 @@ view Water() {
 }
 
 // The line round the van's body and wheels.
-pub const van_outline = "M19 77v-27q0-6 6-6h36q5 0 7 4l6 12q8 2 8 8v9h-7a7 7 0 0 1-14 0h-21a7 7 0 0 1-14 0z"
+pub const van_outline =
+  "M19 77v-27q0-6 6-6h36q5 0 7 4l6 12q8 2 8 8v9h-7a7 7 0 0 1-14 0h-21a7 7 0 0 1-14 0z"
 
 // The van, as it stands in the low lane of a square.
 pub view Van(is_running: Bool = false) {

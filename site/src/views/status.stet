@@ -42,10 +42,17 @@ view Verdict() {
   " {told.detail}"
 }
 
+// A cover is plain to see on the mat, so unlike a miss or a jam, it doesn't wait for the engine.
+live is_past_cover =
+  game.outlook.ending == :stopped(:covered) and game.selected > game.outlook.beats_driven()
+
 view Advice() {
   <strong>
     if game.is_at_end { "End." } else { "Beat {game.selected + 1}." }
   </strong>
+  if @is_past_cover {
+    " The van would be covered in beat {game.outlook.beats_driven() + 1}."
+  }
   " {advice()}"
 }
 
@@ -57,6 +64,8 @@ fn advice() -> Text {
     "{refusal(axis, line)}Now choose the line to lay {line_name(axis, line)} on."
   } else if game.selected >= game.outlook.beats_driven() and game.outlook.ending == :delivered {
     "That's everyone. Start the engine!"
+  } else if @is_past_cover {
+    "Change that move, or remove it."
   } else if game.selected > game.outlook.beats_driven() {
     "The van won't get past beat {game.outlook.beats_driven() + 1}. Start the engine to see why."
   } else if game.is_at_end {

@@ -21,3 +21,29 @@ test "Next town passes over the towns that are solved" {
   tab.click("Next town")
   expect tab.texts(css("hgroup h2")) == ["Drawbridge"]
 }
+
+test "a cover is named in each later beat and at End, before any run" {
+  warning = "The van would be covered in beat 2."
+  tab = open_plan("Drawbridge", ". TP")
+  for beat in 1..=8 {
+    expect status(tab).starts_with("Beat {beat}. {warning}") == (beat > 2)
+    tab.press("right")
+  }
+
+  expect status(tab) == "End. {warning} Change that move, or remove it."
+  tab.press("left")
+  tab.click("Line A")
+  expect status(tab) == "Beat 8. {warning} Now choose the line to lay A on."
+}
+
+test "a miss or a jam waits for the engine, and a cover that no run reaches isn't named" {
+  (plan, expected) = each(
+    (". . . TP", "The van won't get past beat 3. Start the engine to see why."),
+    ("u TP", "The van won't get past beat 1. Start the engine to see why."),
+    ("FD . . . TP", "That's everyone. Start the engine!"),
+  )
+
+  tab = open_plan("Nobridge", plan)
+  tab.click("End")
+  expect status(tab) == "End. {expected}"
+}
