@@ -41,7 +41,7 @@ These are only tested:
 
 - That the drawn streets are the ones that the rules go by. Chromium measures them, and the van's wheels, at the start of each beat of every town's solution.
 - That the proofs' idea of a fold is real paper's. Loose cards are folded and unfolded by hand, and have to agree on each square's place, layer, side and orientation.
-- That the page shows the report and the mark, what the explanation under the headline says, and where the mark and the trail go. Each kind of ending is run through the page. The trail and the mark are also checked on every run that's one move from a solution, and the leaps' numbers on every drive that a plan can make.
+- That the page shows the report and the mark, what the explanation under the headline says, and where the mark and the trail go. Each kind of ending is run through the page. The trail and the mark are also checked on every run that's one move from a solution, and on every drive that a plan can make, the leaps' numbers have to be clear of each other, the letters and the captions.
 - That the van or its outline shows in whichever beat is chosen. The drawing and the rules have to agree on whether it's hidden, in every beat of every run that's one move from a solution, and after generated folds.
 - How the maps are read, and that each town can be solved at par and not in fewer moves, by trying every plan.
 - The animation, dragging, the keys, Undo, hints, stamps and saving. One test plays all twelve towns through the page, and another makes generated edits in two tabs.

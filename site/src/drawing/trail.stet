@@ -1,6 +1,7 @@
 // A journey as it looks on the flat copy, where the back of the sheet is drawn below the front.
 import ../rules/fold { Cell }
 import ../rules/journey { Journey }
+import ../rules/notation { line_name }
 import ../rules/paper { Face, Paper, Side }
 import ../rules/town { Town }
 import ./pose { Point, lane_y, square_size }
@@ -17,6 +18,29 @@ pub fn corner_of(town: Town, face: Face) -> Point {
     x: F64(face.home.x) * square_size,
     y: top_of(town, face.side) + F64(face.home.y) * square_size,
   }
+}
+
+// The name of a grid line, and the middle of the room that it takes.
+pub data Letter { key name: Text, at: Point }
+
+// How far a letter's middle is from the sheet, and from the edges of its room.
+const letter_offset = 26.0
+const letter_reach = Point { x: 15.0, y: 20.0 }
+
+// As on the mat, a side is lettered along its top and down its left.
+pub fn letters_of(town: Town, side: Side) -> List<Letter> {
+  top = top_of(town, side)
+  across = List.filled_by(town.width + 1, line => Letter {
+    name: line_name(:x, line),
+    at: Point { x: F64(line) * square_size, y: top - letter_offset },
+  })
+
+  down = List.filled_by(town.height + 1, line => Letter {
+    name: line_name(:y, line),
+    at: Point { x: -letter_offset, y: top + F64(line) * square_size },
+  })
+
+  across + down
 }
 
 // The point of a face's street that's this many squares ahead of its middle. The van always heads
@@ -49,6 +73,7 @@ pub data Trail { track: Text, leaps: List<Leap>, van: Point }
 
 pub fn trail_up_to(town: Town, journey: Journey, now: Scene) -> Trail {
   var track = "M{van_point(town, journey, 0, 0.0).text()}", leaps = List<Leap>()
+  letters = Side.all.flat_map(side => letters_of(town, side))
   crossings = if now.advance > 0.5 { now.driven + 1 } else { now.driven }
   for beat in 0..crossings {
     from = van_point(town, journey, beat, 0.5)
@@ -56,9 +81,13 @@ pub fn trail_up_to(town: Town, journey: Journey, now: Scene) -> Trail {
     if from == to { continue }
     track += "L{from.text()}M{to.text()}"
 
-    // A van that goes round in a loop makes the same leap again.
+    // A number can fall on a letter, or on an earlier number if the van goes round in a loop.
     var leap = Leap { beat, from, to }
-    while leaps.any(earlier => leap.hides_label_of(earlier)) { leap.height += label_radius + 3.0 }
+    while leaps.any(earlier => leap.hides_label_of(earlier))
+        or letters.any(letter => leap.hides(letter)) {
+      leap.height += label_radius + 3.0
+    }
+
     leaps.push(leap)
   }
 
@@ -77,6 +106,12 @@ pub fn Leap.bulge(self, amount: F64) -> Point {
 fn Leap.hides_label_of(self, other: Leap) -> Bool {
   (own, theirs) = (@bulge(1.0), other.bulge(1.0))
   (own.x - theirs.x).hypot(own.y - theirs.y) < 2.0 * label_radius
+}
+
+fn Leap.hides(self, letter: Letter) -> Bool {
+  label = @bulge(1.0)
+  (label.x - letter.at.x).abs() < label_radius + letter_reach.x
+    and (label.y - letter.at.y).abs() < label_radius + letter_reach.y
 }
 
 // Where the run went wrong: at the street end that met nothing, or else at the van itself.

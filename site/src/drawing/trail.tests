@@ -33,15 +33,22 @@ test "a leap that's made twice shows both of its beats" {
   expect leaps[0].to == leaps[2].to and leaps[0].bulge(1.0) != leaps[2].bulge(1.0)
 }
 
-test "whatever the plan, each leap's number is clear of the others" {
+test "whatever the plan, each leap's number is clear of the others, the letters and the captions" {
   set_time_limit(120s)
   level = levels[each(0..12)]
+  letters = letters_of(level.town, :front) + letters_of(level.town, :back)
   journeys = every_drive(level)
   expect journeys.any(journey => journey.ending == :delivered)
   for journey in journeys {
     leaps = trail_up_to(level.town, journey, scene_at(journey, end_time(journey))).leaps
     labels = leaps.map(leap => leap.bulge(1.0))
     for i, label in labels {
+      // A letter is at most 30 units wide and 40 high. The captions end at -46 and begin at 900.
+      expect letters.all(
+        letter => (label.x - letter.at.x).abs() >= 34.0 or (label.y - letter.at.y).abs() >= 39.0
+      )
+      expect -46.0 <= label.y - 19.0 and label.y + 19.0 <= 900.0
+      expect -44.0 <= label.x - 19.0 and label.x + 19.0 <= F64(level.town.width) * 100.0 + 16.0
       for earlier in labels[..i] {
         // A number's disc is 38 units across.
         (dx, dy) = (label.x - earlier.x, label.y - earlier.y)

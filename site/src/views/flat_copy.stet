@@ -2,7 +2,7 @@
 import ../drawing/pose { square_size }
 import ../drawing/scene { end_time, scene_at }
 import ../drawing/trail {
-  Trail, corner_of, creases, face_met, label_radius, top_of, trail_up_to, trouble_spot,
+  Trail, corner_of, creases, face_met, label_radius, letters_of, top_of, trail_up_to, trouble_spot,
 }
 import ../rules/journey { Ending }
 import ../rules/paper { Face, Side }
@@ -34,12 +34,13 @@ pub view FlatCopy() {
     </header>
     <svg
       id="copy"
-      viewBox="-8 -56 {@width + 16.0} {top_of(@town, :back) + @side_height + 112.0}"
+      viewBox="-44 -86 {@width + 60.0} {top_of(@town, :back) + @side_height + 138.0}"
       role="img"
       aria-label="The van's trail on the unfolded town"
     >
       for side in Side.all { <FlatSide side={side}/> }
       <Tracing traced={trail_up_to(@town, game.outlook, @traced_scene)}/>
+      for side in Side.all { <Letters side={side}/> }
       <circle class="van-dot" cx={van.x} cy={van.y} r="15"/>
       if game.has_run { <Trouble/> }
     </svg>
@@ -57,7 +58,7 @@ view FlatSide(side: Side) {
   top = top_of(@town, side)
 
   // The captions keep out of the gap between the sides, which leaps cross.
-  <text class="caption" y={if side == :front { top - 18.0 } else { top + @side_height + 40.0 }}>
+  <text class="caption" y={if side == :front { top - 56.0 } else { top + @side_height + 40.0 }}>
     {caption(side, @town.has_streets_on_back())}
   </text>
   <rect class="backing" y={top} width={@width} height={@side_height}/>
@@ -72,6 +73,12 @@ view FlatSide(side: Side) {
     </g>
   }
   <path class="creases" d={@crease_path} transform="translate(0 {top})"/>
+}
+
+view Letters(side: Side) {
+  for letter in letters_of(@town, side) {
+    <text class="letter" x={letter.at.x} y={letter.at.y}>{letter.name}</text>
+  }
 }
 
 view Tracing(traced: Trail) {

@@ -1,5 +1,7 @@
 import test_tabs { css }
 import ../helpers { fold, open_game, open_plan, open_town, run_to_end, select_beat, status }
+import ../rules/levels { levels }
+import ../rules/notation { write_plan }
 
 with test_tabs
 
@@ -149,4 +151,28 @@ test "the legend names what the cross marks, for as long as the cross is there" 
   expect tab.texts(legend) == [label] and tab.count(css("#trouble")) == 1
   tab.click("Clear")
   expect tab.texts(legend) == ["First miss"]
+}
+
+test "both sides are lettered as the mat is, clear of the captions and the leaps' numbers" {
+  set_time_limit(120s)
+  level = levels[each(1, 3, 9, 11)]
+  tab = open_plan(level.name, write_plan(level.solution))
+  tab.set_reduced_motion(true)
+  tab.click("End")
+  expect tab.texts(css(".letter")) == tab.texts(css(".pin")) + tab.texts(css(".pin"))
+
+  boxes = tab.bounding_boxes(css(".letter"))
+  others = tab.bounding_boxes(css(".caption, .leap-beat, .backing"))
+  expect boxes.all(box => (boxes + others).count(other => box.overlaps(other)) == 1)
+
+  for side, sheet in tab.bounding_boxes(css(".backing")) {
+    (square, columns) = (sheet.height / 4.0, level.town.width + 1)
+    for i in 0..columns + 5 {
+      box = boxes[side * (columns + 5) + i]
+      x = (box.x + box.width / 2.0 - sheet.x) / square
+      y = (box.y + box.height / 2.0 - sheet.y) / square
+      (along, outside, line) = if i < columns { (x, y, i) } else { (y, x, i - columns) }
+      expect (along - F64(line)).abs() < 0.05 and -0.5 < outside < 0.0
+    }
+  }
 }
