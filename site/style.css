@@ -16,6 +16,7 @@
   --red: #d8412d;
   --gold: #ffcd4a;
   --green: #27894f;
+  --phone-mat-height: max(11rem, 26svh);
 }
 
 html, body { background: var(--mat-dark); }

@@ -46,3 +46,9 @@ hgroup p { margin: 0; color: var(--paper-front); line-height: 1.3; }
   hgroup { flex-direction: column; align-items: start; }
   h2 { font-size: 1.3rem; }
 }
+
+/* On an upright phone, the brief scrolls away, and then the town stays put while the rest goes on. */
+@media (width < 36rem) and (height >= 38rem) {
+  .workbench { position: sticky; top: -5.5rem; z-index: 1; }
+  hgroup { min-height: 5rem; }
+}

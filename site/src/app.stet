@@ -1,3 +1,4 @@
+import page
 import widgets/shortcuts
 import widgets/tooltips
 import ./state/commands { Command, perform }
@@ -11,11 +12,32 @@ import ./views/stamps { Stamps }
 import ./views/status { Status }
 import ./views/timeline { Timeline }
 
+// The style sheets ask the same question.
+fn is_upright_phone() -> Bool {
+  Window.matches_media("(width < 36rem) and (height >= 38rem)")
+}
+
+// On a phone, the beats slide up under the town, which makes room for the flat copy.
+task bring_run_into_view {
+  restart on game.phase
+
+  if game.phase == :planning or not is_upright_phone() { return }
+  await next_draw()
+  Window.scroll_into_view("flat-copy")
+}
+
+task bring_new_town_into_view {
+  restart on game.level_index
+
+  if is_upright_phone() { Window.scroll_to("desk") }
+}
+
 view Page() {
   var listener = shortcuts.Listener()
   live keys = Command.all.map(command => command.shortcut())
 
   <div
+    id="desk"
     class="desk light"
     on.keydown={
       command = @listener.press(event, @keys) else return

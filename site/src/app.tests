@@ -1,7 +1,9 @@
-import test_tabs { css, wait }
+import test_tabs { BrowserTab, becomes_true, css, wait }
 import ./helpers {
-  fold, is_van_at, moves, open_game, open_plan, open_town, run_to_end, select_beat, status,
+  fold, is_van_at, moves, open_game, open_plan, open_town, run_to_end, select_beat, slot, status,
 }
+import ./rules/levels { levels }
+import ./rules/notation { write_plan }
 
 with test_tabs
 
@@ -132,4 +134,80 @@ test "with reduced motion, choosing a beat jumps straight to it" {
   tab.set_reduced_motion(true)
   tab.click("Beat 3: no move")
   expect is_van_at(tab, 2, 1)
+}
+
+// The parts that aren't wholly in the window, or that another part or the town's card lies over.
+fn out_of_view(tab: BrowserTab, width: F64, height: F64, parts: [Text]) -> List<Text> {
+  boxes = parts.map(part => tab.bounding_box(css(part)))
+  card = tab.bounding_box(css(".workbench"))
+  var hidden = List<Text>()
+  for i, box in boxes {
+    is_inside = 0.0 <= box.x <= width - box.width and 0.0 <= box.y <= height - box.height
+    is_under_card = parts[i] is not "#mat" | ".notice" and box.overlaps(card)
+    is_overlapped = boxes.count(other => other.overlaps(box)) > 1
+    if not is_inside or is_under_card or is_overlapped { hidden.push(parts[i]) }
+  }
+
+  hidden
+}
+
+const parts_of_a_run: List<Text> = ["#mat", ".notice", ".ignition", "#copy"]
+
+test "on a phone, each town's run is watched from start to end without scrolling" {
+  set_time_limit(120s)
+  level = levels[each(0..12)]
+
+  // A move that's never played makes the verdict longer.
+  var slots = copy level.solution
+  slots[slots.size - 1] = :unfold
+  tab = open_plan(level.name, write_plan(slots))
+  tab.resize(390, 844)
+  expect out_of_view(tab, 390.0, 844.0, ["#mat", "#beats", ".ignition"]) == []
+  tab.click("Start the engine")
+  expect out_of_view(tab, 390.0, 844.0, parts_of_a_run) == []
+  wait(12s)
+  expect status(tab).ends_with("1 move wasn't played.")
+  expect out_of_view(tab, 390.0, 844.0, parts_of_a_run) == []
+  expect tab.bounding_boxes(css(".backing")).all(side => side.height >= 130.0)
+}
+
+test "on a phone, Drawbridge's leap and miss are in view, even between a browser's bars" {
+  set_time_limit(120s)
+  height = each(844, 664)
+  tab = open_plan("Drawbridge", ". PR")
+  tab.resize(390, height)
+  tab.click("Start the engine")
+  expect becomes_true(10s, () => tab.texts(css(".leap-beat")) == ["2"])
+  expect out_of_view(tab, 390.0, F64(height), parts_of_a_run) == []
+  wait(10s)
+  expect status(tab).starts_with("Missed connection in beat 5.") and tab.is_visible(css("#trouble"))
+  expect out_of_view(tab, 390.0, F64(height), parts_of_a_run) == []
+}
+
+test "on a phone, the verdict that ends the game leaves the engine's button in view" {
+  set_time_limit(120s)
+  tab = open_game()
+  tab.resize(390, 844)
+  wins = levels.map(level => "\"{level.name}\": 9").join(", ")
+  saved = `{"plans": {"Nobridge": "FD . . . u u"}, "fewest_moves": {` + wins + "}}"
+  tab.store(:local, "folding-town", saved)
+  run_to_end(tab)
+  expect tab.has_text(css(".notice"), "Thank you, driver!")
+  expect out_of_view(tab, 390.0, 844.0, parts_of_a_run) == []
+}
+
+test "after a run on a phone, the town holds still for a fold, and the beats can be got back" {
+  set_time_limit(120s)
+  tab = open_plan("Nobridge", "FD")
+  tab.resize(390, 844)
+  run_to_end(tab)
+  at_verdict = tab.bounding_box(css("#grip"))
+  tab.tap("Line A")
+  expect tab.bounding_box(css("#grip")) == at_verdict
+  tab.focus(slot(1))
+  expect out_of_view(tab, 390.0, 844.0, ["#mat", "#beats"]) == []
+
+  run_to_end(tab)
+  tab.click("Next town")
+  expect out_of_view(tab, 390.0, 844.0, ["nav", "#mat", "#beats", ".ignition"]) == []
 }

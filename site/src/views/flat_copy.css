@@ -41,3 +41,10 @@ li svg { width: 1.25rem; }
 @media (width < 60rem) {
   #copy { height: auto; max-height: 32rem; }
 }
+
+/* For a run on an upright phone, this takes what the mat, the verdict and the engine's button leave. */
+@media (width < 36rem) and (height >= 38rem) {
+  section { gap: 0; padding-block: 0.4rem; scroll-margin-bottom: 0.6rem; }
+  .watched { height: calc(100svh - var(--phone-mat-height) - 12.5rem); }
+  .watched #copy { height: 100%; }
+}

@@ -27,7 +27,12 @@ pub view FlatCopy() {
   served = @town.customers.count(customer => @visited.has(customer))
   van = trail_up_to(@town, game.outlook, game.showing).van
 
-  <section class="paper" aria-label="Flat copy">
+  <section
+    id="flat-copy"
+    class="paper"
+    class.watched={game.phase != :planning}
+    aria-label="Flat copy"
+  >
     <header>
       <h2>"Flat copy"</h2>
       <p id="parcels">"{served} of {@town.customers.size.with_noun("parcel", "parcels")}"</p>

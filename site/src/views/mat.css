@@ -6,3 +6,7 @@ rect { fill: transparent; }
 @media (width < 60rem) {
   svg { height: auto; max-height: 70vh; }
 }
+
+@media (width < 36rem) and (height >= 38rem) {
+  svg { max-height: var(--phone-mat-height); }
+}

@@ -87,7 +87,12 @@ li { position: relative; flex: 1; min-width: 0; margin: 0; padding: 0 3px; }
 }
 
 @media (width < 44rem) {
-  ol { display: grid; grid-template-columns: repeat(5, 1fr); row-gap: 0.5rem; }
+  ol { display: grid; grid-template-columns: repeat(auto-fill, minmax(max(3.2rem, 16%), 1fr)); row-gap: 0.5rem; }
   .slot { height: 3.5rem; font-size: 0.8rem; }
   .slot :global(svg) { width: 1.1rem; height: 1.1rem; margin-top: 0.9rem; }
+}
+
+/* A control that gets the focus has to come out from under the town. */
+@media (width < 36rem) and (height >= 38rem) {
+  .timeline > :not(.ignition) :global(button) { scroll-margin-top: calc(var(--phone-mat-height) + 7.5rem); }
 }
