@@ -52,3 +52,21 @@ hgroup p { margin: 0; color: var(--paper-front); line-height: 1.3; }
   .workbench { position: sticky; top: -5.5rem; z-index: 1; }
   hgroup { min-height: 5rem; }
 }
+
+/* On a phone held sideways, the town and the timeline share the first screen. */
+@media (36rem <= width < 60rem) and (height < 32rem) {
+  .desk { gap: 0.4rem; padding-top: 0.4rem; }
+  h1 { font-size: 1.1rem; }
+
+  main {
+    grid-template:
+      "bench timeline" minmax(calc(100svh - 3.9rem), auto)
+      "copy copy" / minmax(0, 1fr) 22.5rem;
+  }
+
+  .workbench { padding: 0.4rem 0.5rem; }
+  hgroup { display: block; min-height: 0; line-height: 1.2; }
+  h2, hgroup p { display: inline; }
+  h2 { margin-right: 0.5rem; font-size: 1.1rem; }
+  hgroup p { font-size: 0.8rem; }
+}

@@ -211,3 +211,23 @@ test "after a run on a phone, the town holds still for a fold, and the beats can
   tab.click("Next town")
   expect out_of_view(tab, 390.0, 844.0, ["nav", "#mat", "#beats", ".ignition"]) == []
 }
+
+test "on a phone held sideways, each town shares the screen with its line, its beats and the engine" {
+  set_time_limit(120s)
+  tab = open_game()
+  tab.resize(844, 390)
+  for town in 1..=12 {
+    open_town(tab, town)
+    expect out_of_view(tab, 844.0, 390.0, ["#mat", ".notice", "#beats", ".ignition"]) == []
+    expect tab.bounding_boxes(css(".pin .head")).all(letter => letter.height >= 20.0)
+    expect not tab.overflows_horizontally(css("html, .tools, .timeline"))
+  }
+}
+
+test "on a phone held sideways, a verdict pushes nothing off the screen" {
+  set_time_limit(120s)
+  tab = open_plan("Nobridge", each("FD . . . u u", ". . DB"))
+  tab.resize(844, 390)
+  run_to_end(tab)
+  expect out_of_view(tab, 844.0, 390.0, ["#mat", ".notice", "#beats", ".ignition"]) == []
+}

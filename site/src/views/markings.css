@@ -20,7 +20,7 @@ text { fill: var(--chalk); font-size: 18px; font-weight: bold; text-anchor: midd
 .crease { stroke-width: 3; stroke-dasharray: 10 10; }
 .tip { fill: var(--red); stroke: none; }
 
-@media (width < 36rem) {
+@media (width < 36rem), (width < 60rem) and (height < 32rem) {
   .head { r: 25px; }
   text { font-size: 30px; }
 }

@@ -10,3 +10,7 @@ rect { fill: transparent; }
 @media (width < 36rem) and (height >= 38rem) {
   svg { max-height: var(--phone-mat-height); }
 }
+
+@media (36rem <= width < 60rem) and (height < 32rem) {
+  svg { height: 100%; max-height: none; contain: size; }
+}

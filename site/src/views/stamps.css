@@ -48,3 +48,7 @@ span::after { font-size: 0.65rem; }
   .stamp { width: 28px; }
   span { border-width: 1px; font-size: 0.9rem; }
 }
+
+@media (44rem <= width < 60rem) and (height < 32rem) {
+  nav { order: 0; width: 23rem; }
+}

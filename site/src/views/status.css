@@ -20,3 +20,8 @@ p { margin: 0; }
 @media (width < 36rem) {
   .notice { min-height: 4.4rem; padding: 0.3rem 0.6rem; }
 }
+
+@media (36rem <= width < 60rem) and (height < 32rem) {
+  .notice { flex-wrap: nowrap; min-height: 4rem; padding-inline: 0.6rem; font-size: 0.8rem; }
+  button { flex: none; }
+}

@@ -81,12 +81,12 @@ li { position: relative; flex: 1; min-width: 0; margin: 0; padding: 0 3px; }
 }
 
 @media (width < 60rem) {
-  .timeline { grid-template: "tools" "slots" "ignition" / minmax(0, 1fr); }
+  .timeline { grid-template: "tools" "slots" "ignition" / minmax(0, 1fr); align-content: space-between; }
   .ignition { flex-direction: row; height: 3rem; }
   .ignition :global(svg) { width: 1.3rem; }
 }
 
-@media (width < 44rem) {
+@media (width < 44rem), (width < 60rem) and (height < 32rem) {
   ol { display: grid; grid-template-columns: repeat(auto-fill, minmax(max(3.2rem, 16%), 1fr)); row-gap: 0.5rem; }
   .slot { height: 3.5rem; font-size: 0.8rem; }
   .slot :global(svg) { width: 1.1rem; height: 1.1rem; margin-top: 0.9rem; }

@@ -4,7 +4,7 @@ p { margin: 0 auto 0 0.5rem; color: var(--faded-ink); }
 .buttons { display: flex; gap: 0.3rem; }
 .unfold:enabled { background: var(--mat); color: white; }
 
-@media (width < 44rem) {
+@media (width < 44rem), (width < 60rem) and (height < 32rem) {
   .buttons { flex-wrap: wrap; gap: 0.15rem; width: 100%; }
   button { flex: auto; min-height: 2.4rem; padding-inline: 0.35rem; }
   :is(.undo, .redo) span { display: none; }
