@@ -44,8 +44,8 @@ These are only tested:
 - That the page shows the report and the mark, what the explanation under the headline says, and where the mark and the trail go. Each kind of ending is run through the page. The trail and the mark are also checked on every run that's one move from a solution, and on every drive that a plan can make, the leaps' numbers have to be clear of each other, the letters and the captions.
 - That the van or its outline shows in whichever beat is chosen. The drawing and the rules have to agree on whether it's hidden, in every beat of every run that's one move from a solution, and after generated folds.
 - How the maps are read, and that each town can be solved at par and not in fewer moves, by trying every plan.
-- The animation, dragging, the keys, Undo, hints, stamps and saving. One test plays all twelve towns through the page, and another makes generated edits in two tabs.
-- That the page fits windows from 320 to 1920 pixels wide.
+- End, the legend, the advice under the mat, the animation, dragging, the keys, Undo, hints, stamps and saving. One test plays all twelve towns through the page, and another makes generated edits in two tabs.
+- That the page fits windows from 320 to 1920 pixels wide, with its stamps in order. In every town, a run is in view at 390 by 844, and the town and the timeline at 844 by 390.
 
 Indexes and arithmetic that the compiler couldn't prove safe are checked at run time. So are the drawing's assumptions that the van is on a street, and that only a move can jam the paper or cover the van.
 
@@ -58,7 +58,8 @@ Indexes and arithmetic that the compiler couldn't prove safe are checked at run 
 - A plan may have two moves more than par. Every move in it counts toward that limit. Against par, a move in the beat of the last delivery counts, and a later one doesn't, since it isn't played. The fuel lasts as long as the timeline.
 - While planning, a van that's under paper or face down is drawn as an outline, upright on the cell where its square lies. If the run would end by covering it, the line under the mat says so in every later beat and at End, even while a fold is being made. Misses and jams wait for the engine.
 - Pressing a letter that the lifted line can't land on lifts that one instead, and the line under the mat says why.
-- At 390 by 844, a run shows the town, the verdict, the engine's button and both sides of the flat copy together. At 844 by 390, the town, the line under it, the beats and that button share one screen.
+- On an upright phone, the town stays at the top of the screen as the page scrolls. A run scrolls the beats up under it, so that the town, the verdict, the engine's button and both sides of the flat copy show together. Scrolling back uncovers them. Held sideways, a phone has the timeline beside the town.
+- A stamp that was saved when every move counted stays as it is, until a run betters it.
 - Every town is open from the start, and hints cost nothing. Undo and hints last until the player leaves the town or reloads.
 - Tabs share each town's plan. An edit in one shows in the others, where it stops a run of that town and empties Undo. If two tabs save within a few milliseconds of each other, one change may be lost.
 - A held key acts once, apart from the arrows, Undo and Redo. The keys that edit the chosen beat do nothing during a run.
