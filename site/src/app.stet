@@ -50,7 +50,7 @@ view Page() {
       <Help/>
     </header>
     <main>
-      <section class="workbench" aria-label="Town">
+      <section id="workbench" class="workbench" aria-label="Town">
         <Brief/>
         <Mat/>
         <Status/>

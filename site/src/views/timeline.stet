@@ -25,6 +25,10 @@ fn Carry.source(self, beat: Int) -> Int {
 }
 
 fn beat_under(pointer: dragging.Point) -> Int? {
+  // On a phone, some of the beats may have scrolled under the town.
+  town = try page.rect("#workbench")
+  if pointer.x <= town.x + town.width and pointer.y <= town.y + town.height { return none }
+
   for beat in 0..game.plan.slots.size {
     box = try page.rect("#beats > :nth-child({beat + 1})")
     is_level = box.y - box.height / 2.0 <= pointer.y <= box.y + box.height

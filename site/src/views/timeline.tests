@@ -119,3 +119,16 @@ test "End adds no fuel, and is where a run that uses it all stops" {
   expect status(tab).starts_with("Out of fuel.") and is_van_at(tab, 6, 3)
   expect tab.texts(css(".slot[aria-pressed=true]")) == ["End"] and tab.count(css(".failed")) == 0
 }
+
+test "on a phone, a move that's dropped on the town doesn't go to a beat that's under it" {
+  set_time_limit(120s)
+  tab = open_plan("Drawbridge", ". . . . . . . PR")
+  tab.resize(390, 844)
+  run_to_end(tab)
+  tab.hover(slot(8))
+  tab.pointer_down()
+  for y in [0.0, -50.0] { tab.point_at(slot(8), 20.0, y) }
+  expect tab.count(css(".carried")) == 1
+  tab.pointer_up()
+  expect moves(tab) == ["8: P → R"]
+}
