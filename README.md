@@ -19,6 +19,25 @@ In each beat of the timeline, the paper can make one move, and then the van driv
 
 Drag a move to another beat to reschedule it. Winning with no more than par moves played earns a gold stamp, and **Hint** gives away one move at a time. **How to play** lists the keys. Plans and stamps are kept in the browser.
 
+## The workshop
+
+**Workshop**, in the header, lists your own towns. Start from a blank sheet or a copy of any town, and paint both sides. **Check** finds the town's par, and it passes if that's 1 to 5. A town that has passed can be played as the twelve are, and **Share** gives a link that holds it.
+
+These must always hold:
+
+- However a playable town arrived, its par is true: some plan wins with that many moves, and none with fewer.
+- A link gives back exactly the town that was shared.
+- Making, changing, deleting or receiving a town never alters another town, its plan or its stamp.
+
+And these are the workshop's other rules:
+
+- A town has a name of up to 24 characters, 3 to 9 columns, 2 to 4 rows, and 3 to 10 beats of fuel. Resizing adds meadow, or cuts, at the right and the bottom.
+- A hole goes through both sides. Painting on one restores the paper, with meadow behind.
+- There's always one depot, on the front, in the lower lane. Placing it elsewhere leaves a plain street. Painting over it, holing it or cutting it off is refused.
+- Check refuses a blank name, no customer, or paper in more than one piece. Stopping, editing or leaving abandons a check.
+- Changing a town's squares, size or fuel makes it a draft again, without par, plan or stamp, and Undo brings those back. Renaming keeps them, but a blank name is refused. A copy starts without them.
+- Opening a link checks its town, adds it and opens it, unless a passed town has the same name, squares and fuel, which opens instead. A link that's damaged, or whose town doesn't pass, adds nothing.
+
 ## The rules that it keeps
 
 These are proved, for any town and any plan:
