@@ -15,6 +15,7 @@ pub fn Journey.last_face(self) -> Face { @route[@route.size - 1] }
 
 fn fold_in_turn(sheet: Paper, slots: [Move?]) -> List<Paper> {
   claim result.size == slots.size + 1 and result[0] == sheet
+  claim every paper in result { paper.squares == sheet.squares }
   claim every n in 0..slots.size { identical(result[n + 1], result[n].after(slots[n])) }
 
   var papers: List<Paper> = [sheet]
@@ -30,6 +31,9 @@ fn serves_everyone(town: Town, route: [Face]) -> Bool {
 pub fn drive(town: Town, slots: [Move?]) -> Journey {
   spec driven = result.beats_driven()
   claim result.papers == fold_in_turn(town.sheet, slots)
+  claim result.papers.size == slots.size + 1 and result.papers[0] == town.sheet
+  claim every n in 0..slots.size { result.papers[n + 1] == result.papers[n].after(slots[n]) }
+  claim every paper in result.papers { paper.squares == town.sheet.squares }
   claim result.route[0] == town.depot and driven <= slots.size
 
   // The van never jumps a gap, and never drives under the paper.
@@ -43,7 +47,8 @@ pub fn drive(town: Town, slots: [Move?]) -> Journey {
   }
 
   claim every n in 0..driven {
-    play(town, result.papers[n], slots[n], result.route[n]) == :drove_to(result.route[n + 1])
+    play(town, result.papers[n], slots[n], result.route[n]) returns _
+      and play(town, result.papers[n], slots[n], result.route[n]) == :drove_to(result.route[n + 1])
   }
 
   // The van drives only while someone is waiting.

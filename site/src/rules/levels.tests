@@ -44,7 +44,7 @@ fn Position.after(self, town: Town, slot: Move?) -> Position? {
 }
 
 // Tries every plan that has no more than this many moves.
-fn can_be_solved(level: Level, moves: Int) -> Bool {
+pub fn can_be_solved(level: Level, moves: Int) -> Bool {
   town = level.town
   slots = every_slot(town)
   var positions =
