@@ -1,4 +1,5 @@
 // What's printed on the two sides of a sheet.
+import json { Json }
 import ./fold { Cell }
 import ./paper { Face, Paper, Side }
 
@@ -20,6 +21,8 @@ pub table Tile | symbol: u8 | lane: Lane? {
   low_house    | 'h'        | :low
   high_house   | 'H'        | :high
 }
+
+pub Tile is Json
 
 pub fn Tile.has_customer(self) -> Bool { self is :low_house | :high_house }
 
