@@ -50,6 +50,13 @@ pub fn Layout.new(columns: Int, rows: Int, fuel: Int, squares: List<Print?>) -> 
       and result.squares == squares
   }
 
+  // It refuses nothing that a layout can hold.
+  claim every layout: Layout {
+    if (layout.columns, layout.rows, layout.fuel) == (columns, rows, fuel) and layout.squares == squares {
+      succeeds and result == layout
+    }
+  }
+
   across = Columns.of(columns) else fail Refusal.bad_columns
   down = Rows.of(rows) else fail Refusal.bad_rows
   beats = Fuel.of(fuel) else fail Refusal.bad_fuel
