@@ -4,9 +4,11 @@
 // halfway between the two. The strip between the crease and the lifted line turns over, and
 // whatever lies beyond the lifted line is carried along, still face up. So lifting an edge of the
 // sheet makes a flap, and lifting any other line makes a pleat.
+import json { Json }
 
 // The direction in which a fold moves the paper.
 pub type Axis = x | y
+pub Axis is Json
 
 // A square of the grid. Grid line n runs between squares n - 1 and n.
 pub data Cell { x: Int, y: Int }
@@ -21,6 +23,7 @@ pub type Line = Int where 0 <= it <= max_line
 
 // The lines are an even distance apart, so that the crease is a grid line too.
 pub data Fold { axis: Axis, from: Line, to: Line } where from != to and (from + to) % 2 == 0
+pub Fold is Json
 
 pub fn Fold.between(axis: Axis, from: Int, to: Int) -> Fold? {
   (start, end) = (try Line.of(from), try Line.of(to))

@@ -1,4 +1,5 @@
 // A sheet of squares with some folds in it, and which of its faces can be seen from above.
+import json { Json }
 import ./fold { Axis, Cell, Fold, Place, max_line, place_after, squares_never_merge }
 
 pub type Side = front | back
@@ -12,6 +13,7 @@ pub fn Face.other_side(self) -> Face {
 
 // Unfolding opens the latest fold.
 pub type Move = fold(Fold) | unfold
+pub Move is Json
 
 // The sheet may have notches and holes, so its squares are listed.
 pub data Paper { squares: List<Cell>, folds: List<Fold> = [] }

@@ -1,0 +1,67 @@
+import ./layout { drawn }
+import ./notation { read_plan }
+
+pub const river = Design { name: "River", layout: drawn(["D__h~~h", "......."], fuel: 4) }
+const thirsty = Design { ..river, layout: river.layout.with_fuel(3) }
+
+pub fn won_river() -> OwnTown {
+  var town = OwnTown { design: river }
+  town.approve(river.layout, read_plan("GE . . ."))
+  town.record_plan(river.layout, read_plan(". GE . ."))
+  town.record_win(river.layout, 1)
+  town
+}
+
+test "a stamp goes by the best run" {
+  var town = OwnTown { design: river }
+  town.approve(river.layout, read_plan("GE . . ."))
+  expect town.level()?.par() == 1 and town.stamp() == :unsolved
+  for (moves, stamp) in [(2, Stamp.solved), (1, :perfect), (3, :perfect)] {
+    town.record_win(river.layout, moves)
+    expect town.stamp() == stamp
+  }
+}
+
+test "a new layout makes a draft, and going back brings back the par, the plan and the stamp" {
+  var town = won_river()
+  town.revise(thirsty)
+  expect town == OwnTown { design: thirsty } and town.stamp() == :unsolved
+  town.restore(won_river())
+  expect town == won_river() and town.stamp() == :perfect
+}
+
+test "a new name keeps what was earned, and so does undoing one" {
+  var town = won_river()
+  town.revise(Design { ..river, name: "Brook" })
+  expect town.level()?.name == "Brook" and town.pass == won_river().pass
+  town.restore(OwnTown { design: river })
+  expect town == won_river()
+}
+
+test "only a draft can have a blank name" {
+  nameless = Design { ..river, name: " " }
+  var town = won_river(), draft = OwnTown { design: river }
+  town.revise(nameless)
+  town.restore(OwnTown { design: nameless })
+  draft.revise(nameless)
+  expect town == won_river() and draft.design == nameless
+}
+
+test "a check, a plan or a win for some other layout is dropped" {
+  var draft = OwnTown { design: thirsty }, town = won_river()
+  draft.approve(river.layout, read_plan("GE . . ."))
+  town.record_plan(thirsty.layout, [])
+  town.record_win(thirsty.layout, 0)
+  town.approve(river.layout, read_plan(". GE . ."))
+  expect draft.pass is none and town == won_river()
+}
+
+test "a saved town isn't played at a par that was found for something else" {
+  // The old solution still wins on this street, but the true par is 0.
+  street = Design { ..river, layout: drawn(["D__h___", "......."], fuel: 4) }
+  expect OwnTown { ..won_river(), design: street }.level() is none
+
+  pass = won_river().pass else panic("it has passed")
+  longer = Pass { ..pass, solution: read_plan("GE RP . .") }
+  expect OwnTown { design: river, pass: longer }.level() is none
+}
