@@ -31,6 +31,32 @@ h1, h2 { margin: 0; font-family: var(--font-heading); }
   box-shadow: 0 2px 10px rgb(0 0 0 / 0.35);
 }
 
+/* The header's buttons. */
+.opener {
+  display: flex;
+  gap: 0.4rem;
+  align-items: center;
+  width: auto;
+  padding: 0.5rem 0.7rem;
+  border: 1px solid rgb(255 255 255 / 0.3);
+  border-radius: 2rem;
+  color: var(--paper-front);
+}
+
+.opener:hover { background: var(--mat); }
+.opener[aria-current="true"] { background: var(--gold); color: var(--ink); }
+
+@media (width < 70rem) {
+  .opener span { display: none; }
+}
+
+/* The green mat that paper is laid on. */
+.mat {
+  border-radius: 0.9rem;
+  background: radial-gradient(circle at 45% 35%, #2a6a5b, var(--mat) 75%);
+  box-shadow: inset 0 0 0 1px rgb(255 255 255 / 0.1), 0 2px 10px rgb(0 0 0 / 0.3);
+}
+
 @keyframes pop {
   from { transform: scale(0.3); }
   60% { transform: scale(1.3); }

@@ -14,6 +14,7 @@
 header { display: flex; flex-wrap: wrap; gap: 0.5rem 1rem; align-items: center; }
 h1 { display: flex; flex: 1; gap: 0.6rem; align-items: center; font-size: 1.5rem; white-space: nowrap; }
 h1 svg { flex: none; width: 2em; }
+.openers { display: flex; gap: 0.4rem; }
 
 main {
   display: grid;
@@ -29,9 +30,6 @@ main {
   gap: 0.3rem;
   padding: 0.75rem 0.9rem;
   overflow: hidden;
-  border-radius: 0.9rem;
-  background: radial-gradient(circle at 45% 35%, #2a6a5b, var(--mat) 75%);
-  box-shadow: inset 0 0 0 1px rgb(255 255 255 / 0.1), 0 2px 10px rgb(0 0 0 / 0.3);
 }
 
 hgroup { display: flex; gap: 0.1rem 1rem; align-items: center; min-height: 2.6rem; }
@@ -40,7 +38,8 @@ hgroup p { margin: 0; color: var(--paper-front); line-height: 1.3; }
 
 @media (width < 60rem) {
   .desk { height: auto; padding: 0.6rem; }
-  h1 { font-size: 1.2rem; }
+  header { column-gap: 0.5rem; }
+  h1 { font-size: min(1.2rem, 4.7vw); }
   main { grid-template: "bench" "timeline" "copy" / minmax(0, 1fr); gap: 0.6rem; }
   .workbench { padding: 0.6rem; }
   hgroup { flex-direction: column; align-items: start; }
@@ -56,7 +55,7 @@ hgroup p { margin: 0; color: var(--paper-front); line-height: 1.3; }
 /* On a phone held sideways, the town and the timeline share the first screen. */
 @media (36rem <= width < 60rem) and (height < 32rem) {
   .desk { gap: 0.4rem; padding-top: 0.4rem; }
-  h1 { font-size: 1.1rem; }
+  h1 { font-size: clamp(0.94rem, 2.15vw, 1.1rem); }
 
   main {
     grid-template:

@@ -1,12 +1,16 @@
+import icons { Icon }
 import page
+import widgets/dialog
 import widgets/shortcuts
 import widgets/tooltips
 import ./state/commands { Command, perform }
 import ./state/game
+import ./state/screen
 import ./views/celebration { Celebration }
 import ./views/flat_copy { FlatCopy }
 import ./views/help { Help }
 import ./views/mat { Mat }
+import ./views/my_towns { MyTowns }
 import ./views/scenery { Van }
 import ./views/stamps { Stamps }
 import ./views/status { Status }
@@ -32,6 +36,12 @@ task bring_new_town_into_view {
   if is_upright_phone() { Window.scroll_to("desk") }
 }
 
+task start_each_screen_at_the_top {
+  restart on screen.current
+
+  Window.scroll_to("desk")
+}
+
 view Page() {
   var listener = shortcuts.Listener()
   live keys = Command.all.map(command => command.shortcut())
@@ -40,6 +50,7 @@ view Page() {
     id="desk"
     class="desk light"
     on.keydown={
+      if screen.current != :town { return }
       command = @listener.press(event, @keys) else return
       if command.repeats_when_held or not event.repeat { perform(command) }
     }
@@ -47,22 +58,41 @@ view Page() {
     <header>
       <h1><svg viewBox="14 38 74 52" aria-hidden="true"><Van/></svg>"The Folding Town Delivery"</h1>
       <Stamps/>
-      <Help/>
+      <div class="openers">
+        <button
+          class="opener plain"
+          aria-label="Workshop"
+          aria-current={screen.current != :town}
+          on.click={screen.show(:my_towns)}
+        >
+          <Icon name={icons.pencil_ruler}/>
+          <span>"Workshop"</span>
+        </button>
+        <Help/>
+      </div>
     </header>
-    <main>
-      <section id="workbench" class="workbench" aria-label="Town">
-        <Brief/>
-        <Mat/>
-        <Status/>
-        if game.has_won {
-          <Celebration town_name={game.level.name} is_at_par={game.earns_gold}/>
-        }
-      </section>
-      <FlatCopy/>
-      <Timeline/>
-    </main>
+    match screen.current {
+      :town => <Game/>
+      :my_towns => <MyTowns/>
+    }
     <tooltips.Tooltips/>
+    <dialog.ConfirmDialog/>
   </div>
+}
+
+view Game() {
+  <main>
+    <section id="workbench" class="workbench mat" aria-label="Town">
+      <Brief/>
+      <Mat/>
+      <Status/>
+      if game.has_won {
+        <Celebration town_name={game.level.name} is_at_par={game.earns_gold}/>
+      }
+    </section>
+    <FlatCopy/>
+    <Timeline/>
+  </main>
 }
 
 view Brief() {

@@ -231,3 +231,13 @@ test "on a phone held sideways, a verdict pushes nothing off the screen" {
   run_to_end(tab)
   expect out_of_view(tab, 844.0, 390.0, ["#mat", ".notice", "#beats", ".ignition"]) == []
 }
+
+test "the header's buttons stay beside the title" {
+  set_time_limit(120s)
+  tab = open_game()
+  for (width, height) in [(320, 740), (360, 740), (704, 360), (844, 390), (960, 740), (1120, 740)] {
+    tab.resize(width, height)
+    title = tab.bounding_box(css("h1"))
+    expect tab.bounding_boxes(css(".opener")).all(button => button.y < title.y + title.height)
+  }
+}

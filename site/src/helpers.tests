@@ -1,5 +1,5 @@
 // Steps and questions that the page tests share.
-import test_tabs { BrowserTab, becomes_true, css, open_blank_tab, open_tab, wait }
+import test_tabs { BrowserTab, becomes_true, css, open_blank_tab, open_tab, role, wait }
 
 pub fn open_game() -> BrowserTab {
   tab = open_tab("/")
@@ -49,4 +49,17 @@ pub fn fold(tab: BrowserTab, letters: Str) {
 pub fn moves(tab: BrowserTab) -> List<Text> {
   (beats, labels) = (tab.texts(css(".filled small")), tab.texts(css(".filled span")))
   List.filled_by(beats.size, i => "{beats[i]}: {labels[i]}")
+}
+
+pub fn copy_town(tab: BrowserTab, name: Str) {
+  tab.click("Workshop")
+  tab.click("Copy a town")
+  tab.click(role(:menuitem, name))
+}
+
+// Each card of My towns, by its name and how it stands.
+pub fn listed(tab: BrowserTab) -> List<Text> {
+  tab.click("Workshop")
+  (names, standings) = (tab.texts(css("li h3")), tab.texts(css(".standing")))
+  List.filled_by(names.size, i => "{names[i]}: {standings[i]}")
 }

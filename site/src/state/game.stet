@@ -8,6 +8,7 @@ import ../rules/paper { Move }
 import ../rules/plan { Plan }
 import ../rules/score { moves_played, stamp_for }
 import ./progress
+import ./screen
 
 pub type Phase = planning | driving | ended
 
@@ -50,6 +51,7 @@ pub fn show_hint() {
 }
 
 pub fn open_level(index: Int) {
+  screen.show(:town)
   if index == @level_index { return }
   @hinted_beats = 0
   @history.clear()
@@ -144,6 +146,12 @@ pub fn start_engine() {
 }
 
 pub fn stop_engine() { select(beat_at(@outlook, @time)) }
+
+task stop_when_left {
+  restart on screen.current
+
+  if screen.current != :town and @phase == :driving { stop_engine() }
+}
 
 fn finish_run() {
   select(@outlook.beats_driven())

@@ -4,6 +4,7 @@ import ../drawing/pose { Point, Swing, square_size }
 import ../drawing/pull { falls_shut, swing_for }
 import ../rules/fold { Axis, Fold, Line }
 import ./game
+import ./screen
 
 // How far past the sheet's edges a drag can start, in the drawing's units.
 pub const grip_margin = 20.0
@@ -35,7 +36,7 @@ pub fn let_go() {
 
 // Half a fold means nothing once it's about some other paper.
 task let_go_when_interrupted {
-  restart on game.level_index, game.plan, game.selected, game.can_add_move
+  restart on game.level_index, game.plan, game.selected, game.can_add_move, screen.current
 
   let_go()
 }

@@ -4,23 +4,7 @@ h2 { font-size: 1.15rem; }
 p { margin: 0; color: var(--faded-ink); }
 
 #copy { width: 100%; height: 100%; overflow: visible; }
-.caption { fill: var(--faded-ink); font: italic 32px var(--font-heading); }
-.backing { fill: var(--mat); }
-.border { stroke: #94845f; stroke-width: 5; }
 .creases { stroke: #3f6fb5; stroke-width: 5; stroke-dasharray: 15 10; }
-
-/* The stroke keeps a letter legible where a leap's dots pass under it. */
-.letter {
-  fill: var(--ink);
-  stroke: #fdf8ea;
-  stroke-width: 6;
-  stroke-linejoin: round;
-  paint-order: stroke;
-  font-size: 30px;
-  font-weight: bold;
-  text-anchor: middle;
-  dominant-baseline: central;
-}
 
 .track, .leap { fill: none; stroke-linecap: round; }
 .track { stroke: var(--gold); stroke-width: 11; }

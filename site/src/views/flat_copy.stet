@@ -1,17 +1,14 @@
 // Both sides of the sheet, never folded, with the van's journey traced on them.
-import ../drawing/pose { square_size }
 import ../drawing/scene { end_time, scene_at }
 import ../drawing/trail {
-  Trail, corner_of, creases, face_met, label_radius, letters_of, top_of, trail_up_to, trouble_spot,
+  Trail, corner_of, creases, face_met, label_radius, top_of, trail_up_to, trouble_spot,
 }
 import ../rules/journey { Ending }
-import ../rules/paper { Face, Side }
+import ../rules/paper { Side }
 import ../state/game
-import ./scenery { Square }
+import ./flat_sheet { Caption, FlatSide, Letters, view_box }
 
 live town = game.level.town
-live width = F64(@town.width) * square_size
-live side_height = F64(@town.height) * square_size
 
 // Once a plan has been run, its whole trail stays on the copy until the plan is changed.
 live traced_scene = if game.has_run {
@@ -39,51 +36,22 @@ pub view FlatCopy() {
     </header>
     <svg
       id="copy"
-      viewBox="-44 -86 {@width + 60.0} {top_of(@town, :back) + @side_height + 138.0}"
+      viewBox={view_box(@town)}
       role="img"
       aria-label="The van's trail on the unfolded town"
     >
-      for side in Side.all { <FlatSide side={side}/> }
+      for side in Side.all {
+        <Caption town={@town} side={side}/>
+        <FlatSide town={@town} side={side} visited={@visited}/>
+        <path class="creases" d={@crease_path} transform="translate(0 {top_of(@town, side)})"/>
+      }
       <Tracing traced={trail_up_to(@town, game.outlook, @traced_scene)}/>
-      for side in Side.all { <Letters side={side}/> }
+      for side in Side.all { <Letters town={@town} side={side}/> }
       <circle class="van-dot" cx={van.x} cy={van.y} r="15"/>
       if game.has_run { <Trouble/> }
     </svg>
     <Legend/>
   </section>
-}
-
-table caption(side: Side, has_streets_on_back: Bool) -> Str {
-  :front | _     => "Front"
-  :back  | true  => "Back, as if seen through the paper"
-  :back  | false => "Back, which has no streets"
-}
-
-view FlatSide(side: Side) {
-  top = top_of(@town, side)
-
-  // The captions keep out of the gap between the sides, which leaps cross.
-  <text class="caption" y={if side == :front { top - 56.0 } else { top + @side_height + 40.0 }}>
-    {caption(side, @town.has_streets_on_back())}
-  </text>
-  <rect class="backing" y={top} width={@width} height={@side_height}/>
-  for home in @town.sheet.squares key home {
-    corner = corner_of(@town, Face { home, side })
-    <rect class="border" x={corner.x} y={corner.y} width="100" height="100"/>
-  }
-  for home in @town.sheet.squares key home {
-    face = Face { home, side }
-    <g transform="translate({corner_of(@town, face).text()})">
-      <Square town={@town} face={face} is_served={@visited.has(face)}/>
-    </g>
-  }
-  <path class="creases" d={@crease_path} transform="translate(0 {top})"/>
-}
-
-view Letters(side: Side) {
-  for letter in letters_of(@town, side) {
-    <text class="letter" x={letter.at.x} y={letter.at.y}>{letter.name}</text>
-  }
 }
 
 view Tracing(traced: Trail) {

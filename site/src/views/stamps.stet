@@ -3,6 +3,7 @@ import ../rules/levels { levels }
 import ../rules/score { Stamp }
 import ../state/game
 import ../state/progress
+import ../state/screen
 
 table standing(stamp: Stamp) -> Str {
   :unsolved => ""
@@ -17,7 +18,7 @@ pub view Stamps() {
       <button
         class="stamp plain {stamp.name}"
         aria-label="Town {index + 1}: {level.name}{standing(stamp)}"
-        aria-current={if index == game.level_index { "true" } else { "false" }}
+        aria-current={if index == game.level_index and screen.current == :town { "true" } else { "false" }}
         data-tip="{level.name}{standing(stamp)}"
         on.click={game.open_level(index)}
       >

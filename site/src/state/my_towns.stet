@@ -1,0 +1,18 @@
+// The workshop's towns, as the browser keeps them. They're saved apart from the twelve's plans and
+// stamps, so nothing here can touch those.
+import page
+import storage
+import ../rules/design { Design }
+import ../rules/shelf { Shelf }
+
+live saved = storage.slot("folding-town-workshop", Shelf())
+pub live shelf = @saved.value
+
+// Returns the new draft's id.
+pub fn add(design: Design) -> Text {
+  id = page.uuid()
+  @saved.change(it => it.add(id, design))
+  id
+}
+
+pub fn remove(id: Str) { @saved.change(it => it.remove(id)) }
