@@ -4,9 +4,11 @@ import widgets/dialog
 import widgets/shortcuts
 import widgets/tooltips
 import ./state/commands { Command, perform }
+import ./state/editor
 import ./state/game
 import ./state/screen
 import ./views/celebration { Celebration }
+import ./views/drawing_board { DrawingBoard }
 import ./views/flat_copy { FlatCopy }
 import ./views/help { Help }
 import ./views/mat { Mat }
@@ -42,17 +44,28 @@ task start_each_screen_at_the_top {
   Window.scroll_to("desk")
 }
 
+fn commands_on(shown: screen.Screen) -> List<Command> {
+  match shown {
+    :town => Command.all
+    :my_towns => []
+    :editor => [:undo, :redo]
+  }
+}
+
 view Page() {
   var listener = shortcuts.Listener()
-  live keys = Command.all.map(command => command.shortcut())
+  live keys = commands_on(screen.current).map(command => command.shortcut())
 
   <div
     id="desk"
     class="desk light"
     on.keydown={
-      if screen.current != :town { return }
       command = @listener.press(event, @keys) else return
-      if command.repeats_when_held or not event.repeat { perform(command) }
+      if screen.current == :editor {
+        if command == :undo { editor.undo_edit() } else { editor.redo_edit() }
+      } else if command.repeats_when_held or not event.repeat {
+        perform(command)
+      }
     }
   >
     <header>
@@ -74,6 +87,7 @@ view Page() {
     match screen.current {
       :town => <Game/>
       :my_towns => <MyTowns/>
+      :editor => <DrawingBoard/>
     }
     <tooltips.Tooltips/>
     <dialog.ConfirmDialog/>

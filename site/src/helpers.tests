@@ -63,3 +63,31 @@ pub fn listed(tab: BrowserTab) -> List<Text> {
   (names, standings) = (tab.texts(css("li h3")), tab.texts(css(".standing")))
   List.filled_by(names.size, i => "{names[i]}: {standings[i]}")
 }
+
+// The workshop's brushes, by the symbols that the ticket's maps use.
+const brushes: List<(u8, Text)> = [
+  ('D', "Depot"), ('_', "Lower street"), ('^', "Upper street"), ('h', "Lower customer"), ('H', "Upper customer"),
+  ('#', "Hole"), ('.', "Meadow"), ('~', "Water"), ('t', "Woods"), ('c', "Cottages"), ('f', "Field"), ('m', "Mill"),
+  ('k', "Chapel"), ('s', "Sheep"),
+]
+
+pub fn blank_sheet(tab: BrowserTab) {
+  tab.click("Workshop")
+  tab.click("Blank sheet")
+}
+
+// `square` is a side, a column and a row, as in "back-2-0".
+pub fn paint(tab: BrowserTab, brush: Str, square: Str) {
+  tab.click(brush)
+  tab.click(css("#at-{square}"))
+}
+
+// A side of the town that's being drawn, as the labels of its squares give it.
+pub fn map_of(tab: BrowserTab, side: Str) -> List<Text> {
+  (columns, rows) = (tab.count(css("[id^=at-front-][id$='-0']")), tab.count(css("[id^=at-front-0-]")))
+  List.filled_by(rows, y => List.filled_by(columns, x => {
+    label = tab.name_of(css("#at-{side}-{x}-{y}"))
+    (symbol, _) = brushes.first_where(((_, name)) => label.starts_with(name)) else panic("unknown label")
+    "{Char(symbol)}"
+  }).join(""))
+}

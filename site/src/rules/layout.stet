@@ -90,6 +90,11 @@ fn Layout.index_of(self, cell: Cell) -> Int { cell.y * @columns + cell.x }
 
 fn Layout.cell_at(self, index: Int) -> Cell { Cell { x: index % @columns, y: index / @columns } }
 
+// The front row by row, and then the back, holes and all.
+pub fn Layout.faces(self) -> List<Face> {
+  Side.all.flat_map(side => List.filled_by(@squares.size, i => Face { home: @cell_at(i), side }))
+}
+
 // This is none at a hole, and off the sheet.
 pub fn Layout.square_at(self, cell: Cell) -> Print? {
   if @has(cell) { @squares[@index_of(cell)] } else { none }

@@ -3,6 +3,7 @@
 import page
 import storage
 import ../rules/design { Design }
+import ../rules/own_town { OwnTown }
 import ../rules/shelf { Shelf }
 
 live saved = storage.slot("folding-town-workshop", Shelf())
@@ -14,5 +15,9 @@ pub fn add(design: Design) -> Text {
   @saved.change(it => it.add(id, design))
   id
 }
+
+pub fn revise(id: Str, design: Design) { @saved.change(it => it.change(id, town => town.revise(design))) }
+
+pub fn restore(id: Str, earlier: OwnTown) { @saved.change(it => it.change(id, town => town.restore(earlier))) }
 
 pub fn remove(id: Str) { @saved.change(it => it.remove(id)) }

@@ -1,5 +1,5 @@
 // Which part of the page is showing.
-pub type Screen = town | my_towns
+pub type Screen = town | my_towns | editor
 
 pub var current = Screen.town
 

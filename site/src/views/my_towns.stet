@@ -6,11 +6,12 @@ import ../rules/design { Design }
 import ../rules/layout { Layout, blank_sheet }
 import ../rules/levels { Level, levels }
 import ../rules/own_town { OwnTown }
+import ../state/editor
 import ../state/my_towns
 import ../state/screen
 import ./flat_sheet { FlatSide }
 
-fn start(design: Design) { _ = my_towns.add(design) }
+fn start(design: Design) { editor.open(my_towns.add(design)) }
 
 fn design_of(level: Level) -> Design {
   Design { name: level.name, layout: Layout.copy_of(level.town, level.solution.size) }
@@ -85,6 +86,9 @@ view Card(id: Text, town: OwnTown) {
       <p class="size">"{@layout.columns} by {@layout.rows} · {@layout.fuel} beats"</p>
     </div>
     <div class="actions">
+      <button aria-label="Edit {@name}" on.click={editor.open(id)}>
+        <Icon name={icons.pencil}/>"Edit"
+      </button>
       <button
         class="ghost icon end"
         aria-label="Copy {@name}"
