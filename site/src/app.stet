@@ -2,6 +2,7 @@ import icons { Icon }
 import page
 import widgets/dialog
 import widgets/shortcuts
+import widgets/toasts
 import widgets/tooltips
 import ./state/commands { Command, perform }
 import ./state/editor
@@ -91,6 +92,7 @@ view Page() {
     }
     <tooltips.Tooltips/>
     <dialog.ConfirmDialog/>
+    <toasts.ToastList/>
   </div>
 }
 

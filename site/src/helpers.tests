@@ -77,7 +77,7 @@ pub fn blank_sheet(tab: BrowserTab) {
 }
 
 // `square` is a side, a column and a row, as in "back-2-0".
-pub fn paint(tab: BrowserTab, brush: Str, square: Str) {
+pub fn paint_with(tab: BrowserTab, brush: Str, square: Str) {
   tab.click(brush)
   tab.click(css("#at-{square}"))
 }
@@ -90,4 +90,43 @@ pub fn map_of(tab: BrowserTab, side: Str) -> List<Text> {
     (symbol, _) = brushes.first_where(((_, name)) => label.starts_with(name)) else panic("unknown label")
     "{Char(symbol)}"
   }).join(""))
+}
+
+// Steps the columns, the rows or the beats of fuel to this many.
+pub fn set_measure(tab: BrowserTab, label: Str, count: Int) {
+  now = tab.texts(css("[aria-label='{label}'] output"))[0].to_int() else panic("not a number")
+  for _ in count..now { tab.click("Fewer {label.lower_ascii()}") }
+  for _ in now..count { tab.click("More {label.lower_ascii()}") }
+}
+
+// Draws a town on a blank sheet, from maps as the ticket writes them.
+pub fn draw_town(tab: BrowserTab, front: [Text], fuel: Int, back: [Text] = []) {
+  blank_sheet(tab)
+  set_measure(tab, "Columns", front[0].size)
+  set_measure(tab, "Rows", front.size)
+  set_measure(tab, "Beats of fuel", fuel)
+  for (symbol, brush) in brushes {
+    var squares = squares_with(symbol, "front", front) + squares_with(symbol, "back", back)
+
+    // The sheet is meadow already, apart from where the depot began.
+    if symbol == '.' { squares.retain(square => square == "front-0-0") }
+    if not squares.is_empty() { tab.click(brush) }
+    for square in squares { tab.click(css("#at-{square}")) }
+  }
+}
+
+fn squares_with(symbol: u8, side: Str, rows: [Text]) -> List<Text> {
+  var squares = List<Text>()
+  for y, row in rows {
+    for x, found in row.bytes {
+      if found == symbol { squares.push("{side}-{x}-{y}") }
+    }
+  }
+
+  squares
+}
+
+pub fn rename(tab: BrowserTab, name: Str) {
+  tab.type("Name", name)
+  tab.press("enter")
 }

@@ -3,6 +3,7 @@ import json { Json }
 import ./layout { Layout }
 
 pub type Name = Text where it.char_count() <= 24
+pub const long_name_reason = "A name has at most 24 characters."
 
 pub data Design { name: Name, layout: Layout }
 pub Design is Json

@@ -1,7 +1,8 @@
 // The town that's being drawn. Each edit is saved at once.
 import extra/undo
-import ../rules/design { Design }
-import ../rules/layout { Layout }
+import widgets/toasts
+import ../rules/design { Design, Name, long_name_reason }
+import ../rules/layout { Columns, Fuel, Rows }
 import ../rules/own_town { OwnTown }
 import ../rules/paper { Face }
 import ../rules/town { Tile }
@@ -19,19 +20,44 @@ pub var complaint: Text? = none
 
 var history = undo.History<OwnTown>.new(max_steps: Size.largest())
 
-// The town as it was before the stroke that's under way, all of which is one step for Undo.
+// The town as it was before the stroke or the typing that's under way, all of which is one step for
+// Undo.
 var step_start: OwnTown? = none
 live is_mid_step = @step_start is some(before) and before.design != @own_town?.design
 
 pub live can_undo = @is_mid_step or @history.can_undo()
 pub live can_redo = not @is_mid_step and @history.can_redo()
 
+// What's in the name's field while it's being typed in, which may have been refused.
+pub var typed_name: Text? = none
+
+// The design as this tab last left it.
+var known: Design? = none
+
 pub fn open(id: Str) {
   @town_id = id
-  @history.clear()
-  @step_start = none
-  @complaint = none
+  start_afresh()
   screen.show(:editor)
+}
+
+fn start_afresh() {
+  @step_start = none
+  begin_step()
+  @history.clear()
+  @known = @own_town?.design
+}
+
+// Another tab may redraw or delete this town. Undo would then erase that tab's work.
+task follow_other_tabs {
+  run while screen.current == :editor
+  restart on @own_town?.design
+
+  if @own_town is none {
+    toasts.show("The town that you were drawing was deleted in another tab.")
+    screen.show(:my_towns)
+  } else if @own_town?.design != @known {
+    start_afresh()
+  }
 }
 
 pub fn choose_brush(brush: Tile?) { @brush = brush }
@@ -40,6 +66,7 @@ pub fn choose_brush(brush: Tile?) { @brush = brush }
 pub fn begin_step() {
   if @is_mid_step and @step_start is some(before) { @history.record(before) }
   @step_start = none
+  @typed_name = none
   @complaint = none
 }
 
@@ -48,10 +75,14 @@ fn revise(design: Design) {
   if design == town.design { return }
   if @step_start is none { @step_start = town }
   my_towns.revise(@town_id, design)
+  @known = @own_town?.design
 }
 
 pub fn paint(face: Face) {
   design = @own_town?.design else return
+
+  // Undo, or another tab, can shrink the sheet in the middle of a stroke.
+  if not design.layout.has(face.home) { return }
   layout = design.layout.painted(face, @brush) catch refusal {
     @complaint = refusal.reason
     return
@@ -60,14 +91,62 @@ pub fn paint(face: Face) {
   revise(Design { ..design, layout })
 }
 
+pub fn resize(columns: Columns, rows: Rows) {
+  begin_step()
+  design = @own_town?.design else return
+  layout = design.layout.resized(columns, rows) catch refusal {
+    @complaint = refusal.reason
+    return
+  }
+
+  revise(Design { ..design, layout })
+}
+
+pub fn set_fuel(fuel: Fuel) {
+  begin_step()
+  design = @own_town?.design else return
+  revise(Design { ..design, layout: design.layout.with_fuel(fuel) })
+}
+
+// The name is saved at each key. So if a blank one is refused, the town goes back to the name that
+// it had before the typing began.
+pub fn type_name(text: Str) {
+  if @typed_name is none { begin_step() }
+  town = @own_town else return
+  name = Name.of(text) else {
+    @complaint = long_name_reason
+    return
+  }
+
+  @typed_name = name
+  @complaint = none
+  if name.is_blank() and town.has_passed() {
+    former = (@step_start else town).design.name
+    @complaint = "A town that has passed can't have a blank name. It's still “{former}”."
+    revise(Design { ..town.design, name: former })
+  } else {
+    revise(Design { ..town.design, name })
+  }
+}
+
+pub fn finish_typing() { @typed_name = none }
+
+fn restore(earlier: OwnTown) {
+  my_towns.restore(@town_id, earlier)
+  @known = @own_town?.design
+  if @known != earlier.design {
+    @complaint = "A town that has passed can't have a blank name, so it keeps this one."
+  }
+}
+
 pub fn undo_edit() {
   begin_step()
   var town = copy @own_town else return
-  if @history.undo(edit town) { my_towns.restore(@town_id, town) }
+  if @history.undo(edit town) { restore(town) }
 }
 
 pub fn redo_edit() {
   begin_step()
   var town = copy @own_town else return
-  if @history.redo(edit town) { my_towns.restore(@town_id, town) }
+  if @history.redo(edit town) { restore(town) }
 }

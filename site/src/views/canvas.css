@@ -23,6 +23,7 @@ svg {
   svg { height: auto; max-height: 34rem; }
 }
 
+/* The height is fixed, so that the buttons below hold still as they resize the sheet. */
 @media (width < 44rem) {
-  svg { max-height: 26rem; }
+  svg { height: min(26rem, 105vw); }
 }

@@ -1,5 +1,5 @@
 import test_tabs { css, open_blank_tab }
-import ../helpers { blank_sheet, copy_town, map_of, open_game, paint, status }
+import ../helpers { blank_sheet, copy_town, map_of, open_game, paint_with, status }
 
 with test_tabs
 
@@ -22,8 +22,8 @@ test "every brush paints what it's called, on the side that's pressed" {
   front = ["Lower street", "Upper street", "Lower customer", "Upper customer", "Water", "Hole"]
   back = ["Woods", "Cottages", "Field", "Mill", "Chapel", "Sheep"]
   for x in 0..6 {
-    paint(tab, front[x], "front-{x}-1")
-    paint(tab, back[x], "back-{x}-2")
+    paint_with(tab, front[x], "front-{x}-1")
+    paint_with(tab, back[x], "back-{x}-2")
   }
 
   expect map_of(tab, "front") == ["D......", "_^hH~#.", meadow, meadow]
@@ -33,13 +33,13 @@ test "every brush paints what it's called, on the side that's pressed" {
 test "the depot moves, and says why it can't be painted over, holed or put on the back" {
   tab = open_game()
   blank_sheet(tab)
-  paint(tab, "Depot", "front-2-0")
+  paint_with(tab, "Depot", "front-2-0")
   for (brush, square, reason) in [
     ("Water", "front-2-0", "The depot can't be painted over."),
     ("Hole", "back-2-0", "A hole goes through both sides"),
     ("Depot", "back-3-0", "The depot has to be on the front."),
   ] {
-    paint(tab, brush, square)
+    paint_with(tab, brush, square)
     expect status(tab).starts_with(reason)
   }
 
@@ -51,10 +51,10 @@ test "the depot moves, and says why it can't be painted over, holed or put on th
 test "Undo and Redo last until the drawing is left" {
   tab = open_game()
   blank_sheet(tab)
-  for x in 1..=3 { paint(tab, "Lower street", "front-{x}-0") }
+  for x in 1..=3 { paint_with(tab, "Lower street", "front-{x}-0") }
   for key in ["ctrl+z", "ctrl+z", "ctrl+shift+z"] { tab.press(key) }
   expect map_of(tab, "front")[0] == "D__...." and tab.is_enabled("Redo")
-  paint(tab, "Water", "front-4-0")
+  paint_with(tab, "Water", "front-4-0")
   expect tab.is_disabled("Redo")
   tab.click("My towns")
   tab.click("Edit New town")

@@ -6,6 +6,22 @@ main { display: grid; grid-template: minmax(0, 1fr) / minmax(0, 1fr) 23rem; gap:
 .bar button { flex: none; }
 .bar button:disabled { opacity: 0.4; }
 
+input {
+  flex: 1;
+  width: 0;
+  height: 2.5rem;
+  padding: 0 0.6rem;
+  border: 0;
+  border-bottom: 1.5px dashed rgb(255 205 74 / 0.5);
+  border-radius: 0.4rem 0.4rem 0 0;
+  background: rgb(0 0 0 / 0.15);
+  color: var(--gold);
+  font: italic bold 1.5rem var(--font-heading);
+}
+
+input::placeholder { color: var(--chalk); font-weight: normal; opacity: 0.7; }
+input:focus { outline: none; border-bottom: 2px solid var(--gold); background: rgb(0 0 0 / 0.3); }
+
 .remark {
   display: grid;
   place-content: center;
@@ -24,6 +40,7 @@ main { display: grid; grid-template: minmax(0, 1fr) / minmax(0, 1fr) 23rem; gap:
 @media (width < 60rem) {
   main { grid-template: auto / minmax(0, 1fr) 21rem; gap: 0.6rem; align-items: start; }
   .easel { padding: 0.6rem; }
+  input { font-size: 1.15rem; }
   .kit { position: sticky; top: 0.4rem; gap: 0.6rem; overflow: visible; }
   .remark { position: sticky; bottom: 0.3rem; padding-inline: 0.6rem; pointer-events: none; }
 }

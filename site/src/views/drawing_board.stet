@@ -4,6 +4,7 @@ import ../state/editor
 import ../state/screen
 import ./brushes { Brushes }
 import ./canvas { Canvas }
+import ./measures { Measures }
 
 pub view DrawingBoard() {
   town = editor.own_town else return
@@ -15,7 +16,15 @@ pub view DrawingBoard() {
           <Icon name={icons.arrow_left}/>
           <span>"My towns"</span>
         </button>
-        <h2>{town.design.name}</h2>
+        <input
+          aria-label="Name"
+          placeholder="Name this town"
+          autocomplete="off"
+          value={editor.typed_name else town.design.name}
+          on.input={editor.type_name(value)}
+          on.blur={editor.finish_typing()}
+          on.keydown.enter={editor.finish_typing()}
+        />
         <button class="opener plain" aria-label="Undo" disabled={not editor.can_undo} on.click={editor.undo_edit()}>
           <Icon name={icons.undo_2}/>
           <span>"Undo"</span>
@@ -30,6 +39,7 @@ pub view DrawingBoard() {
     </section>
     <section class="kit paper" aria-label="Tools">
       <Brushes/>
+      <Measures layout={town.design.layout}/>
     </section>
   </main>
 }
