@@ -130,3 +130,10 @@ pub fn rename(tab: BrowserTab, name: Str) {
   tab.type("Name", name)
   tab.press("enter")
 }
+
+// Checks the town that's being drawn, and returns what the page then says.
+pub fn check_town(tab: BrowserTab) -> Text {
+  tab.click("Check")
+  expect becomes_true(5s, () => tab.count(css("progress")) == 0)
+  status(tab)
+}

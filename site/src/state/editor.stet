@@ -5,7 +5,9 @@ import ../rules/design { Design, Name, long_name_reason }
 import ../rules/layout { Columns, Fuel, Rows }
 import ../rules/own_town { OwnTown }
 import ../rules/paper { Face }
+import ../rules/search { Headway }
 import ../rules/town { Tile }
+import ./checking { verdict_on }
 import ./my_towns
 import ./screen
 
@@ -149,4 +151,32 @@ pub fn redo_edit() {
   begin_step()
   var town = copy @own_town else return
   if @history.redo(edit town) { restore(town) }
+}
+
+pub var headway = Headway {}
+
+pub action check() {
+  restart if running
+
+  begin_step()
+  (id, design) = (@town_id, @own_town?.design else return)
+  match await verdict_on(design, report => @headway = report) {
+    :passed(solution) => {
+      @complaint = none
+      my_towns.approve(id, design.layout, solution)
+    }
+    :refused(reason) => @complaint = reason
+  }
+}
+
+pub fn stop_check() {
+  check.stop()
+  @complaint = "The check was stopped, so the town is still a draft."
+}
+
+// A check is abandoned at any edit, from any tab, or once the drawing is left.
+task abandon_check {
+  restart on @own_town, screen.current
+
+  check.stop()
 }

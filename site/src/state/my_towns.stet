@@ -3,7 +3,9 @@
 import page
 import storage
 import ../rules/design { Design }
+import ../rules/layout { Layout }
 import ../rules/own_town { OwnTown }
+import ../rules/paper { Move }
 import ../rules/shelf { Shelf }
 
 live saved = storage.slot("folding-town-workshop", Shelf())
@@ -19,5 +21,9 @@ pub fn add(design: Design) -> Text {
 pub fn revise(id: Str, design: Design) { @saved.change(it => it.change(id, town => town.revise(design))) }
 
 pub fn restore(id: Str, earlier: OwnTown) { @saved.change(it => it.change(id, town => town.restore(earlier))) }
+
+pub fn approve(id: Str, checked: Layout, solution: List<Move?>) {
+  @saved.change(it => it.change(id, town => town.approve(checked, solution)))
+}
 
 pub fn remove(id: Str) { @saved.change(it => it.remove(id)) }

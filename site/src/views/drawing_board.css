@@ -34,6 +34,7 @@ input:focus { outline: none; border-bottom: 2px solid var(--gold); background: r
 }
 
 .remark p { margin: 0; overflow-wrap: anywhere; }
+.passed { background: var(--gold); color: var(--ink); }
 .refused { background: #b93220; color: white; }
 
 /* The page scrolls, and the remark stays in view for as long as the sheet does. */

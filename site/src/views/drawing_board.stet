@@ -4,6 +4,7 @@ import ../state/editor
 import ../state/screen
 import ./brushes { Brushes }
 import ./canvas { Canvas }
+import ./inspection { Inspection }
 import ./measures { Measures }
 
 pub view DrawingBoard() {
@@ -35,20 +36,27 @@ pub view DrawingBoard() {
         </button>
       </div>
       <Canvas layout={town.design.layout}/>
-      <Remark/>
+      <Remark par={town.level()?.par()}/>
     </section>
     <section class="kit paper" aria-label="Tools">
       <Brushes/>
       <Measures layout={town.design.layout}/>
+      <Inspection town={town}/>
     </section>
   </main>
 }
 
-view Remark() {
-  <div class="remark" class.refused={editor.complaint is not none}>
+view Remark(par: Int?) {
+  <div class="remark" class.passed={par is not none} class.refused={editor.complaint is not none}>
     <p id="status" role="status">
       if editor.complaint is some(complaint) {
         {complaint}
+      } else if par is some(moves) {
+        <strong>"Passed, at par {moves}."</strong>
+        " Changing its squares, size or fuel will make it a draft again."
+      } else if editor.check.running {
+        <strong>"Checking…"</strong>
+        " A town with many streets can take a minute or two."
       } else {
         <strong>"Draft."</strong>
         " Choose something to paint, and press the squares or drag along them."

@@ -70,6 +70,7 @@ action ask_to_delete(id: Text, name: Text) {
 
 view Card(id: Text, town: OwnTown) {
   live layout = town.design.layout
+  live par = town.level()?.par()
   live name = if town.design.name.is_blank() { "Unnamed town" } else { town.design.name }
 
   <li class="paper">
@@ -82,7 +83,7 @@ view Card(id: Text, town: OwnTown) {
     </svg>
     <div class="words">
       <h3>{@name}</h3>
-      <p class="standing">"Draft"</p>
+      <p class="standing">if @par is some(moves) { "Par {moves}" } else { "Draft" }</p>
       <p class="size">"{@layout.columns} by {@layout.rows} · {@layout.fuel} beats"</p>
     </div>
     <div class="actions">
