@@ -34,7 +34,7 @@ task bring_run_into_view {
 }
 
 task bring_new_town_into_view {
-  restart on game.level_index
+  restart on game.source
 
   if is_upright_phone() { Window.scroll_to("desk") }
 }

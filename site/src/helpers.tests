@@ -137,3 +137,16 @@ pub fn check_town(tab: BrowserTab) -> Text {
   expect becomes_true(5s, () => tab.count(css("progress")) == 0)
   status(tab)
 }
+
+pub fn follow_hints(tab: BrowserTab) {
+  while tab.is_enabled(css(".hint")) { tab.click(css(".hint")) }
+  for beat in 1..=tab.count(css(".slot")) {
+    [tip] = tab.texts(css("li:nth-child({beat}) .tip")) else continue
+    tab.click(slot(beat))
+    if tip == "Hint: Unfold" {
+      tab.click("Unfold here")
+    } else {
+      fold(tab, tip.replace("Hint: ", "").replace(" → ", ""))
+    }
+  }
+}

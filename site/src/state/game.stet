@@ -1,13 +1,13 @@
 // The town that's open, the plan for it, and the playhead.
 import page
 import extra/undo
+import widgets/toasts
 import ../drawing/scene { beat_at, beats_per_second, end_time, move_share, scene_at }
 import ../rules/journey { Journey, drive }
-import ../rules/levels { levels }
 import ../rules/paper { Move }
 import ../rules/plan { Plan }
 import ../rules/score { moves_played, stamp_for }
-import ./progress
+import ./progress { Source }
 import ./screen
 
 pub type Phase = planning | driving | ended
@@ -15,9 +15,9 @@ pub type Phase = planning | driving | ended
 // What Undo brings back.
 pub data Draft { plan: Plan, selected: Int }
 
-pub var level_index = progress.last_opened()
-pub live level = levels[@level_index]
-pub var plan = progress.plan_for(@level)
+pub var source = progress.last_opened()
+pub var level = progress.level_of(@source) else panic("the last town opened can be played")
+pub var plan = progress.plan_for(@source, @level)
 pub live outlook = drive(@level.town, @plan.slots)
 live played = moves_played(@outlook, @plan.slots)
 pub live earns_gold = stamp_for(@played, @level.par()) == :perfect
@@ -50,16 +50,38 @@ pub fn show_hint() {
   if @next_hint is some(skipped) { @hinted_beats += skipped + 1 }
 }
 
-pub fn open_level(index: Int) {
+pub fn open_level(source: Source) {
+  opened = progress.level_of(source) else return
   screen.show(:town)
-  if index == @level_index { return }
+  progress.record_opening(source)
+  if source == @source { return }
   @hinted_beats = 0
   @history.clear()
-  @level_index = index
-  @plan = progress.plan_for(@level)
+  @source = source
+  @level = opened
+  @plan = progress.plan_for(@source, @level)
   @last_run = none
   jump_to(0)
-  progress.record_opening(@level)
+}
+
+pub fn open_own_town(id: Str) {
+  if progress.own_source(id) is some(source) { open_level(source) }
+}
+
+live saved_level = progress.level_of(@source)
+
+// A town from the workshop can be renamed, redrawn or deleted, in this tab or another. This waits
+// until the workshop is left, since Undo may yet bring the town back.
+task follow_own_town {
+  run while screen.current == :town
+  restart on @saved_level
+
+  if @saved_level is some(level) {
+    @level = level
+  } else {
+    toasts.show("“{@level.name}” was changed or deleted in the workshop, so it has been put away.")
+    open_level(progress.last_built_in())
+  }
 }
 
 pub fn select(beat: Int) {
@@ -112,16 +134,16 @@ fn change_plan(change: fn(edit Plan)) {
   if changed == @plan { return }
   @history.record(before)
   @plan = changed
-  progress.record_plan(@level, @plan)
+  progress.record_plan(@source, @plan)
 }
 
 fn restore(draft: Draft) {
   @plan = draft.plan
-  progress.record_plan(@level, @plan)
+  progress.record_plan(@source, @plan)
   jump_to(draft.selected)
 }
 
-live saved_plan = progress.plan_for(@level)
+live saved_plan = progress.plan_for(@source, @level)
 
 // Another tab may edit this town's plan. A run of the old plan then means nothing, and Undo would
 // erase that tab's work.
@@ -150,14 +172,14 @@ pub fn stop_engine() { select(beat_at(@outlook, @time)) }
 task stop_when_left {
   restart on screen.current
 
-  if screen.current != :town and @phase == :driving { stop_engine() }
+  if screen.current != :town and @phase != :planning { stop_engine() }
 }
 
 fn finish_run() {
   select(@outlook.beats_driven())
   @last_run = @outlook
   @phase = :ended
-  if @played is some(moves) { progress.record_win(@level, moves) }
+  if @played is some(moves) { progress.record_win(@source, moves) }
 }
 
 // Moves the playhead a frame at a time, at a multiple of its usual speed.

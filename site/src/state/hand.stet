@@ -36,7 +36,7 @@ pub fn let_go() {
 
 // Half a fold means nothing once it's about some other paper.
 task let_go_when_interrupted {
-  restart on game.level_index, game.plan, game.selected, game.can_add_move, screen.current
+  restart on game.source, game.plan, game.selected, game.can_add_move, screen.current
 
   let_go()
 }

@@ -18,12 +18,24 @@ pub fn add(design: Design) -> Text {
   id
 }
 
-pub fn revise(id: Str, design: Design) { @saved.change(it => it.change(id, town => town.revise(design))) }
+pub fn revise(id: Str, design: Design) {
+  @saved.change(it => it.change(id, town => town.revise(design)))
+}
 
-pub fn restore(id: Str, earlier: OwnTown) { @saved.change(it => it.change(id, town => town.restore(earlier))) }
+pub fn restore(id: Str, earlier: OwnTown) {
+  @saved.change(it => it.change(id, town => town.restore(earlier)))
+}
 
 pub fn approve(id: Str, checked: Layout, solution: List<Move?>) {
   @saved.change(it => it.change(id, town => town.approve(checked, solution)))
+}
+
+pub fn record_plan(id: Str, played: Layout, slots: List<Move?>) {
+  @saved.change(it => it.change(id, town => town.record_plan(played, slots)))
+}
+
+pub fn record_win(id: Str, played: Layout, moves: Int) {
+  @saved.change(it => it.change(id, town => town.record_win(played, moves)))
 }
 
 pub fn remove(id: Str) { @saved.change(it => it.remove(id)) }

@@ -1,13 +1,19 @@
-// What the browser keeps between visits. Towns are known by name, so they can be reordered.
+// What the browser keeps between visits. The twelve are known by name, so they can be reordered.
+// A town from the workshop keeps its plan and its stamp with its drawing, in my_towns.stet.
 import json { Json }
 import storage
+import ../rules/layout { Layout }
 import ../rules/levels { Level, levels }
 import ../rules/notation { read_plan, write_plan }
 import ../rules/plan { Plan }
 import ../rules/score { Stamp, stamp_for }
+import ./my_towns
 
+// `open_town` is the last of the twelve to be opened. `open_own_town` is the id of a town from the
+// workshop, if that was opened later.
 data Progress {
   open_town: Text = "",
+  open_own_town: Text? = none,
   plans: Map<Text, Text> = Map(),
   fewest_moves: Map<Text, Int> = Map(),
 }
@@ -16,28 +22,70 @@ Progress is Json
 
 live saved = storage.slot("folding-town", Progress {})
 
+// Which town is being played. One from the workshop is a different town once it has been redrawn.
+pub type Source = built_in(index: Int) | own(id: Text, layout: Layout)
+
+// This is none if the town has been deleted or redrawn.
+pub fn level_of(source: Source) -> Level? {
+  match source {
+    :built_in(index) => levels[index]
+    :own(id, layout) => {
+      town = try my_towns.shelf.towns.get(id)
+      if town.design.layout == layout { town.level() } else { none }
+    }
+  }
+}
+
+// This is none unless the town has passed.
+pub fn own_source(id: Str) -> Source? {
+  town = try my_towns.shelf.towns.get(id)
+  if town.has_passed() { Source.own(id, town.design.layout) } else { none }
+}
+
+// The stamp of one of the twelve.
 pub fn stamp(level: Level) -> Stamp {
   stamp_for(@saved.value.fewest_moves.get(level.name), level.par())
 }
 
-pub fn record_win(level: Level, moves: Int) {
-  @saved.change(it => {
-    it.fewest_moves[level.name] = min(moves, it.fewest_moves.get(level.name) else moves)
+pub fn record_win(source: Source, moves: Int) {
+  match source {
+    :built_in(index) => @saved.change(it => {
+      name = levels[index].name
+      it.fewest_moves[name] = min(moves, it.fewest_moves.get(name) else moves)
+    })
+    :own(id, layout) => my_towns.record_win(id, layout, moves)
+  }
+}
+
+pub fn last_built_in() -> Source {
+  :built_in(levels.find_where(level => level.name == @saved.value.open_town) else 0)
+}
+
+pub fn last_opened() -> Source {
+  id = @saved.value.open_own_town else return last_built_in()
+  own_source(id) else last_built_in()
+}
+
+pub fn record_opening(source: Source) {
+  @saved.change(it => match source {
+    :built_in(index) => (it.open_town, it.open_own_town) = (levels[index].name, none)
+    :own(id, _) => it.open_own_town = id
   })
 }
 
-pub fn last_opened() -> Int {
-  levels.find_where(level => level.name == @saved.value.open_town) else 0
-}
-
-pub fn record_opening(level: Level) { @saved.change(it => it.open_town = level.name) }
-
-pub fn plan_for(level: Level) -> Plan {
+pub fn plan_for(source: Source, level: Level) -> Plan {
   var plan = level.empty_plan()
-  if @saved.value.plans.get(level.name) is some(text) { plan.replace_with(read_plan(text)) }
+  match source {
+    :built_in(_) => if @saved.value.plans.get(level.name) is some(text) { plan.replace_with(read_plan(text)) }
+    :own(id, _) => if my_towns.shelf.towns.get(id)?.pass is some(pass) { plan.replace_with(pass.plan) }
+  }
+
   plan
 }
 
-pub fn record_plan(level: Level, plan: Plan) {
-  @saved.change(it => it.plans[level.name] = write_plan(plan.slots))
+pub fn record_plan(source: Source, plan: Plan) {
+  match source {
+    :built_in(index) => @saved.change(it => it.plans[levels[index].name] = write_plan(plan.slots))
+    :own(id, layout) => my_towns.record_plan(id, layout, plan.slots)
+  }
 }

@@ -1,23 +1,34 @@
-// The corner of the drawing board where a town is checked.
+// The corner of the drawing board where a town is checked, and then played.
 import icons { Icon }
-import ../rules/own_town { OwnTown }
 import ../state/editor
+import ../state/game
 import ./headway { HeadwayBar }
 
-pub view Inspection(town: OwnTown) {
+pub view Inspection(has_passed: Bool) {
   is_checking = editor.check.running
+
+  // One button serves at each stage, and so keeps the focus.
+  (icon, label) = if has_passed {
+    (icons.key_round, "Play")
+  } else if is_checking {
+    (icons.square, "Stop")
+  } else {
+    (icons.stamp, "Check")
+  }
 
   <div class="inspection">
     if is_checking {
       <HeadwayBar headway={editor.headway}/>
-    } else if not town.has_passed() {
+    } else if not has_passed {
       <p>"Check looks for the fewest moves that win. A town passes if that's from 1 to 5."</p>
     }
-    if not town.has_passed() {
-      <button class="main primary" on.click={if is_checking { editor.stop_check() } else { editor.check() }}>
-        <Icon name={if is_checking { icons.square } else { icons.stamp }}/>
-        if is_checking { "Stop" } else { "Check" }
-      </button>
-    }
+    <button
+      class="primary"
+      on.click={
+        if has_passed { game.open_own_town(editor.town_id) } else if is_checking { editor.stop_check() } else { editor.check() }
+      }
+    >
+      <Icon name={icon}/>{label}
+    </button>
   </div>
 }

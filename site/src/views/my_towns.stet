@@ -7,9 +7,11 @@ import ../rules/layout { Layout, blank_sheet }
 import ../rules/levels { Level, levels }
 import ../rules/own_town { OwnTown }
 import ../state/editor
+import ../state/game
 import ../state/my_towns
 import ../state/screen
 import ./flat_sheet { FlatSide }
+import ./stamps { OwnStamp }
 
 fn start(design: Design) { editor.open(my_towns.add(design)) }
 
@@ -86,7 +88,13 @@ view Card(id: Text, town: OwnTown) {
       <p class="standing">if @par is some(moves) { "Par {moves}" } else { "Draft" }</p>
       <p class="size">"{@layout.columns} by {@layout.rows} · {@layout.fuel} beats"</p>
     </div>
+    if town.stamp() != :unsolved { <OwnStamp stamp={town.stamp()}/> }
     <div class="actions">
+      if @par is not none {
+        <button class="primary" aria-label="Play {@name}" on.click={game.open_own_town(id)}>
+          <Icon name={icons.key_round}/>"Play"
+        </button>
+      }
       <button aria-label="Edit {@name}" on.click={editor.open(id)}>
         <Icon name={icons.pencil}/>"Edit"
       </button>

@@ -32,6 +32,8 @@ span::after { font-size: 0.65rem; }
 .perfect span { background: var(--gold); }
 .perfect span::after { content: "★"; }
 .stamp:hover, .solved, .perfect { opacity: 1; }
+.own { margin-left: 0.5rem; opacity: 1; filter: drop-shadow(0 1px 1.5px rgb(0 0 0 / 0.55)); rotate: 5deg; }
+.own span::after { font-size: 1.1rem; }
 .stamp[aria-current="true"] { opacity: 1; transform: rotate(-6deg) scale(1.15); }
 .unsolved[aria-current="true"] span { background: var(--red); color: white; }
 
@@ -45,7 +47,7 @@ span::after { font-size: 0.65rem; }
     width: 100%;
   }
 
-  .stamp { width: 28px; }
+  nav .stamp { width: 28px; }
   span { border-width: 1px; font-size: 0.9rem; }
 }
 

@@ -1,20 +1,7 @@
-import test_tabs { BrowserTab, css }
-import ../helpers { fold, open_game, open_plan, open_town, run_to_end, slot, status }
+import test_tabs { css }
+import ../helpers { fold, follow_hints, open_game, open_plan, open_town, run_to_end, status }
 
 with test_tabs
-
-fn follow_hints(tab: BrowserTab) {
-  while tab.is_enabled(css(".hint")) { tab.click(css(".hint")) }
-  for beat in 1..=tab.count(css(".slot")) {
-    [tip] = tab.texts(css("li:nth-child({beat}) .tip")) else continue
-    tab.click(slot(beat))
-    if tip == "Hint: Unfold" {
-      tab.click("Unfold here")
-    } else {
-      fold(tab, tip.replace("Hint: ", "").replace(" → ", ""))
-    }
-  }
-}
 
 test "following the hints earns a gold stamp in every town" {
   set_time_limit(120s)

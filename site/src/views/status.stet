@@ -8,6 +8,7 @@ import ../rules/notation { describe, line_name }
 import ../state/game
 import ../state/hand
 import ../state/progress
+import ../state/screen
 
 pub view Status() {
   <div class="notice" class.won={game.has_won} class.lost={game.has_lost}>
@@ -18,16 +19,23 @@ pub view Status() {
         :ended => <Verdict/>
       }
     </p>
-    if game.has_won { <Onward/> }
+    if game.has_won {
+      match game.source {
+        :built_in(index) => <Onward from={index}/>
+        :own(_, _) => <button class="primary" on.click={screen.show(:my_towns)}>
+          "Go to the workshop"<Icon name={icons.arrow_right}/>
+        </button>
+      }
+    }
   </div>
 }
 
 // The next town is the first unsolved one after this, going round to the start if need be.
-view Onward() {
-  order = List.filled_by(levels.size, step => (game.level_index + step + 1) % levels.size)
+view Onward(from: Int) {
+  order = List.filled_by(levels.size, step => (from + step + 1) % levels.size)
 
   if order.first_where(index => progress.stamp(levels[index]) == :unsolved) is some(next) {
-    <button class="primary" on.click={game.open_level(next)}>
+    <button class="primary" on.click={game.open_level(:built_in(next))}>
       "Next town"<Icon name={icons.arrow_right}/>
     </button>
   } else {

@@ -11,7 +11,7 @@ import ./tools { Tools }
 pub view Timeline() {
   <section class="timeline paper" aria-label="Timeline">
     <Tools/>
-    <Slots key={game.level_index}/>
+    <Slots key={game.source}/>
     <Ignition/>
   </section>
 }
