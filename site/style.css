@@ -50,6 +50,9 @@ h1, h2 { margin: 0; font-family: var(--font-heading); }
   .opener span { display: none; }
 }
 
+/* A notice keeps clear of the engine's button. */
+.toasts { --toasts-inset: 4.2rem 1rem auto auto; }
+
 /* The green mat that paper is laid on. */
 .mat {
   border-radius: 0.9rem;

@@ -15,6 +15,7 @@ import ./views/help { Help }
 import ./views/mat { Mat }
 import ./views/my_towns { MyTowns }
 import ./views/scenery { Van }
+import ./views/sharing { ArrivalDialog }
 import ./views/stamps { Stamps }
 import ./views/status { Status }
 import ./views/timeline { Timeline }
@@ -91,6 +92,7 @@ view Page() {
       :editor => <DrawingBoard/>
     }
     <tooltips.Tooltips/>
+    <ArrivalDialog/>
     <dialog.ConfirmDialog/>
     <toasts.ToastList/>
   </div>

@@ -18,6 +18,12 @@ pub fn add(design: Design) -> Text {
   id
 }
 
+// Returns the id of the town to open, which another tab may have added meanwhile.
+pub fn receive(design: Design, solution: List<Move?>) -> Text {
+  id = page.uuid()
+  @saved.change(it => it.receive(id, design, solution))
+}
+
 pub fn revise(id: Str, design: Design) {
   @saved.change(it => it.change(id, town => town.revise(design)))
 }

@@ -41,7 +41,7 @@ pub view DrawingBoard() {
     <section class="kit paper" aria-label="Tools">
       <Brushes/>
       <Measures layout={town.design.layout}/>
-      <Inspection has_passed={town.has_passed()}/>
+      <Inspection design={town.design} has_passed={town.has_passed()}/>
     </section>
   </main>
 }

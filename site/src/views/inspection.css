@@ -1,6 +1,7 @@
 .inspection { display: grid; gap: 0.6rem; margin-top: auto; }
 p { margin: 0; color: var(--faded-ink); }
 button { height: 4rem; font: bold 1.15rem var(--font-heading); }
+.share { height: 3rem; background: var(--mat); color: white; }
 button :global(svg) { width: 1.4rem; height: 1.4rem; }
 
 /* The progress goes beside its button, which then holds still. */

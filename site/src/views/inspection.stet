@@ -1,10 +1,12 @@
-// The corner of the drawing board where a town is checked, and then played.
+// The corner of the drawing board where a town is checked, and then played or shared.
 import icons { Icon }
+import ../rules/design { Design }
 import ../state/editor
 import ../state/game
 import ./headway { HeadwayBar }
+import ./sharing { ShareButton }
 
-pub view Inspection(has_passed: Bool) {
+pub view Inspection(design: Design, has_passed: Bool) {
   is_checking = editor.check.running
 
   // One button serves at each stage, and so keeps the focus.
@@ -19,7 +21,9 @@ pub view Inspection(has_passed: Bool) {
   <div class="inspection">
     if is_checking {
       <HeadwayBar headway={editor.headway}/>
-    } else if not has_passed {
+    } else if has_passed {
+      <ShareButton class="share" design={design}/>
+    } else {
       <p>"Check looks for the fewest moves that win. A town passes if that's from 1 to 5."</p>
     }
     <button

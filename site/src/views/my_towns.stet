@@ -11,6 +11,7 @@ import ../state/game
 import ../state/my_towns
 import ../state/screen
 import ./flat_sheet { FlatSide }
+import ./sharing { ShareButton }
 import ./stamps { OwnStamp }
 
 fn start(design: Design) { editor.open(my_towns.add(design)) }
@@ -94,6 +95,7 @@ view Card(id: Text, town: OwnTown) {
         <button class="primary" aria-label="Play {@name}" on.click={game.open_own_town(id)}>
           <Icon name={icons.key_round}/>"Play"
         </button>
+        <ShareButton design={town.design} aria-label="Share {@name}"/>
       }
       <button aria-label="Edit {@name}" on.click={editor.open(id)}>
         <Icon name={icons.pencil}/>"Edit"
