@@ -7,6 +7,7 @@ import ../rules/journey { drive }
 import ../rules/notation { read_plan }
 import ../rules/town { Town }
 import ../state/commands { Command }
+import ../state/screen
 import ./folded_town { FoldedTown }
 
 const river_town = Town(["t~~c", "D~~h"])
@@ -23,7 +24,9 @@ pub view Help() {
     <dialog.Dialog class="help" aria-label="The rules" on.close={@is_open = false}>
       <header>
         <h2>"How to play"</h2>
-        <button class="primary" on.click={@is_open = false}>"Back to town"</button>
+        <button class="primary" on.click={@is_open = false}>
+          if screen.current == :town { "Back to town" } else { "Back to the workshop" }
+        </button>
       </header>
       <Rules/>
     </dialog.Dialog>
@@ -61,6 +64,17 @@ view Rules() {
       "Moves after the beat of the last delivery aren't played, and don't count against par."
     </li>
   </ul>
+  <h3>"The workshop"</h3>
+  <p>
+    "Open the "
+    <strong>"Workshop"</strong>
+    " from the header to make a town of your own, on a blank sheet or a copy of any town. "
+    "Paint both sides with the mouse, a finger, or the arrow keys and Enter. "
+    <strong>"Check"</strong>
+    " finds its par, and if that's 1 to 5 you can play it like any other, and "
+    <strong>"Share"</strong>
+    " it with a link."
+  </p>
   <details>
     <summary>"Keys"</summary>
     <shortcuts.Sheet commands={Command.all.map(command => command.shortcut())}/>
