@@ -50,8 +50,15 @@ h1, h2 { margin: 0; font-family: var(--font-heading); }
   .opener span { display: none; }
 }
 
-/* A notice keeps clear of the engine's button. */
-.toasts { --toasts-inset: 4.2rem 1rem auto auto; }
+/* A notice may stay until it's closed, so it lies over a title and not over the game's buttons. */
+.toasts { --toasts-inset: 0.4rem auto auto 0.6rem; }
+.toast, dialog.confirm { color: var(--ink); overflow-wrap: anywhere; }
+dialog.confirm { background: #fdf8ea; }
+dialog.confirm h2 { margin-bottom: 0.8rem; }
+
+@media (width < 36rem) {
+  .toasts { --toasts-inset: 6.6rem auto auto 0.6rem; }
+}
 
 /* The green mat that paper is laid on. */
 .mat {

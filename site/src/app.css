@@ -33,7 +33,17 @@ main {
 }
 
 hgroup { display: flex; gap: 0.1rem 1rem; align-items: center; min-height: 2.6rem; }
-h2 { flex: none; color: var(--gold); font-size: 1.6rem; font-style: italic; }
+
+h2 {
+  flex: none;
+  max-width: 70%;
+  color: var(--gold);
+  font-size: 1.6rem;
+  font-style: italic;
+  overflow-wrap: anywhere;
+  white-space: pre-wrap;
+}
+
 hgroup p { margin: 0; color: var(--paper-front); line-height: 1.3; }
 
 @media (width < 60rem) {
@@ -43,7 +53,7 @@ hgroup p { margin: 0; color: var(--paper-front); line-height: 1.3; }
   main { grid-template: "bench" "timeline" "copy" / minmax(0, 1fr); gap: 0.6rem; }
   .workbench { padding: 0.6rem; }
   hgroup { flex-direction: column; align-items: start; }
-  h2 { font-size: 1.3rem; }
+  h2 { max-width: 100%; font-size: 1.3rem; }
 }
 
 /* On an upright phone, the brief scrolls away, and then the town stays put while the rest goes on. */

@@ -3,8 +3,8 @@ legend { margin: 0 0 0.4rem; padding: 0; font: bold 1.15rem var(--font-heading);
 legend span { margin-left: 0.3rem; color: var(--faded-ink); font: 1rem var(--font-sans); }
 
 .swatches { display: grid; grid-template-columns: repeat(5, minmax(0, 1fr)); gap: 0.5rem; }
-label { position: relative; display: grid; gap: 0.2rem; align-content: start; justify-items: center; margin: 0; font-weight: normal; }
-label span { color: var(--faded-ink); font-size: 0.75rem; line-height: 1.1; text-align: center; }
+label { position: relative; display: grid; grid-template-columns: minmax(0, 1fr); gap: 0.2rem; align-content: start; margin: 0; font-weight: normal; }
+label span { width: 100%; color: var(--faded-ink); font-size: 0.75rem; line-height: 1.1; text-align: center; }
 
 /* The button itself is a clear sheet over its picture. */
 input { position: absolute; inset: 0; z-index: 1; width: 100%; height: 100%; margin: 0; opacity: 0; cursor: pointer; }

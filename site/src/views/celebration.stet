@@ -3,6 +3,10 @@ import ./scenery { Van }
 
 const confetti_count = 36
 
+// A name of more bytes than this is squeezed to fit inside the postmark's ring.
+const longest_loose_name = 16
+const name_width = 78
+
 pub view Celebration(town_name: Str, is_at_par: Bool) {
   <div class="celebration" aria-hidden="true">
     // Multiplying by primes scatters the scraps without any need for chance.
@@ -19,7 +23,9 @@ pub view Celebration(town_name: Str, is_at_par: Bool) {
       <circle class="ring" r="50"/>
       <text class="large" y="-15">"DELIVERED"</text>
       <g transform="translate(-25 -31) scale(0.5)"><Van/></g>
-      <text y="25">{town_name}</text>
+      <text y="25" textLength={if town_name.size > longest_loose_name { name_width }} lengthAdjust="spacingAndGlyphs">
+        {town_name}
+      </text>
       if is_at_par { <text y="39">"★ at par ★"</text> }
     </svg>
   </div>

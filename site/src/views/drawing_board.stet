@@ -13,7 +13,12 @@ pub view DrawingBoard() {
   <main>
     <section class="easel mat" aria-label="Drawing">
       <div class="bar">
-        <button class="opener plain" aria-label="My towns" autofocus on.click={screen.show(:my_towns)}>
+        <button
+          class="opener plain"
+          aria-label="My towns"
+          autofocus
+          on.click={screen.show(:my_towns)}
+        >
           <Icon name={icons.arrow_left}/>
           <span>"My towns"</span>
         </button>
@@ -26,11 +31,21 @@ pub view DrawingBoard() {
           on.blur={editor.finish_typing()}
           on.keydown.enter={editor.finish_typing()}
         />
-        <button class="opener plain" aria-label="Undo" disabled={not editor.can_undo} on.click={editor.undo_edit()}>
+        <button
+          class="opener plain"
+          aria-label="Undo"
+          disabled={not editor.can_undo}
+          on.click={editor.undo_edit()}
+        >
           <Icon name={icons.undo_2}/>
           <span>"Undo"</span>
         </button>
-        <button class="opener plain" aria-label="Redo" disabled={not editor.can_redo} on.click={editor.redo_edit()}>
+        <button
+          class="opener plain"
+          aria-label="Redo"
+          disabled={not editor.can_redo}
+          on.click={editor.redo_edit()}
+        >
           <Icon name={icons.redo_2}/>
           <span>"Redo"</span>
         </button>

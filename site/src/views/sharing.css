@@ -11,7 +11,7 @@
   font-size: var(--font-size);
 }
 
-h2 { font-size: 1.4rem; overflow-wrap: anywhere; white-space: pre-wrap; }
+h2 { margin-bottom: 0.8rem; font-size: 1.4rem; overflow-wrap: anywhere; white-space: pre-wrap; }
 textarea { width: 100%; font: 0.85rem ui-monospace, monospace; resize: none; word-break: break-all; }
 footer { display: flex; flex-wrap: wrap; gap: 0.5rem; align-items: center; justify-content: end; }
 footer p { flex: auto; margin: 0; color: var(--faded-ink); }
