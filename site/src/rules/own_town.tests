@@ -1,5 +1,10 @@
-import ./layout { drawn }
+import extra/undo
+import ./fold { Cell }
+import ./layout { Fuel, drawn }
+import ./levels { can_be_solved }
 import ./notation { read_plan }
+import ./paper { Face }
+import ./search { solve }
 
 pub const river = Design { name: "River", layout: drawn(["D__h~~h", "......."], fuel: 4) }
 const thirsty = Design { ..river, layout: river.layout.with_fuel(3) }
@@ -64,4 +69,48 @@ test "a saved town isn't played at a par that was found for something else" {
   pass = won_river().pass else panic("it has passed")
   longer = Pass { ..pass, solution: read_plan("GE RP . .") }
   expect OwnTown { design: river, pass: longer }.level() is none
+}
+
+type Column = Int where 1 <= it <= 6
+
+type Step =
+  | pave(Column)
+  | flood(Column)
+  | fuel(Fuel)
+  | rename
+  | start_check
+  | finish_check
+  | undo
+  | redo
+
+type Steps = List<Step> where it.size <= 20
+
+test "whatever is done to a town, and however late a check ends, any par that it has is true" (
+  steps: Steps,
+) {
+  var town = won_river(), history = undo.History<OwnTown>.new(), being_checked = river.layout
+  for step in steps {
+    var design = copy town.design, other = copy town
+    match step {
+      :pave(x) =>
+        design.layout = design.layout.painted(Face { home: Cell { x, y: 0 } }, :low_street)
+      :flood(x) => design.layout = design.layout.painted(Face { home: Cell { x, y: 0 } }, :water)
+      :fuel(beats) => design.layout = design.layout.with_fuel(beats)
+      :rename => design.name = if design.name == "" { "River" } else { "" }
+      :start_check => being_checked = design.layout
+      :finish_check => if solve(being_checked.town(), being_checked.fuel) is some(solution) {
+        town.approve(being_checked, solution)
+      }
+      :undo => if history.undo(edit other) { town.restore(other) }
+      :redo => if history.redo(edit other) { town.restore(other) }
+    }
+
+    if step is :pave(_) | :flood(_) | :fuel(_) | :rename {
+      history.change(edit town, it => it.revise(design))
+    }
+
+    if town.level() is some(level) {
+      expect can_be_solved(level, level.par()) and not can_be_solved(level, level.par() - 1)
+    }
+  }
 }
