@@ -29,6 +29,7 @@ task follow_link {
     return
   }
 
+  turn_away.stop()
   await receive(fragment.strip_prefix(prefix) else "")
   forget_link()
 }
@@ -41,8 +42,16 @@ pub fn stop_checking() {
 // This ends the task, and keeps a reload from opening the link again.
 fn forget_link() { router.replace(router.with_current_query("/")) }
 
-fn turn_away(reason: Str) {
-  toasts.show("The link's town wasn't added. {reason}", kind: :error, duration: 0s)
+// The notice stays until it's closed or another link comes, since its tab may be in the background.
+action turn_away(reason: Text) {
+  restart if running
+
+  _ = await toasts.show_with_button(
+    "The link's town wasn't added. {reason}",
+    "OK",
+    kind: :error,
+    duration: 0s,
+  )
 }
 
 fn explain(problem: BadLink) -> Str {

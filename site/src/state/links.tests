@@ -138,3 +138,12 @@ test "a fragment that isn't a town's is left alone" {
   tab = open_tab("/#desk")
   expect tab.count(css(".toast")) == 0 and tab.address() == "/#desk"
 }
+
+test "the notice about a bad link stays until a good one comes" {
+  tab = follow("/#town=")
+  wait(10m)
+  expect tab.has_text(css(".toast"), "The link is damaged")
+  tab.visit(ford())
+  wait(1s)
+  expect heading(tab) == "Ford" and tab.count(css(".toast")) == 0
+}

@@ -1,3 +1,3 @@
 .headway { display: grid; gap: 0.3rem; min-width: 0; }
-p { margin: 0; font-variant-numeric: tabular-nums; }
+p { display: flex; gap: 0.4rem; align-items: center; margin: 0; font-variant-numeric: tabular-nums; }
 progress { width: 100%; }
