@@ -6,7 +6,7 @@ import ../rules/journey { Journey, drive }
 import ../rules/levels { Level }
 import ../rules/paper { Move, Paper }
 
-fn choices_for(paper: Paper) -> List<Move?> {
+pub fn choices_for(paper: Paper) -> List<Move?> {
   var choices: List<Move?> = [none, some(:unfold)]
   for axis in Axis.all {
     for from in 0..=max_line {

@@ -1,7 +1,10 @@
+import sim
 import ../rules/journey { drive }
+import ../rules/layout { Columns, Rows }
 import ../rules/levels { levels }
 import ../rules/notation { read_plan }
-import ./detours { detours, every_drive }
+import ../rules/paper { Move }
+import ./detours { choices_for, detours, every_drive }
 import ./scene { end_time, scene_at }
 
 test "on the back of a flap, the trail runs from right to left" {
@@ -36,24 +39,60 @@ test "a leap that's made twice shows both of its beats" {
 test "whatever the plan, each leap's number is clear of the others, the letters and the captions" {
   set_time_limit(120s)
   level = levels[each(0..12)]
-  letters = letters_of(level.town, :front) + letters_of(level.town, :back)
   journeys = every_drive(level)
   expect journeys.any(journey => journey.ending == :delivered)
-  for journey in journeys {
-    leaps = trail_up_to(level.town, journey, scene_at(journey, end_time(journey))).leaps
-    labels = leaps.map(leap => leap.bulge(1.0))
-    for i, label in labels {
-      // A letter is at most 30 units wide and 40 high. The captions end at -46 and begin at 900.
-      expect letters.all(
-        letter => (label.x - letter.at.x).abs() >= 34.0 or (label.y - letter.at.y).abs() >= 39.0
-      )
-      expect -46.0 <= label.y - 19.0 and label.y + 19.0 <= 900.0
-      expect -44.0 <= label.x - 19.0 and label.x + 19.0 <= F64(level.town.width) * 100.0 + 16.0
-      for earlier in labels[..i] {
-        // A number's disc is 38 units across.
-        (dx, dy) = (label.x - earlier.x, label.y - earlier.y)
-        expect (dx * dx + dy * dy).sqrt() >= 38.0
+  for journey in journeys { expect_clear_numbers(level.town, journey) }
+}
+
+test "the numbers are clear in a town of any shape that's all streets" (
+  columns: Columns,
+  rows: Rows,
+) {
+  streets = List.filled(rows, "_".repeat(columns))
+  var front = copy streets, back = copy streets
+  (x, y) = (Sim.below(columns), Sim.below(rows))
+  front[y] = "_".repeat(x) + "D" + "_".repeat(columns - x - 1)
+  back[0] = "H" + "^".repeat(columns - 1)
+  town = Town(front, back: back)
+
+  // This wanders, by a move or an empty beat that keeps the van going, with up to seven moves.
+  var slots = List<Move?>()
+  for _ in 0..10 {
+    paper = drive(town, slots).papers[slots.size]
+    is_full = slots.count(slot => slot is not none) == 7
+    onward = choices_for(paper).filter(
+      slot => not (is_full and slot is not none)
+        and drive(town, slots + [slot]).beats_driven() > slots.size
+    )
+    if onward.is_empty() { break }
+    slots.push(
+      if onward.has(some(Move.unfold)) and Sim.below(2) == 0 {
+        Move.unfold
+      } else {
+        sim.one_of(onward)
       }
+    )
+  }
+
+  expect_clear_numbers(town, drive(town, slots))
+}
+
+fn expect_clear_numbers(town: Town, journey: Journey) {
+  letters = letters_of(town, :front) + letters_of(town, :back)
+  leaps = trail_up_to(town, journey, scene_at(journey, end_time(journey))).leaps
+  labels = leaps.map(leap => leap.bulge(1.0))
+  for i, label in labels {
+    // A letter is at most 30 units wide and 40 high. The captions end at -46 and begin 10 below the
+    // back.
+    expect letters.all(
+      letter => (label.x - letter.at.x).abs() >= 34.0 or (label.y - letter.at.y).abs() >= 39.0
+    )
+    expect -46.0 <= label.y - 19.0 and label.y + 19.0 <= F64(town.height) * 200.0 + 100.0
+    expect -44.0 <= label.x - 19.0 and label.x + 19.0 <= F64(town.width) * 100.0 + 16.0
+    for earlier in labels[..i] {
+      // A number's disc is 38 units across.
+      (dx, dy) = (label.x - earlier.x, label.y - earlier.y)
+      expect (dx * dx + dy * dy).sqrt() >= 38.0
     }
   }
 }
