@@ -1,6 +1,6 @@
 # The Folding Town Delivery
 
-A puzzle in twelve paper towns. The van can't steer, and its customers live on scraps of street, some of them on the back of the map. You schedule the folds that bring those streets together, and then start the engine.
+A puzzle in twelve paper towns, with a workshop for making more. The van can't steer, and its customers live on scraps of street, some of them on the back of the map. You schedule the folds that bring those streets together, and then start the engine.
 
 It's a page of HTML and SVG, written in Stet. Stet's pages are experimental, and this one has been tried only in Chromium.
 
@@ -38,6 +38,18 @@ And these are the workshop's other rules:
 - Changing a town's squares, size or fuel makes it a draft again, without par, plan or stamp, and Undo brings those back. Renaming keeps them, but a blank name is refused. A copy starts without them.
 - Opening a link checks its town, adds it and opens it, unless a passed town has the same name, squares and fuel, which opens instead. A link that's damaged, or whose town doesn't pass, adds nothing.
 
+Where the ticket was silent:
+
+- A blank sheet is 7 by 4, with 6 beats and the depot at the top left, and is called "New town". A copy keeps its original's name. My towns has the newest first.
+- Every edit is saved at once. A drag, or a spell of typing in the name, is one step for Undo. A finger paints by a tap or along a row, and scrolls up and down.
+- A name's characters are Unicode code points, and its spaces are kept. Only a draft may have a blank name, so Undo won't give one to a town that has passed. Undoing a new name keeps whatever the town has earned since.
+- Changing a town back by hand doesn't bring back its par, plan or stamp. Only Undo does.
+- If another tab edits the town that's being drawn, the edit shows here, abandons a check and empties Undo. A tab that's playing a town which is redrawn or deleted says so, and goes to the last of the twelve that was open.
+- Opening the workshop stops a run. A reload goes back to the game, and not to the drawing.
+- A link that matches only a draft adds a second town. The notice about a bad link stays until it's closed, or another link is opened.
+- A check runs in a worker. In Chromium on a desktop, a copy of one of the twelve takes under half a second, and the slowest town found, 9 by 4 and all streets, takes about 30 seconds and 400 MB.
+- A saved par is trusted, and not searched for again. A town whose squares, fuel or solution have been changed in the browser's storage counts as a draft. If the saved towns can't be read at all, My towns starts empty.
+
 ## The rules that it keeps
 
 These are proved, for any town and any plan:
@@ -54,6 +66,14 @@ These are proved, for any town and any plan:
 - No beat takes the van to the other lane.
 - A plan never holds more moves than its limit, and takes any move that fits. No edit changes its limit or its length. Adding, removing or swapping moves leaves the other beats alone. Loading a plan that fits gives every move back, and clearing one leaves none.
 
+And these are proved of the workshop:
+
+- **No plan wins with fewer moves than the par that the search finds.** If it finds none, no plan of five moves or fewer wins. That its own plan wins, with exactly that many moves, is checked on every call, and again whenever a saved town is offered for play.
+- A check's result is kept only for the squares and fuel that were checked. Changing those drops the par, the plan and the stamp, and renaming doesn't. Undo and Redo never pair a par with other squares or fuel, and a plan or a win isn't saved on a town that has been redrawn.
+- **Reading a link's text gives back exactly the name, squares and fuel that it was written from.**
+- **Adding, changing, deleting or receiving a town leaves every other town in the workshop as it was,** with its plan and its stamp. No change brings a deleted town back.
+- A drawing keeps within the limits on size and fuel, and has one depot, on the front. Painting changes only its own square, apart from the street that the depot leaves. Resizing keeps the squares that fit, and adds meadow. Each is refused exactly when it would lose the depot or put it on the back.
+
 The proofs stop at plain values, so none says what the page draws or what a handler passes to the rules. They take a town's tiles and customers as given. They're about calls that return: the count of layers would overflow at 40 folds, and no plan here holds more than 7 moves.
 
 These are only tested:
@@ -64,6 +84,10 @@ These are only tested:
 - That the van or its outline shows in whichever beat is chosen. The drawing and the rules have to agree on whether it's hidden, in every beat of every run that's one move from a solution, and after generated folds.
 - How the maps are read, and that each town can be solved at par and not in fewer moves, by trying every plan.
 - End, the legend, the advice under the mat, the animation, dragging, the keys, Undo, hints, stamps and saving. One test plays all twelve towns through the page, and another makes generated edits in two tabs.
+- That a drawing is turned into the right town for the search and the game, that the search ends, and that the page keeps its answer with that town. The search is also compared with a plain one on generated towns, and par is checked after generated edits, undos and late checks.
+- That the workshop leaves the twelve's plans and stamps alone. It saves its towns under a key of its own.
+- That a link gets into and out of the address bar, that a cut or changed one is called damaged, and that a town which is here already is found.
+- Check's refusals, progress and Stop, painting by mouse, touch and keys, the workshop's Undo, and what other tabs see. A page test runs a worker's job on the page's own thread, so the times above, and that Stop ends a real worker, were measured by hand.
 - That the page fits windows from 320 to 1920 pixels wide, with its stamps in order. In every town, a run is in view at 390 by 844, and the town and the timeline at 844 by 390.
 
 Indexes and arithmetic that the compiler couldn't prove safe are checked at run time. So are the drawing's assumptions that the van is on a street, and that only a move can jam the paper or cover the van.
@@ -85,6 +109,6 @@ Indexes and arithmetic that the compiler couldn't prove safe are checked at run 
 
 ## The code
 
-It's all in site/src. rules/ has the puzzle and its claims, and drawing/ has the plain functions that turn a journey into shapes and words. state/ has the vars, and views/ has the markup, with its styles beside it.
+It's all in site/src. rules/ has the puzzle, the workshop's towns and their claims, and drawing/ has the plain functions that turn a journey into shapes and words. state/ has the vars, and views/ has the markup, with its styles beside it.
 
-The page uses Stet's look, icons, dialog, tooltips, shortcuts, undo and extra/sortable's drag helper. It leaves the `Sortable` list, since moving one move mustn't shift the others to different beats. It leaves tabs for the towns, since their arrow keys are the timeline's, and toasts, since a run's result has to stay until it's been studied.
+The page uses Stet's look, icons, dialog, menus, toasts, tooltips, shortcuts, undo and extra/sortable's drag helper. It leaves the `Sortable` list, since moving one move mustn't shift the others to different beats. It leaves tabs for the towns, since their arrow keys are the timeline's. A run's result isn't a toast, since it has to stay until it's been studied. My towns leaves extra/data_table, since it's a gallery of pictures with no columns to sort, and the drawing leaves widgets/list_keys, whose arrows go along only one axis.

@@ -66,9 +66,9 @@ pub fn listed(tab: BrowserTab) -> List<Text> {
 
 // The workshop's brushes, by the symbols that the ticket's maps use.
 const brushes: List<(u8, Text)> = [
-  ('D', "Depot"), ('_', "Lower street"), ('^', "Upper street"), ('h', "Lower customer"), ('H', "Upper customer"),
-  ('#', "Hole"), ('.', "Meadow"), ('~', "Water"), ('t', "Woods"), ('c', "Cottages"), ('f', "Field"), ('m', "Mill"),
-  ('k', "Chapel"), ('s', "Sheep"),
+  ('D', "Depot"), ('_', "Lower street"), ('^', "Upper street"), ('h', "Lower customer"),
+  ('H', "Upper customer"), ('#', "Hole"), ('.', "Meadow"), ('~', "Water"), ('t', "Woods"),
+  ('c', "Cottages"), ('f', "Field"), ('m', "Mill"), ('k', "Chapel"), ('s', "Sheep"),
 ]
 
 pub fn blank_sheet(tab: BrowserTab) {
@@ -84,12 +84,19 @@ pub fn paint_with(tab: BrowserTab, brush: Str, square: Str) {
 
 // A side of the town that's being drawn, as the labels of its squares give it.
 pub fn map_of(tab: BrowserTab, side: Str) -> List<Text> {
-  (columns, rows) = (tab.count(css("[id^=at-front-][id$='-0']")), tab.count(css("[id^=at-front-0-]")))
-  List.filled_by(rows, y => List.filled_by(columns, x => {
-    label = tab.name_of(css("#at-{side}-{x}-{y}"))
-    (symbol, _) = brushes.first_where(((_, name)) => label.starts_with(name)) else panic("unknown label")
-    "{Char(symbol)}"
-  }).join(""))
+  (columns, rows) =
+    (tab.count(css("[id^=at-front-][id$='-0']")), tab.count(css("[id^=at-front-0-]")))
+  List.filled_by(
+    rows,
+    y => List
+      .filled_by(columns, x => {
+        label = tab.name_of(css("#at-{side}-{x}-{y}"))
+        (symbol, _) =
+          brushes.first_where(((_, name)) => label.starts_with(name)) else panic("unknown label")
+        "{Char(symbol)}"
+      })
+      .join(""),
+  )
 }
 
 // Steps the columns, the rows or the beats of fuel to this many.

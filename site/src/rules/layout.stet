@@ -52,7 +52,8 @@ pub fn Layout.new(columns: Int, rows: Int, fuel: Int, squares: List<Print?>) -> 
 
   // It refuses nothing that a layout can hold.
   claim every layout: Layout {
-    if (layout.columns, layout.rows, layout.fuel) == (columns, rows, fuel) and layout.squares == squares {
+    if (layout.columns, layout.rows, layout.fuel) == (columns, rows, fuel)
+        and layout.squares == squares {
       succeeds and result == layout
     }
   }

@@ -76,8 +76,12 @@ pub fn record_opening(source: Source) {
 pub fn plan_for(source: Source, level: Level) -> Plan {
   var plan = level.empty_plan()
   match source {
-    :built_in(_) => if @saved.value.plans.get(level.name) is some(text) { plan.replace_with(read_plan(text)) }
-    :own(id, _) => if my_towns.shelf.towns.get(id)?.pass is some(pass) { plan.replace_with(pass.plan) }
+    :built_in(_) => if @saved.value.plans.get(level.name) is some(text) {
+      plan.replace_with(read_plan(text))
+    }
+    :own(id, _) => if my_towns.shelf.towns.get(id)?.pass is some(pass) {
+      plan.replace_with(pass.plan)
+    }
   }
 
   plan

@@ -23,7 +23,11 @@ pub view Celebration(town_name: Str, is_at_par: Bool) {
       <circle class="ring" r="50"/>
       <text class="large" y="-15">"DELIVERED"</text>
       <g transform="translate(-25 -31) scale(0.5)"><Van/></g>
-      <text y="25" textLength={if town_name.size > longest_loose_name { name_width }} lengthAdjust="spacingAndGlyphs">
+      <text
+        y="25"
+        textLength={if town_name.size > longest_loose_name { name_width }}
+        lengthAdjust="spacingAndGlyphs"
+      >
         {town_name}
       </text>
       if is_at_par { <text y="39">"★ at par ★"</text> }

@@ -71,7 +71,7 @@ view Remark(par: Int?) {
         " Changing its squares, size or fuel will make it a draft again."
       } else if editor.check.running {
         <strong>"Checking…"</strong>
-        " A town with many streets can take a minute or two."
+        " A town with many streets can take a minute."
       } else {
         <strong>"Draft."</strong>
         " Choose something to paint, and press the squares or drag along them."

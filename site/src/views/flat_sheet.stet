@@ -24,7 +24,10 @@ pub view Caption(town: Town, side: Side) {
   top = top_of(town, side)
 
   // The captions keep out of the gap between the sides, which leaps cross.
-  <text class="caption" y={if side == :front { top - 56.0 } else { top + side_height(town) + 40.0 }}>
+  <text
+    class="caption"
+    y={if side == :front { top - 56.0 } else { top + side_height(town) + 40.0 }}
+  >
     {caption(side, town.has_streets_on_back())}
   </text>
 }

@@ -5,7 +5,10 @@ pub view HeadwayBar(headway: Headway) {
   moves = max(headway.moves, 1)
 
   <div class="headway">
-    <p><span class="spinner" aria-hidden="true"></span>"Trying plans of {moves.with_noun("move", "moves")}… {(headway.share * 100.0).floor().to_fixed(0)}%"</p>
+    <p>
+      <span class="spinner" aria-hidden="true"></span>
+      "Trying plans of {moves.with_noun("move", "moves")}… {(headway.share * 100.0).floor().to_fixed(0)}%"
+    </p>
     <progress aria-label="Checking" max={max_par} value={F64(moves - 1) + headway.share}></progress>
   </div>
 }

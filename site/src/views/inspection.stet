@@ -29,7 +29,13 @@ pub view Inspection(design: Design, has_passed: Bool) {
     <button
       class="primary"
       on.click={
-        if has_passed { game.open_own_town(editor.town_id) } else if is_checking { editor.stop_check() } else { editor.check() }
+        if has_passed {
+          game.open_own_town(editor.town_id)
+        } else if is_checking {
+          editor.stop_check()
+        } else {
+          editor.check()
+        }
       }
     >
       <Icon name={icon}/>{label}

@@ -34,11 +34,21 @@ pub view Measures(layout: Layout) {
 view Stepper(label: Str, count: Int, can_lower: Bool, can_raise: Bool, on.step: Int) {
   <div class="stepper" role="group" aria-label={label}>
     <span aria-hidden="true">{label}</span>
-    <button class="plain" aria-label="Fewer {label.lower_ascii()}" disabled={not can_lower} on.click={on.step(-1)}>
+    <button
+      class="plain"
+      aria-label="Fewer {label.lower_ascii()}"
+      disabled={not can_lower}
+      on.click={on.step(-1)}
+    >
       <Icon name={icons.minus}/>
     </button>
     <output>"{count}"</output>
-    <button class="plain" aria-label="More {label.lower_ascii()}" disabled={not can_raise} on.click={on.step(1)}>
+    <button
+      class="plain"
+      aria-label="More {label.lower_ascii()}"
+      disabled={not can_raise}
+      on.click={on.step(1)}
+    >
       <Icon name={icons.plus}/>
     </button>
   </div>

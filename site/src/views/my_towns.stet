@@ -86,7 +86,9 @@ view Card(id: Text, town: OwnTown) {
     </svg>
     <div class="words">
       <h3>{@name}</h3>
-      <p class="standing">if @par is some(moves) { "Par {moves}" } else { "Draft" }</p>
+      <p class="standing">
+        if @par is some(moves) { "Par {moves}" } else { "Draft" }
+      </p>
       <p class="size">"{@layout.columns} by {@layout.rows} · {@layout.fuel} beats"</p>
     </div>
     if town.stamp() != :unsolved { <OwnStamp stamp={town.stamp()}/> }

@@ -21,17 +21,25 @@ view ShareDialog(name: Text, link: Text, on.close) {
     skip if running
 
     is_copied = await Clipboard.write(link)
-    @notice = if is_copied { "Copied." } else { "This browser wouldn't copy it. Select the link, and copy that." }
+    @notice = if is_copied {
+      "Copied."
+    } else {
+      "This browser wouldn't copy it. Select the link, and copy that."
+    }
   }
 
   <dialog.Dialog class="letter" aria-label="Share a town" on.close={on.close()}>
     <h2>"Share " <i>{name}</i></h2>
-    <p>"The link holds the town's name, its squares and its fuel. It gives away no plan or solution."</p>
+    <p>
+      "The link holds the town's name, its squares and its fuel. It gives away no plan or solution."
+    </p>
     <textarea aria-label="Link" readonly value={link}></textarea>
     <footer>
       <p role="status">{@notice}</p>
       <button on.click={on.close()}>"Close"</button>
-      <button class="primary" autofocus on.click={copy_link()}><Icon name={icons.link}/>"Copy link"</button>
+      <button class="primary" autofocus on.click={copy_link()}>
+        <Icon name={icons.link}/>"Copy link"
+      </button>
     </footer>
   </dialog.Dialog>
 }
@@ -39,7 +47,11 @@ view ShareDialog(name: Text, link: Text, on.close) {
 pub view ArrivalDialog() {
   arrival = links.arrival else return
 
-  <dialog.AlertDialog class="letter" aria-label="A town has arrived" on.close={links.stop_checking()}>
+  <dialog.AlertDialog
+    class="letter"
+    aria-label="A town has arrived"
+    on.close={links.stop_checking()}
+  >
     <h2>"Checking " <i>{arrival.name}</i></h2>
     <p>"This town came by a link. It will open once its par has been found."</p>
     <HeadwayBar headway={arrival.headway}/>

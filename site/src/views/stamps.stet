@@ -18,7 +18,9 @@ pub view Stamps() {
       <button
         class="stamp plain {stamp.name}"
         aria-label="Town {index + 1}: {level.name}{standing(stamp)}"
-        aria-current={if game.source == :built_in(index) and screen.current == :town { "true" } else { "false" }}
+        aria-current={
+          if game.source == :built_in(index) and screen.current == :town { "true" } else { "false" }
+        }
         data-tip="{level.name}{standing(stamp)}"
         on.click={game.open_level(:built_in(index))}
       >
@@ -30,5 +32,7 @@ pub view Stamps() {
 
 // The stamp of a town from the workshop, which has no number.
 pub view OwnStamp(stamp: Stamp) {
-  <div class="stamp own {stamp.name}" role="img" aria-label="Stamp{standing(stamp)}"><span></span></div>
+  <div class="stamp own {stamp.name}" role="img" aria-label="Stamp{standing(stamp)}">
+    <span></span>
+  </div>
 }
