@@ -23,19 +23,7 @@ fn bytes_of(design: Design) -> List<u8> {
 
   layout = design.layout
   header = [u8(layout.columns), u8(layout.rows), u8(layout.fuel), u8(design.name.size)]
-  (front, back) = (layout.symbols(:front), layout.symbols(:back))
-  var bytes = List<u8>()
-  bytes.extend(header)
-  bytes.extend(front)
-  bytes.extend(back)
-  bytes.extend(design.name)
-
-  spec area = layout.squares.size
-  prove bytes[header_size..header_size + area] == front
-  prove bytes[header_size + area..header_size + 2 * area] == back
-  prove bytes[header_size + 2 * area..] == design.name.bytes
-  prove spell(front, back, layout.squares)
-  bytes
+  concat([header, layout.symbols(:front), layout.symbols(:back), design.name])
 }
 
 fn checksum(text: [u8]) -> Text {
@@ -49,7 +37,6 @@ fn checksum(text: [u8]) -> Text {
 fn sealed(bytes: [u8]) -> Text {
   claim unsealed(result.bytes) == bytes
 
-  proof codec.base64_round_trip(bytes, codec.base64_url_safe)
   text = codec.base64_url(bytes)
   text + checksum(text)
 }

@@ -27,6 +27,7 @@ spec fn are_distinct(faces: [Face]) -> Bool {
   }
 }
 
+// The search counts who's waiting, so nobody may be listed twice.
 fn each_once(faces: [Face]) -> List<Face> {
   claim are_distinct(result)
   claim every face in result { faces.has(face) }
@@ -149,6 +150,7 @@ fn folds_on(paper: Paper, axis: Axis) -> List<Move?> {
   slots
 }
 
+// So the search can give up once more people are waiting than there are beats left.
 proof fn a_beat_serves_one_customer(town: Town, position: Position) {
   decreases position.beats_left
   claim if can_win(town, position) { position.waiting.size <= position.beats_left }
@@ -174,7 +176,6 @@ fn find_win(town: Town, position: Position, edit dead_ends: Set<Position>) -> Li
   if position.waiting.size > position.beats_left or dead_ends.has(position) { return none }
   slots = position.choices(town)
   for tried, slot in slots {
-    invariant every lost in dead_ends { not can_win(town, lost) }
     invariant every i in 0..tried {
       every next: Position {
         if leads_to(town, position, slots[i], next) { not can_win(town, next) }
@@ -184,14 +185,6 @@ fn find_win(town: Town, position: Position, edit dead_ends: Set<Position>) -> Li
     next = position.after(town, slot) else continue
     if find_win(town, next, edit dead_ends) is some(rest) { return [slot] + rest }
   }
-
-  prove every slot: Move? {
-    every next: Position {
-      if leads_to(town, position, slot, next) { not can_win(town, next) }
-    }
-  }
-
-  prove not can_win(town, position)
 
   // With no moves left, a position is quicker to play out than to look up.
   if position.moves_left > 0 { dead_ends.add(position) }
@@ -262,6 +255,7 @@ pub spec fn needs(town: Town, fuel: Int, moves: Int) -> Bool {
   }
 }
 
+// What the search rules out from the start, no run of the game can do.
 proof fn no_win_is_missed(town: Town, start: Position) {
   require not can_win(town, start) and are_distinct(start.waiting)
   require start.folds == town.sheet.folds and start.van == town.depot
@@ -279,10 +273,6 @@ proof fn no_win_is_missed(town: Town, start: Position) {
         and slots.size <= start.beats_left
         and journey.ending == :delivered
         and slots[..journey.beats_driven()].count(slot => slot is not none) <= start.moves_left {
-      prove journey.papers.size == slots.size + 1 and journey.papers[0] == town.sheet
-      prove every n in 0..slots.size { journey.papers[n + 1] == journey.papers[n].after(slots[n]) }
-      prove every n in 0..=slots.size { journey.papers[n].squares == town.sheet.squares }
-      prove every face in start.waiting { journey.route[1..].has(face) }
       the_rest_of_a_win(town, slots, journey, 0, start)
     }
   }
