@@ -21,6 +21,9 @@ svg {
 
 @media (width < 60rem) {
   svg { height: auto; max-height: 34rem; }
+
+  /* A square that gets the focus has to come out from under the remark. */
+  .spot { scroll-margin-bottom: 5rem; }
 }
 
 /* The height is fixed, so that the buttons below hold still as they resize the sheet. */

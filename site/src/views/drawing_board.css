@@ -43,7 +43,7 @@ input:focus { outline: none; border-bottom: 2px solid var(--gold); background: r
   .easel { padding: 0.6rem; }
   input { font-size: 1.15rem; }
   .kit { position: sticky; top: 0.4rem; gap: 0.6rem; overflow: visible; }
-  .remark { position: sticky; bottom: 0.3rem; padding-inline: 0.6rem; pointer-events: none; }
+  .remark { position: sticky; bottom: 0.3rem; padding-inline: 0.6rem; }
 }
 
 @media (width < 44rem) {
