@@ -23,11 +23,15 @@ Drag a move to another beat to reschedule it. Winning with no more than par move
 
 **Workshop**, in the header, lists your own towns. Start from a blank sheet or a copy of any town, and paint both sides. **Check** finds the town's par, and it passes if that's 1 to 5. A town that has passed can be played as the twelve are, and **Share** gives a link that holds it.
 
+**A question for the owner.** Adding a column or a row of meadow was asked for as decorating, but it isn't always only for looks. It moves the edge that a flap is lifted by, and adds a line to fold on. One more column takes Overleaf from par 1 to par 2, and leaves Dog Ear with no way to win. A playable town's par has to be true, so on just those sheets the town becomes a draft, says why, and Undo brings everything back. Would you rather that such a column or row were refused?
+
 These must always hold:
 
 - However a playable town arrived, its par is true: some plan wins with that many moves, and none with fewer.
 - A link gives back exactly the town that was shared.
 - Making, changing, deleting or receiving a town never alters another town, its plan or its stamp.
+- An edit that's only for looks never costs a town its par, its plan or its stamp.
+- The drawing, the card in My towns, the game and a new link all show the same town.
 
 And these are the workshop's other rules:
 
@@ -35,7 +39,9 @@ And these are the workshop's other rules:
 - A hole goes through both sides. Painting on one restores the paper, with meadow behind.
 - There's always one depot, on the front, in the lower lane. Placing it elsewhere leaves a plain street. Painting over it, holing it or cutting it off is refused.
 - Check refuses a blank name, no customer, or paper in more than one piece. Stopping, editing or leaving abandons a check.
-- Changing a town's squares, size or fuel makes it a draft again, without par, plan or stamp, and Undo brings those back. Renaming keeps them, but a blank name is refused. A copy starts without them.
+- Changing a town's streets, customers, depot, holes or fuel, or removing a row or a column, makes it a draft again, without par, plan or stamp, and Undo brings those back. Renaming keeps them, but a blank name is refused. A copy starts without them.
+- Decorating keeps them too, with no Check. That's painting scenery over scenery, on either side, or adding a column or a row with which the town would still pass at the same par. Scenery is meadow, water, woods, cottages, field, mill, chapel and sheep. A draft stays a draft.
+- Undo and Redo of decorating change the picture, and keep whatever the town has earned since. A tab that's playing the town stays in it, with its plan, and shows the new picture. Share gives the town as it now looks, and an earlier link still gives the earlier picture.
 - Opening a link checks its town, adds it and opens it, unless a passed town has the same name, squares and fuel, which opens instead. A link that's damaged, or whose town doesn't pass, adds nothing.
 
 Where the ticket was silent:
@@ -43,8 +49,11 @@ Where the ticket was silent:
 - A blank sheet is 7 by 4, with 6 beats and the depot at the top left, and is called "New town". A copy keeps its original's name. My towns has the newest first.
 - Every edit is saved at once. A drag, or a spell of typing in the name, is one step for Undo. A finger paints by a tap or along a row, and scrolls up and down.
 - A name's characters are Unicode code points, and its spaces are kept. Only a draft may have a blank name, so Undo won't give one to a town that has passed. Undoing a new name keeps whatever the town has earned since.
+- Painting scenery over a street, a customer or a hole changes the puzzle.
+- When a passed town gains a column or a row, or Undo takes one away, the page finds its par again by itself. At par 1 that's done at once. Otherwise it's done in a worker, and goes on through decorating, leaving the drawing and reloading. Until it ends, the town keeps its plan and its stamp but offers no Play or Share, and a game that's open on it stays on the former sheet and says so. That's the one time when the game lags the drawing, since the new sheet's par isn't known yet.
+- At a new size, the plan is kept move for move, though its folds may lie differently. A new size stops a run, and scenery doesn't.
 - Changing a town back by hand doesn't bring back its par, plan or stamp. Only Undo does.
-- If another tab edits the town that's being drawn, the edit shows here, abandons a check and empties Undo. A tab that's playing a town which is redrawn or deleted says so, and goes to the last of the twelve that was open.
+- If another tab edits the town that's being drawn, the edit shows here, abandons a check and empties Undo. A tab that's playing a town which becomes a draft or is deleted says so, and goes to the last of the twelve that was open.
 - Opening the workshop stops a run. A reload goes back to the game, and not to the drawing.
 - A link that matches only a draft adds a second town. The notice about a bad link stays until it's closed, or another link is opened.
 - A check runs in a worker. In Chromium on a desktop, a copy of one of the twelve takes under half a second, and the slowest town found, 9 by 4 and all streets, takes about 30 seconds and 400 MB.
