@@ -1,6 +1,9 @@
-import test_tabs { css }
-import ../helpers { fold, open_game, open_plan, open_town, run_to_end, select_beat, status }
+import test_tabs { BrowserTab, becomes_true, css }
+import ../helpers {
+  check_town, draw_town, fold, open_game, open_plan, open_town, run_to_end, select_beat, status,
+}
 import ../rules/levels { levels }
+import ../rules/link { forged_link }
 import ../rules/notation { write_plan }
 
 with test_tabs
@@ -173,6 +176,46 @@ test "both sides are lettered as the mat is, clear of the captions and the leaps
       y = (box.y + box.height / 2.0 - sheet.y) / square
       (along, outside, line) = if i < columns { (x, y, i) } else { (y, x, i - columns) }
       expect (along - F64(line)).abs() < 0.05 and -0.5 < outside < 0.0
+    }
+  }
+}
+
+fn expect_caption_fits(tab: BrowserTab, words: Str) {
+  expect tab.texts(css(".caption")) == ["Front", words]
+  for (width, height) in [(1280, 800), (390, 844), (320, 640), (960, 1200), (844, 390)] {
+    tab.resize(width, height)
+    caption = tab.bounding_boxes(css(".caption"))[1]
+    panel = tab.bounding_box(css("#flat-copy"))
+    expect panel.x <= caption.x and caption.x + caption.width <= panel.x + panel.width
+    expect caption.y + caption.height <= tab.bounding_box(css("#flat-copy ul")).y
+    expect not tab.bounding_boxes(css(".letter, .backing")).any(box => box.overlaps(caption))
+  }
+}
+
+test "the back's caption fits the panel of a town of three columns" {
+  set_time_limit(120s)
+  tab = open_game()
+  draw_town(tab, ["D~.", "..."], 3, back: ["..h", "..."])
+  expect check_town(tab).starts_with("Passed, at par 1.")
+  tab.click("Play")
+  expect_caption_fits(tab, "Back, as if seen through the paper")
+}
+
+test "the back's caption fits the panel of a town of any size" {
+  set_time_limit(120s)
+  (top_left, words) =
+    each(("_", "Back, as if seen through the paper"), (".", "Back, which has no streets"))
+  tab = open_game()
+  for columns in 3..=9 {
+    for rows in [3, 4] {
+      // Q onto S carries the van down its jetty, and sets it beside its customer.
+      (holes, meadow) = (" ".repeat(columns - 1), ".".repeat(columns - 2))
+      front: List<Text> = ["D{holes}", ".{holes}", ".h{meadow}", "..{meadow}"]
+      back = "{top_left}{holes}.{holes}".pad_end(columns * rows, fill: '.')
+      name = "{columns} by {rows}"
+      tab.visit("/#town={forged_link(name, front[..rows], 3, back: back)}")
+      expect becomes_true(5s, () => tab.texts(css("hgroup h2")) == [name])
+      expect_caption_fits(tab, words)
     }
   }
 }

@@ -9,27 +9,39 @@ fn width_of(town: Town) -> F64 { F64(town.width) * square_size }
 
 fn side_height(town: Town) -> F64 { F64(town.height) * square_size }
 
+// Under a sheet with fewer columns than this, the back's caption takes two lines.
+const least_columns_for_one_line = 6
+const line_height = 36.0
+
+// How far the end of the back's caption is below its start.
+fn caption_drop(town: Town) -> F64 {
+  if town.width < least_columns_for_one_line { line_height } else { 0.0 }
+}
+
 // Room for both sides, with their letters and captions.
 pub fn view_box(town: Town) -> Text {
-  "-44 -86 {width_of(town) + 60.0} {top_of(town, :back) + side_height(town) + 138.0}"
+  height = top_of(town, :back) + side_height(town) + caption_drop(town) + 138.0
+  "-44 -86 {width_of(town) + 60.0} {height}"
 }
 
-table caption(side: Side, has_streets_on_back: Bool) -> Str {
-  :front | _     => "Front"
-  :back  | true  => "Back, as if seen through the paper"
-  :back  | false => "Back, which has no streets"
+table back_caption(has_streets: Bool) -> (Str, Str) {
+  true  => ("Back, as if seen ", "through the paper")
+  false => ("Back, which has ", "no streets")
 }
 
+// The captions keep out of the gap between the sides, which leaps cross.
 pub view Caption(town: Town, side: Side) {
   top = top_of(town, side)
+  (start, end) = back_caption(town.has_streets_on_back())
+  drop = caption_drop(town)
 
-  // The captions keep out of the gap between the sides, which leaps cross.
-  <text
-    class="caption"
-    y={if side == :front { top - 56.0 } else { top + side_height(town) + 40.0 }}
-  >
-    {caption(side, town.has_streets_on_back())}
-  </text>
+  if side == :front {
+    <text class="caption" y={top - 56.0}>"Front"</text>
+  } else {
+    <text class="caption" y={top + side_height(town) + 40.0}>
+      {start}<tspan x={if drop > 0.0 { 0 }} dy={drop}>{end}</tspan>
+    </text>
+  }
 }
 
 pub view FlatSide(town: Town, side: Side, visited: [Face] = []) {
