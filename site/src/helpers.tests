@@ -157,3 +157,21 @@ pub fn follow_hints(tab: BrowserTab) {
     }
   }
 }
+
+// Copies a link from its dialog, and returns it from the path on.
+pub fn share(tab: BrowserTab, button: Str) -> Text {
+  tab.click(button)
+  tab.click("Copy link")
+  whole = tab.value("Link")
+  expect tab.copied() == whole and whole.starts_with("http") and tab.is_visible("Copied.")
+  tab.click("Close")
+  (_, fragment) = whole.cut('#')
+  "/#{fragment else ""}"
+}
+
+pub fn follow(address: Str, browser: Str = "friend") -> BrowserTab {
+  tab = open_tab(address, browser: browser)
+  tab.set_frame_rate(10)
+  expect becomes_true(5s, () => tab.address() == "/")
+  tab
+}

@@ -185,6 +185,20 @@ pub fn Layout.resized(self, columns: Columns, rows: Rows) -> Layout {
 
 pub fn Layout.with_fuel(self, fuel: Fuel) -> Layout { Layout { ..self, fuel } }
 
+fn bare_tile(tile: Tile) -> Tile {
+  if tile.is_scenery() { :meadow } else { tile }
+}
+
+// The same sheet with meadow for all of its scenery, which is all that the game's rules see of it.
+pub fn Layout.bare(self) -> Layout {
+  squares = @squares.map(square => square.map(print => Print {
+    front: bare_tile(print.front),
+    back: bare_tile(print.back),
+  }))
+
+  Layout { ..self, squares }
+}
+
 // One side's squares, in the symbols that `Town.new` reads.
 pub fn Layout.symbols(self, side: Side) -> List<u8> {
   @squares.map(square => if square is some(print) { print.on(side).symbol } else { ' ' })

@@ -1,4 +1,4 @@
-// A town from the workshop. It's a draft until it passes a check, and again if its layout changes.
+// A town from the workshop. It's a draft until it passes a check, and again if its puzzle changes.
 import crc
 import json { Json }
 import ./design { Design }
@@ -75,55 +75,71 @@ pub fn OwnTown.approve(edit self, checked: Layout, solution: List<Move?>) {
   @pass = Pass { solution, seal: seal_for(checked, solution) }
 }
 
-// A town that has passed keeps its name in place of a blank one.
-pub fn OwnTown.revise(edit self, design: Design) {
-  claim @design.layout == design.layout
-  claim @pass == if design.layout == old @design.layout { old @pass } else { none }
-  claim @design.name
-    == if design.name.is_blank() and design.layout == old @design.layout and old @has_passed() {
-      old @design.name
-    } else {
-      design.name
-    }
+spec fn has_earnings_of(town: OwnTown, earlier: OwnTown) -> Bool {
+  town.pass?.solution == earlier.pass?.solution
+    and town.pass?.plan == earlier.pass?.plan
+    and town.pass?.fewest_moves == earlier.pass?.fewest_moves
+}
 
-  if design.layout != @design.layout {
-    self = OwnTown { design }
-  } else if not design.name.is_blank() or not @has_passed() {
+// A town that has passed keeps its name in place of a blank one.
+fn OwnTown.decorate(edit self, design: Design) {
+  if not design.name.is_blank() { @design.name = design.name }
+  @design.layout = design.layout
+  if edit @pass is some(pass) { pass.seal = seal_for(design.layout, pass.solution) }
+}
+
+pub fn OwnTown.revise(edit self, design: Design) {
+  spec is_for_looks = old @has_passed() and design.layout.bare() == old @design.layout.bare()
+  claim @design.layout == design.layout
+  claim if is_for_looks {
+    has_earnings_of(self, old self)
+  } else {
+    @pass == if design.layout == old @design.layout { old @pass } else { none }
+  }
+
+  claim @design.name
+    == if design.name.is_blank() and is_for_looks { old @design.name } else { design.name }
+
+  if @has_passed() and design.layout.bare() == @design.layout.bare() {
+    @decorate(design)
+  } else if design.layout == @design.layout {
     @design = design
+  } else {
+    self = OwnTown { design }
   }
 }
 
-// Undo and Redo bring back a layout with whatever it had earned. If they change only the name, the
-// town keeps what it has earned since.
+// Undo and Redo bring back a puzzle with whatever it had earned. If they change only the name or
+// the looks, the town keeps what it has earned since.
 pub fn OwnTown.restore(edit self, earlier: OwnTown) {
   claim @design.layout == earlier.design.layout
-  claim if earlier.design.layout == old @design.layout and old @pass is not none {
-    @pass == old @pass
+  claim if earlier.design.layout.bare() == old @design.layout.bare() and old @pass is not none {
+    if old @has_passed() { has_earnings_of(self, old self) }
   } else {
     self == earlier
   }
 
-  if earlier.design.layout == @design.layout and @pass is not none {
+  if earlier.design.layout.bare() == @design.layout.bare() and @pass is not none {
     @revise(earlier.design)
   } else {
     self = earlier
   }
 }
 
-// A tab may still be playing a layout that another has just changed, so this names the one it
+// A tab may still be playing a puzzle that another has just changed, so this names the one it
 // means.
 pub fn OwnTown.record_plan(edit self, played: Layout, slots: List<Move?>) {
   claim @design == old @design and @pass?.solution == old @pass?.solution
-  claim played == @design.layout or self == old self
+  claim played == @design.layout.bare() or self == old self
 
-  if played == @design.layout and edit @pass is some(pass) { pass.plan = slots }
+  if played == @design.layout.bare() and edit @pass is some(pass) { pass.plan = slots }
 }
 
 pub fn OwnTown.record_win(edit self, played: Layout, moves: Int) {
   claim @design == old @design and @pass?.solution == old @pass?.solution
-  claim played == @design.layout or self == old self
+  claim played == @design.layout.bare() or self == old self
 
-  if played == @design.layout and edit @pass is some(pass) {
+  if played == @design.layout.bare() and edit @pass is some(pass) {
     pass.fewest_moves = min(moves, pass.fewest_moves else moves)
   }
 }

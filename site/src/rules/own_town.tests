@@ -5,6 +5,7 @@ import ./levels { can_be_solved }
 import ./notation { read_plan }
 import ./paper { Face }
 import ./search { solve }
+import ./town { Tile }
 
 pub const river = Design { name: "River", layout: drawn(["D__h~~h", "......."], fuel: 4) }
 const thirsty = Design { ..river, layout: river.layout.with_fuel(3) }
@@ -12,8 +13,8 @@ const thirsty = Design { ..river, layout: river.layout.with_fuel(3) }
 pub fn won_river() -> OwnTown {
   var town = OwnTown { design: river }
   town.approve(river.layout, read_plan("GE . . ."))
-  town.record_plan(river.layout, read_plan(". GE . ."))
-  town.record_win(river.layout, 1)
+  town.record_plan(river.layout.bare(), read_plan(". GE . ."))
+  town.record_win(river.layout.bare(), 1)
   town
 }
 
@@ -22,7 +23,7 @@ test "a stamp goes by the best run" {
   town.approve(river.layout, read_plan("GE . . ."))
   expect town.level()?.par() == 1 and town.stamp() == :unsolved
   for (moves, stamp) in [(2, Stamp.solved), (1, :perfect), (3, :perfect)] {
-    town.record_win(river.layout, moves)
+    town.record_win(river.layout.bare(), moves)
     expect town.stamp() == stamp
   }
 }
@@ -43,6 +44,29 @@ test "a new name keeps what was earned, and so does undoing one" {
   expect town == won_river()
 }
 
+test "only scenery that's painted over scenery keeps a town passed" {
+  start = Design { ..river, layout: drawn(["D__h~~h", "t.....#"], back: ["^s"], fuel: 4) }
+  scenery = [Tile.meadow, :water, :woods, :cottages, :field, :mill, :chapel, :sheep]
+  var won = OwnTown { design: start }
+  won.approve(start.layout, read_plan("GE . . ."))
+  won.record_plan(start.layout.bare(), read_plan(". GE . ."))
+  won.record_win(start.layout.bare(), 1)
+  for face in start.layout.faces() {
+    for brush in Tile.all.map(tile => some(tile)) + [none] {
+      layout = start.layout.painted(face, brush) catch _ { continue }
+      under = start.layout.tile_at(face)
+      var town = copy won
+      town.revise(Design { ..start, layout })
+      if brush == under or [brush, under].all(tile => scenery.any(kind => tile == kind)) {
+        expect town.level()?.town == layout.town() and town.level()?.par() == 1
+        expect town.stamp() == :perfect and town.pass?.plan == read_plan(". GE . .")
+      } else {
+        expect town.pass is none
+      }
+    }
+  }
+}
+
 test "only a draft can have a blank name" {
   nameless = Design { ..river, name: " " }
   var town = won_river(), draft = OwnTown { design: river }
@@ -55,8 +79,8 @@ test "only a draft can have a blank name" {
 test "a check, a plan or a win for some other layout is dropped" {
   var draft = OwnTown { design: thirsty }, town = won_river()
   draft.approve(river.layout, read_plan("GE . . ."))
-  town.record_plan(thirsty.layout, [])
-  town.record_win(thirsty.layout, 0)
+  town.record_plan(thirsty.layout.bare(), [])
+  town.record_win(thirsty.layout.bare(), 0)
   town.approve(river.layout, read_plan(". GE . ."))
   expect draft.pass is none and town == won_river()
 }
@@ -64,7 +88,12 @@ test "a check, a plan or a win for some other layout is dropped" {
 test "a saved town isn't played at a par that was found for something else" {
   // The old solution still wins on this street, but the true par is 0.
   street = Design { ..river, layout: drawn(["D__h___", "......."], fuel: 4) }
-  expect OwnTown { ..won_river(), design: street }.level() is none
+  var forged = OwnTown { ..won_river(), design: street }
+  expect forged.level() is none
+
+  // Decorating it doesn't make its par good.
+  forged.revise(Design { ..street, layout: drawn(["D__h___", "s......"], fuel: 4) })
+  expect forged.level() is none
 
   pass = won_river().pass else panic("it has passed")
   longer = Pass { ..pass, solution: read_plan("GE RP . .") }

@@ -26,6 +26,13 @@ pub Tile is Json
 
 pub fn Tile.has_customer(self) -> Bool { self is :low_house | :high_house }
 
+pub fn Tile.is_scenery(self) -> Bool {
+  claim result
+    == (self is :meadow | :water | :woods | :cottages | :field | :mill | :chapel | :sheep)
+
+  @lane is none
+}
+
 pub data Town {
   width: Int,
   height: Int,

@@ -70,8 +70,8 @@ pub fn open_own_town(id: Str) {
 
 live saved_level = progress.level_of(@source)
 
-// A town from the workshop can be renamed, redrawn or deleted, in this tab or another. This waits
-// until the workshop is left, since Undo may yet bring the town back.
+// A town from the workshop can be renamed, decorated, redrawn or deleted, in this tab or another.
+// This waits until the workshop is left, since Undo may yet bring the town back.
 task follow_own_town {
   run while screen.current == :town
   restart on @saved_level

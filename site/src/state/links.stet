@@ -11,7 +11,9 @@ import ./my_towns
 
 const prefix = "town="
 
-pub fn link_to(design: Design) -> Text { "{window.origin}/#{prefix}{write_link(design)}" }
+var origin = window.origin
+
+pub fn link_to(design: Design) -> Text { "{@origin}/#{prefix}{write_link(design)}" }
 
 // The name of a town that a link has brought, and how far its check has got.
 pub data Arrival { name: Text, headway: Headway }

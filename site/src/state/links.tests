@@ -1,31 +1,13 @@
 import test_tabs { BrowserTab, becomes_true, css, open_tab, wait }
 import ../helpers {
-  check_town, draw_town, fold, listed, map_of, moves, open_game, open_plan, paint_with, rename,
-  run_to_end,
+  check_town, draw_town, fold, follow, listed, map_of, moves, open_game, open_plan, paint_with,
+  rename, run_to_end, share,
 }
 import ../rules/link { forged_link }
 
 with test_tabs
 
 const zoe = "<b>Zoë & 100% #1?</b>"
-
-// Copies a link from its dialog, and returns it from the path on.
-fn share(tab: BrowserTab, button: Str) -> Text {
-  tab.click(button)
-  tab.click("Copy link")
-  whole = tab.value("Link")
-  expect tab.copied() == whole and whole.starts_with("http") and tab.is_visible("Copied.")
-  tab.click("Close")
-  (_, fragment) = whole.cut('#')
-  "/#{fragment else ""}"
-}
-
-fn follow(address: Str, browser: Str = "friend") -> BrowserTab {
-  tab = open_tab(address, browser: browser)
-  tab.set_frame_rate(10)
-  expect becomes_true(5s, () => tab.address() == "/")
-  tab
-}
 
 fn heading(tab: BrowserTab) -> Text { tab.texts(css("hgroup h2"))[0] }
 
@@ -73,7 +55,6 @@ test "a link that's pasted into an open page adds a town beside its draft and it
   tab.click("Workshop")
   tab.click("Edit Ford")
   paint_with(tab, "Mill", "back-3-1")
-  _ = check_town(tab)
   draw_town(tab, ["D~~h", "...."], 3)
   rename(tab, "Ford")
   tab.visit(ford())

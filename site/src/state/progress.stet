@@ -22,16 +22,17 @@ Progress is Json
 
 live saved = storage.slot("folding-town", Progress {})
 
-// Which town is being played. One from the workshop is a different town once it has been redrawn.
+// Which town is being played. One from the workshop is a different town once its puzzle has
+// changed, so it goes by its bare layout.
 pub type Source = built_in(index: Int) | own(id: Text, layout: Layout)
 
-// This is none if the town has been deleted or redrawn.
+// This is none if the town has been deleted, or its puzzle has changed.
 pub fn level_of(source: Source) -> Level? {
   match source {
     :built_in(index) => levels[index]
     :own(id, layout) => {
       town = try my_towns.shelf.towns.get(id)
-      if town.design.layout == layout { town.level() } else { none }
+      if town.design.layout.bare() == layout { town.level() } else { none }
     }
   }
 }
@@ -39,7 +40,7 @@ pub fn level_of(source: Source) -> Level? {
 // This is none unless the town has passed.
 pub fn own_source(id: Str) -> Source? {
   town = try my_towns.shelf.towns.get(id)
-  if town.has_passed() { Source.own(id, town.design.layout) } else { none }
+  if town.has_passed() { Source.own(id, town.design.layout.bare()) } else { none }
 }
 
 // The stamp of one of the twelve.

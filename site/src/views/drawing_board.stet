@@ -68,7 +68,7 @@ view Remark(par: Int?) {
         {complaint}
       } else if par is some(moves) {
         <strong>"Passed, at par {moves}."</strong>
-        " Changing its squares, size or fuel will make it a draft again."
+        " Scenery keeps that. Changing its streets, customers, holes, size or fuel will make it a draft again."
       } else if editor.check.running {
         <strong>"Checking…"</strong>
         " A town with many streets can take a minute."

@@ -39,7 +39,10 @@ pub view Caption(town: Town, side: Side) {
     <text class="caption" y={top - 56.0}>"Front"</text>
   } else {
     <text class="caption" y={top + side_height(town) + 40.0}>
-      {start}<tspan x={if drop > 0.0 { 0 }} dy={drop}>{end}</tspan>
+      {start}
+      <tspan x={if drop > 0.0 { 0 }} dy={drop}>
+        {end}
+      </tspan>
     </text>
   }
 }

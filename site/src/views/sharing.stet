@@ -6,11 +6,13 @@ import ../state/links
 import ./headway { HeadwayBar }
 
 pub view ShareButton(design: Design, ...button) {
-  var link: Text? = none
+  var is_open = false
 
-  <button on.click={@link = links.link_to(design)} ...><Icon name={icons.send}/>"Share"</button>
-  if @link is some(address) {
-    <ShareDialog name={design.name} link={address} on.close={@link = none}/>
+  <button on.click={@is_open = true} ...><Icon name={icons.send}/>"Share"</button>
+  if @is_open {
+    // Another tab may decorate the town while this is open.
+    link = links.link_to(design)
+    <ShareDialog key={link} name={design.name} link={link} on.close={@is_open = false}/>
   }
 }
 

@@ -1,0 +1,149 @@
+// Decorating a town that has passed, as the drawing, My towns, the game and links all see it.
+import test_tabs { BrowserTab, becomes_true, css, open_blank_tab }
+import ../helpers {
+  check_town, copy_town, draw_town, fold, follow, listed, map_of, moves, open_game, paint_with,
+  run_to_end, select_beat, share, status,
+}
+
+with test_tabs
+
+// Marks that only these pictures have.
+const sheep = ".muzzle"
+const cottages = "g[transform='translate(66 82)']"
+const chapel = ".slate"
+
+// Whether the mat and the flat copy both show this on the front's square at x and y.
+fn shows(tab: BrowserTab, picture: Str, x: Int, y: Int) -> Bool {
+  place = "{x * 100}.0 {y * 100}.0"
+  on_mat = tab.count(css("#mat .piece[transform$=' {place})'] {picture}"))
+  expect on_mat == tab.count(css("#copy [transform='translate({place})'] {picture}"))
+  on_mat > 0
+}
+
+// The only town in My towns has this par, gold and this plan. This leaves the tab playing it.
+fn expect_gold(tab: BrowserTab, name: Str, par: Int, plan: [Text]) {
+  expect listed(tab) == ["{name}: Par {par}"] and tab.count(css("li .perfect")) == 1
+  expect tab.is_visible("Share {name}")
+  tab.click("Play {name}")
+  expect moves(tab) == plan and tab.texts(css("#budget"))[0].ends_with("par {par}")
+}
+
+fn edit_town(tab: BrowserTab, name: Str) {
+  tab.click("Workshop")
+  tab.click("Edit {name}")
+}
+
+// Checks the town that's being drawn, wins gold with one fold, and goes back to the drawing.
+fn win_gold(tab: BrowserTab, name: Str, beat: Int, letters: Str) {
+  expect check_town(tab).starts_with("Passed, at par 1.")
+  tab.click("Play")
+  select_beat(tab, beat)
+  fold(tab, letters)
+  run_to_end(tab)
+  edit_town(tab, name)
+}
+
+// The ticket's fourth case. The first tab draws the town, and the second has planned its win.
+fn draw_and_plan_ford() -> (BrowserTab, BrowserTab) {
+  (tab, other) = (open_game(), open_game())
+  draw_town(tab, ["D~~h", "...."], 3)
+  _ = check_town(tab)
+  other.click("Workshop")
+  other.click("Play New town")
+  fold(other, "DB")
+  select_beat(other, 1)
+  (tab, other)
+}
+
+test "scenery on either side leaves a town its par, its plan and its gold" {
+  set_time_limit(120s)
+  tab = open_game()
+  copy_town(tab, "Nobridge")
+  win_gold(tab, "Nobridge", 3, "FD")
+  paint_with(tab, "Sheep", "front-2-2")
+  paint_with(tab, "Woods", "back-0-0")
+  expect status(tab).starts_with("Passed, at par 1.") and tab.is_visible("Share")
+  for _ in 0..2 {
+    expect_gold(tab, "Nobridge", 1, ["3: F → D"])
+    select_beat(tab, 1)
+    expect shows(tab, sheep, 2, 2) and not shows(tab, sheep, 2, 3)
+    edit_town(tab, "Nobridge")
+    expect map_of(tab, "front")[2] == "fss~~kc" and map_of(tab, "back")[0] == "t......"
+    tab.click("My towns")
+    expect tab.count(css(".miniature [transform='translate(200.0 200.0)'] {sheep}")) == 2
+    tab.reload()
+  }
+}
+
+test "a tab that's playing shows the new picture, and Undo and Redo keep what it wins" {
+  set_time_limit(120s)
+  (tab, other) = draw_and_plan_ford()
+  paint_with(tab, "Cottages", "front-0-1")
+  expect shows(other, cottages, 0, 1) and moves(other) == ["1: D → B"]
+  expect other.count(css(".toast")) == 0 and other.is_enabled("Undo")
+  run_to_end(other)
+  for (button, row) in [("Undo", "...."), ("Redo", "c...")] {
+    tab.click(button)
+    expect map_of(tab, "front")[1] == row and shows(other, cottages, 0, 1) == (row == "c...")
+    expect_gold(other, "New town", 1, ["1: D → B"])
+  }
+}
+
+test "a run goes on, and earns its gold, while another tab paints scenery" {
+  set_time_limit(120s)
+  (tab, other) = draw_and_plan_ford()
+  other.click("Start the engine")
+  paint_with(tab, "Cottages", "front-0-1")
+  expect becomes_true(10s, () => other.count(css(".postmark.gold")) == 1)
+  expect_gold(tab, "New town", 1, ["1: D → B"])
+}
+
+test "each link gives the picture that it was made from" {
+  set_time_limit(120s)
+  (tab, other) = draw_and_plan_ford()
+  run_to_end(other)
+  plain = share(tab, "Share")
+  other.click("Workshop")
+  other.click("Share New town")
+  paint_with(tab, "Chapel", "front-3-1")
+  pretty = share(tab, "Share")
+  expect other.value("Link").ends_with(pretty)
+  for (address, browser) in [(plain, "first"), (pretty, "second")] {
+    friend = follow(address, browser: browser)
+    expect shows(friend, chapel, 3, 1) == (address == pretty)
+      and listed(friend) == ["New town: Par 1"]
+  }
+
+  maker = follow(pretty, browser: "tab")
+  expect shows(maker, chapel, 3, 1)
+  expect_gold(maker, "New town", 1, ["1: D → B"])
+}
+
+// This is what the page saved for a town with gold, before there was any decorating.
+fn saved_river() -> Text {
+  fronts = "depot low_street low_street low_house water water low_house" + " meadow".repeat(7)
+  squares = fronts.words().list().map(tile => `{"front":"` + tile + `","back":"meadow"}`).join(",")
+  move = `{"fold":{"axis":"x","from":6,"to":4}}`
+  `{"towns":{"old":{"design":{"name":"River","layout":{"columns":7,"rows":2,"fuel":4,"squares":[`
+    + squares
+    + `],"depot":0}},"pass":{"solution":[MOVE,null,null,null],"seal":3613525825,`.replace(
+      "MOVE",
+      move,
+    )
+    + `"plan":[null,MOVE,null,null],"fewest_moves":1}}}}`.replace("MOVE", move)
+}
+
+test "a town that won gold before there was decorating keeps it, and a draft stays a draft" {
+  set_time_limit(120s)
+  tab = open_blank_tab()
+  tab.store(:local, "folding-town-workshop", saved_river())
+  tab.visit("/")
+  expect_gold(tab, "River", 1, ["2: G → E"])
+  edit_town(tab, "River")
+  paint_with(tab, "Woods", "front-2-1")
+  expect_gold(tab, "River", 1, ["2: G → E"])
+
+  copy_town(tab, "Nobridge")
+  paint_with(tab, "Woods", "front-2-2")
+  expect listed(tab) == ["Nobridge: Draft", "River: Par 1"]
+}
