@@ -317,6 +317,7 @@ pub fn Search.step(edit self) -> Finding {
   }
 
   claim if result == :unsolved { needs(@town, @fuel, max_par + 1) }
+  claim if result is :searching(headway) { needs(@town, @fuel, headway.moves) }
 
   enough = @dead_ends.size + positions_per_step
   while @tried < @openings.size {
@@ -343,4 +344,45 @@ pub fn Search.step(edit self) -> Finding {
   @openings = openings_from(@town, start_of(@town, @fuel, @moves))
   @tried = 0
   :searching(Headway { moves: @moves })
+}
+
+// Like `step`, but asks only whether the town has the same par as `known`, which is the solution of
+// another sheet. So it can end sooner, and it gives `:unsolved` for any other par.
+pub fn Search.step_to_confirm(edit self, known: List<Move?>) -> Finding {
+  require known.size == @fuel and known.count(slot => slot is not none) <= max_par
+
+  spec par = known.count(slot => slot is not none)
+  claim identical(@town, old @town) and @fuel == old @fuel
+  claim if result is :solved(slots) {
+    slots.size == @fuel
+      and slots.count(slot => slot is not none) == par
+      and moves_played(drive(@town, slots), slots) == par
+      and needs(@town, @fuel, par)
+  }
+
+  // It never gives up on a par that's true.
+  claim if result == :unsolved { needs(@town, @fuel, par + 1) or not needs(@town, @fuel, par) }
+
+  moves = known.count(slot => slot is not none)
+  match @step() {
+    :searching(headway) if headway.moves > moves => :unsolved
+    :searching(headway) => {
+      still_wins = headway.moves == moves and moves_played(drive(@town, known), known) == moves
+      if still_wins { :solved(known) } else { :searching(headway) }
+    }
+    :solved(slots) if slots.count(slot => slot is not none) == moves => :solved(slots)
+    else => :unsolved
+  }
+}
+
+// Waits for the answer, which is quick only if `known` has one move.
+pub fn confirm(town: Town, known: List<Move?>) -> List<Move?>? {
+  var search = Search(town, known.size)
+  loop {
+    match search.step_to_confirm(known) {
+      :searching(_) => {}
+      :solved(slots) => return slots
+      :unsolved => return none
+    }
+  }
 }

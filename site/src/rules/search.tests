@@ -1,5 +1,7 @@
 import sim
+import ./layout { Layout, drawn }
 import ./levels { Level, can_be_solved, levels }
+import ./notation { read_plan }
 
 pub fn solve(town: Town, fuel: Size) -> List<Move?>? {
   var search = Search(town, fuel)
@@ -45,6 +47,27 @@ test "a long search says how far it has got, and never goes back" {
   while search.step() is :searching(headway) { seen.push((headway.moves, headway.share)) }
   expect seen.any(((_, share)) => share > 0.0) and seen.all(((_, share)) => share < 1.0)
   expect every i in 1..seen.size { seen[i - 1].0 < seen[i].0 or seen[i - 1].1 < seen[i].1 }
+}
+
+test "one more column leaves only some of the twelve at their pars" {
+  var kept = List<Text>()
+  for level in levels.filter(level => level.town.width < 9) {
+    layout = Layout.copy_of(level.town, level.solution.size)
+    town = layout.resized(layout.columns + 1, layout.rows).town()
+    is_kept = confirm(town, level.solution) is not none
+    expect is_kept == (par_of(town, layout.fuel) == level.par())
+    if is_kept { kept.push(level.name) }
+  }
+
+  expect kept == ["Nobridge", "Drawbridge", "The Jetty", "Paper Ferry"]
+}
+
+test "a par is confirmed by a new solution if need be, and not by an old one that can be bettered" {
+  taller = drawn(["._.", "D_.", ".#.", "..."], back: ["...", "...", "..H"]).town()
+  expect confirm(taller, read_plan(". SQ .")) == read_plan(". TP .")
+
+  (ford, long_way) = (Town(["D~~hh", ".....", "....."]), read_plan("DB SQ ."))
+  expect moves_played(drive(ford, long_way), long_way) == 2 and confirm(ford, long_way) is none
 }
 
 type Fuel = Size where 3 <= it <= 6
