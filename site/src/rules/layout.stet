@@ -199,6 +199,18 @@ pub fn Layout.bare(self) -> Layout {
   Layout { ..self, squares }
 }
 
+// The bare sheet, with meadow added until it's as large as any. No decorating changes this.
+pub fn Layout.skeleton(self) -> Layout {
+  largest = @resized(9, 4) catch _ { panic("growing keeps the depot") }
+  largest.bare()
+}
+
+// Whether painting scenery and adding meadow can make this of the earlier layout. That doesn't say
+// that it has the same par, since more paper folds differently.
+pub fn Layout.decorates(self, earlier: Layout) -> Bool {
+  @columns >= earlier.columns and @rows >= earlier.rows and @skeleton() == earlier.skeleton()
+}
+
 // One side's squares, in the symbols that `Town.new` reads.
 pub fn Layout.symbols(self, side: Side) -> List<u8> {
   @squares.map(square => if square is some(print) { print.on(side).symbol } else { ' ' })

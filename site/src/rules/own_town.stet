@@ -8,7 +8,7 @@ import ./levels { Level }
 import ./notation { write_plan }
 import ./paper { Move }
 import ./score { Stamp, moves_played, stamp_for }
-import ./search { max_par }
+import ./search { confirm, max_par }
 
 const brief =
   "A town from the workshop. It has been checked, so there's a way to reach every customer."
@@ -23,8 +23,14 @@ pub data Pass {
 
 pub Pass is Json
 
-pub data OwnTown { design: Design, pass: Pass? = none }
+// `is_spoiled_by_size` marks a draft that would have stayed passed, had its new size kept its par.
+pub data OwnTown { design: Design, pass: Pass? = none, is_spoiled_by_size: Bool = false }
 pub OwnTown is Json
+
+// What a plan and a stamp belong to, which stays the same however a town is decorated.
+pub data Puzzle { skeleton: Layout, par: Int }
+
+pub type Direction = undo | redo
 
 // A search is too slow to repeat at each visit. So a saved solution is tied to the layout that it
 // was found for, and counts for nothing if either has been changed behind the page's back.
@@ -54,6 +60,10 @@ pub fn OwnTown.level(self) -> Level? {
 
 pub fn OwnTown.has_passed(self) -> Bool { @level() is not none }
 
+pub fn OwnTown.puzzle(self) -> Puzzle? {
+  Puzzle { skeleton: @design.layout.skeleton(), par: (try @level()).par() }
+}
+
 pub fn OwnTown.stamp(self) -> Stamp {
   level = @level() else return :unsolved
   stamp_for(@pass?.fewest_moves, level.par())
@@ -73,6 +83,7 @@ pub fn OwnTown.approve(edit self, checked: Layout, solution: List<Move?>) {
 
   if checked != @design.layout or @has_passed() { return }
   @pass = Pass { solution, seal: seal_for(checked, solution) }
+  @is_spoiled_by_size = false
 }
 
 spec fn has_earnings_of(town: OwnTown, earlier: OwnTown) -> Bool {
@@ -83,63 +94,98 @@ spec fn has_earnings_of(town: OwnTown, earlier: OwnTown) -> Bool {
 
 // A town that has passed keeps its name in place of a blank one.
 fn OwnTown.decorate(edit self, design: Design) {
+  var pass = copy @pass else panic("only a town that has passed has anything to keep")
+  is_resized = design.layout.bare() != @design.layout.bare()
   if not design.name.is_blank() { @design.name = design.name }
   @design.layout = design.layout
-  if edit @pass is some(pass) { pass.seal = seal_for(design.layout, pass.solution) }
+  if is_resized {
+    is_quick = pass.solution.count(slot => slot is not none) == 1
+    found = if is_quick and design.layout.is_one_piece() {
+      confirm(design.layout.town(), pass.solution)
+    } else {
+      none
+    }
+
+    pass.solution = found else {
+      self = OwnTown { design: @design, is_spoiled_by_size: is_quick }
+      return
+    }
+  }
+
+  @pass = Pass { ..pass, seal: seal_for(design.layout, pass.solution) }
 }
 
 pub fn OwnTown.revise(edit self, design: Design) {
-  spec is_for_looks = old @has_passed() and design.layout.bare() == old @design.layout.bare()
+  spec is_decorating = old @has_passed() and design.layout.decorates(old @design.layout)
   claim @design.layout == design.layout
-  claim if is_for_looks {
+  claim @design.name
+    == if design.name.is_blank() and is_decorating { old @design.name } else { design.name }
+  claim if old @has_passed() and design.layout.bare() == old @design.layout.bare() {
     has_earnings_of(self, old self)
-  } else {
+  }
+
+  claim if not is_decorating {
     @pass == if design.layout == old @design.layout { old @pass } else { none }
   }
 
-  claim @design.name
-    == if design.name.is_blank() and is_for_looks { old @design.name } else { design.name }
-
-  if @has_passed() and design.layout.bare() == @design.layout.bare() {
+  if @has_passed() and design.layout.decorates(@design.layout) {
     @decorate(design)
-  } else if design.layout == @design.layout {
-    @design = design
   } else {
-    self = OwnTown { design }
+    if design.layout != @design.layout { @pass = none }
+    @design = design
+    @is_spoiled_by_size = false
   }
 }
 
-// Undo and Redo bring back a puzzle with whatever it had earned. If they change only the name or
-// the looks, the town keeps what it has earned since.
-pub fn OwnTown.restore(edit self, earlier: OwnTown) {
-  claim @design.layout == earlier.design.layout
-  claim if earlier.design.layout.bare() == old @design.layout.bare() and old @pass is not none {
-    if old @has_passed() { has_earnings_of(self, old self) }
-  } else {
-    self == earlier
+// Undo and Redo bring back a puzzle with whatever it had earned. If the step was only a new name or
+// decorating, the town keeps what it has earned since.
+pub fn OwnTown.restore(edit self, other: OwnTown, direction: Direction) {
+  claim @design.layout == other.design.layout
+  claim if old @has_passed() and other.design.layout.bare() == old @design.layout.bare() {
+    has_earnings_of(self, old self)
   }
 
-  if earlier.design.layout.bare() == @design.layout.bare() and @pass is not none {
-    @revise(earlier.design)
+  claim if old @pass is none or other.design.layout.skeleton() != old @design.layout.skeleton() {
+    self == other
+  }
+
+  (here, there) = (copy @design.layout, other.design.layout)
+  is_decorating = if direction == :undo { here.decorates(there) } else { there.decorates(here) }
+  if here.bare() == there.bare() and @pass is not none {
+    @revise(other.design)
+  } else if not is_decorating or not @has_passed() {
+    self = other
+  } else if other.has_passed() {
+    @go_back_to(other)
   } else {
-    self = earlier
+    @decorate(other.design)
+  }
+}
+
+// The other size has its par already. If that's the same, the plan and the best run go with it.
+fn OwnTown.go_back_to(edit self, other: OwnTown) {
+  (played, earned) = (@puzzle(), copy @pass)
+  self = other
+  if played is some(puzzle) and earned is some(pass) {
+    @record_plan(puzzle, pass.plan)
+    if pass.fewest_moves is some(moves) { @record_win(puzzle, moves) }
   }
 }
 
 // A tab may still be playing a puzzle that another has just changed, so this names the one it
 // means.
-pub fn OwnTown.record_plan(edit self, played: Layout, slots: List<Move?>) {
+pub fn OwnTown.record_plan(edit self, played: Puzzle, slots: List<Move?>) {
   claim @design == old @design and @pass?.solution == old @pass?.solution
-  claim played == @design.layout.bare() or self == old self
+  claim played == old @puzzle() or self == old self
 
-  if played == @design.layout.bare() and edit @pass is some(pass) { pass.plan = slots }
+  if played == @puzzle() and edit @pass is some(pass) { pass.plan = slots }
 }
 
-pub fn OwnTown.record_win(edit self, played: Layout, moves: Int) {
+pub fn OwnTown.record_win(edit self, played: Puzzle, moves: Int) {
   claim @design == old @design and @pass?.solution == old @pass?.solution
-  claim played == @design.layout.bare() or self == old self
+  claim played == old @puzzle() or self == old self
 
-  if played == @design.layout.bare() and edit @pass is some(pass) {
+  if played == @puzzle() and edit @pass is some(pass) {
     pass.fewest_moves = min(moves, pass.fewest_moves else moves)
   }
 }

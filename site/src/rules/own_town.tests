@@ -1,6 +1,6 @@
 import extra/undo
 import ./fold { Cell }
-import ./layout { Fuel, drawn }
+import ./layout { Columns, Fuel, Rows, drawn }
 import ./levels { can_be_solved }
 import ./notation { read_plan }
 import ./paper { Face }
@@ -10,11 +10,13 @@ import ./town { Tile }
 pub const river = Design { name: "River", layout: drawn(["D__h~~h", "......."], fuel: 4) }
 const thirsty = Design { ..river, layout: river.layout.with_fuel(3) }
 
+fn at_par_one(design: Design) -> Puzzle { Puzzle { skeleton: design.layout.skeleton(), par: 1 } }
+
 pub fn won_river() -> OwnTown {
   var town = OwnTown { design: river }
   town.approve(river.layout, read_plan("GE . . ."))
-  town.record_plan(river.layout.bare(), read_plan(". GE . ."))
-  town.record_win(river.layout.bare(), 1)
+  town.record_plan(at_par_one(river), read_plan(". GE . ."))
+  town.record_win(at_par_one(river), 1)
   town
 }
 
@@ -23,7 +25,7 @@ test "a stamp goes by the best run" {
   town.approve(river.layout, read_plan("GE . . ."))
   expect town.level()?.par() == 1 and town.stamp() == :unsolved
   for (moves, stamp) in [(2, Stamp.solved), (1, :perfect), (3, :perfect)] {
-    town.record_win(river.layout.bare(), moves)
+    town.record_win(at_par_one(river), moves)
     expect town.stamp() == stamp
   }
 }
@@ -32,7 +34,7 @@ test "a new layout makes a draft, and going back brings back the par, the plan a
   var town = won_river()
   town.revise(thirsty)
   expect town == OwnTown { design: thirsty } and town.stamp() == :unsolved
-  town.restore(won_river())
+  town.restore(won_river(), :undo)
   expect town == won_river() and town.stamp() == :perfect
 }
 
@@ -40,7 +42,7 @@ test "a new name keeps what was earned, and so does undoing one" {
   var town = won_river()
   town.revise(Design { ..river, name: "Brook" })
   expect town.level()?.name == "Brook" and town.pass == won_river().pass
-  town.restore(OwnTown { design: river })
+  town.restore(OwnTown { design: river }, :undo)
   expect town == won_river()
 }
 
@@ -49,8 +51,8 @@ test "only scenery that's painted over scenery keeps a town passed" {
   scenery = [Tile.meadow, :water, :woods, :cottages, :field, :mill, :chapel, :sheep]
   var won = OwnTown { design: start }
   won.approve(start.layout, read_plan("GE . . ."))
-  won.record_plan(start.layout.bare(), read_plan(". GE . ."))
-  won.record_win(start.layout.bare(), 1)
+  won.record_plan(at_par_one(start), read_plan(". GE . ."))
+  won.record_win(at_par_one(start), 1)
   for face in start.layout.faces() {
     for brush in Tile.all.map(tile => some(tile)) + [none] {
       layout = start.layout.painted(face, brush) catch _ { continue }
@@ -71,7 +73,7 @@ test "only a draft can have a blank name" {
   nameless = Design { ..river, name: " " }
   var town = won_river(), draft = OwnTown { design: river }
   town.revise(nameless)
-  town.restore(OwnTown { design: nameless })
+  town.restore(OwnTown { design: nameless }, :undo)
   draft.revise(nameless)
   expect town == won_river() and draft.design == nameless
 }
@@ -79,8 +81,9 @@ test "only a draft can have a blank name" {
 test "a check, a plan or a win for some other layout is dropped" {
   var draft = OwnTown { design: thirsty }, town = won_river()
   draft.approve(river.layout, read_plan("GE . . ."))
-  town.record_plan(thirsty.layout.bare(), [])
-  town.record_win(thirsty.layout.bare(), 0)
+  town.record_plan(at_par_one(thirsty), [])
+  town.record_win(at_par_one(thirsty), 0)
+  town.record_win(Puzzle { ..at_par_one(river), par: 2 }, 0)
   town.approve(river.layout, read_plan(". GE . ."))
   expect draft.pass is none and town == won_river()
 }
@@ -98,6 +101,77 @@ test "a saved town isn't played at a par that was found for something else" {
   pass = won_river().pass else panic("it has passed")
   longer = Pass { ..pass, solution: read_plan("GE RP . .") }
   expect OwnTown { design: river, pass: longer }.level() is none
+}
+
+// Checks a town, and wins gold with the plan that the check found.
+fn win(edit town: OwnTown) {
+  layout = copy town.design.layout
+  solution = solve(layout.town(), layout.fuel) else panic("it can be won")
+  town.approve(layout, solution)
+  puzzle = town.puzzle() else panic("it has passed")
+  town.record_plan(puzzle, solution)
+  town.record_win(puzzle, puzzle.par)
+}
+
+fn won(layout: Layout) -> OwnTown {
+  var town = OwnTown { design: Design { name: "Hill", layout } }
+  win(edit town)
+  town
+}
+
+fn resized(town: OwnTown, columns: Columns, rows: Rows) -> OwnTown {
+  var changed = copy town
+  changed.revise(Design { ..town.design, layout: town.design.layout.resized(columns, rows) })
+  changed
+}
+
+test "added meadow keeps a town's par, plan and stamp, and cutting it off again doesn't" {
+  (columns, rows) = each((8, 2), (7, 3))
+  grown = resized(won_river(), columns, rows)
+  expect grown.level()?.town == river.layout.resized(columns, rows).town()
+  expect grown.level()?.par() == 1 and grown.stamp() == :perfect
+  expect grown.pass?.plan == read_plan(". GE . .")
+
+  cut = resized(grown, 7, 2)
+  var town = copy cut
+  town.restore(grown, :undo)
+  expect cut == OwnTown { design: river } and town == grown
+  town.restore(cut, :redo)
+  expect town == cut
+}
+
+const two_folds_if_wider = drawn(["..__", "D_.."], back: ["...^", "^..h"])
+
+test "added meadow makes a draft if it changes par, leaves no way to win or is a loose piece" {
+  before =
+    won(each(two_folds_if_wider, drawn(["D~.", "..."], back: ["..h"]), drawn(["D~~h#", "....#"])))
+  var town = resized(before, before.design.layout.columns + 1, 2)
+  expect town.pass is none and town.is_spoiled_by_size
+  town.restore(before, :undo)
+  expect town == before
+}
+
+test "undoing added meadow keeps what was earned since, whether or not the town had passed" {
+  var before = OwnTown { design: river }
+  if each(true, false) { before.approve(river.layout, read_plan("GE . . .")) }
+  var town = resized(before, 8, 2)
+  unwon = copy town
+  win(edit town)
+  plan = copy town.pass?.plan
+  town.restore(before, :undo)
+  expect town.design == river and town.stamp() == :perfect
+  town.restore(unwon, :redo)
+  expect town.design == unwon.design and town.stamp() == :perfect
+  expect town.pass?.plan == plan and plan != unwon.pass?.plan
+}
+
+test "undoing added meadow brings back the par and the stamp of a sheet whose par was different" {
+  before = won(two_folds_if_wider)
+  var town = resized(before, 5, 2)
+  win(edit town)
+  expect town.level()?.par() == 2 and not town.is_spoiled_by_size
+  town.restore(before, :undo)
+  expect town == before
 }
 
 type Column = Int where 1 <= it <= 6
@@ -130,8 +204,8 @@ test "whatever is done to a town, and however late a check ends, any par that it
       :finish_check => if solve(being_checked.town(), being_checked.fuel) is some(solution) {
         town.approve(being_checked, solution)
       }
-      :undo => if history.undo(edit other) { town.restore(other) }
-      :redo => if history.redo(edit other) { town.restore(other) }
+      :undo => if history.undo(edit other) { town.restore(other, :undo) }
+      :redo => if history.redo(edit other) { town.restore(other, :redo) }
     }
 
     if step is :pave(_) | :flood(_) | :fuel(_) | :rename {

@@ -28,6 +28,10 @@ fn expect_gold(tab: BrowserTab, name: Str, par: Int, plan: [Text]) {
   expect moves(tab) == plan and tab.texts(css("#budget"))[0].ends_with("par {par}")
 }
 
+fn expect_draft(tab: BrowserTab, name: Str) {
+  expect listed(tab) == ["{name}: Draft"] and tab.count(css("li .stamp")) == 0
+}
+
 fn edit_town(tab: BrowserTab, name: Str) {
   tab.click("Workshop")
   tab.click("Edit {name}")
@@ -146,4 +150,75 @@ test "a town that won gold before there was decorating keeps it, and a draft sta
   copy_town(tab, "Nobridge")
   paint_with(tab, "Woods", "front-2-2")
   expect listed(tab) == ["Nobridge: Draft", "River: Par 1"]
+}
+
+test "a column is added and painted, and removing it makes a draft until Undo" {
+  set_time_limit(120s)
+  (tab, other) = (open_game(), open_game())
+  copy_town(tab, "Nobridge")
+  win_gold(tab, "Nobridge", 3, "FD")
+  tab.click("More columns")
+  paint_with(tab, "Mill", "front-7-0")
+  expect_gold(other, "Nobridge", 1, ["3: F → D"])
+  run_to_end(other)
+  expect other.count(css(".postmark.gold")) == 1 and other.is_visible("Line I")
+  expect listed(other).size == 1 and other.texts(css(".size")) == ["8 by 4 · 6 beats"]
+
+  tab.click("Fewer columns")
+  expect_draft(other, "Nobridge")
+  tab.click("Undo")
+  expect map_of(tab, "front")[0] == "tcm~~ftm"
+  expect_gold(other, "Nobridge", 1, ["3: F → D"])
+  tab.click("Redo")
+  expect_draft(other, "Nobridge")
+}
+
+test "a row and a drag of fields keep the gold, and a street or more fuel makes a draft" {
+  set_time_limit(120s)
+  (tab, other) = (open_game(), open_game())
+  draw_town(tab, ["D__h~~h", "......."], 4)
+  win_gold(tab, "New town", 2, "GE")
+  tab.click("More rows")
+  tab.click("Field")
+  tab.drag(css("#at-front-4-0"), css("#at-front-5-0"))
+  expect map_of(tab, "front") == ["D__hffh", ".......", "......."]
+  expect status(tab)
+    == "Passed, at par 1. Decorating keeps that, unless added paper changes par. "
+      + "Changing the puzzle or cutting paper makes it a draft."
+  expect_gold(other, "New town", 1, ["2: G → E"])
+
+  paint_with(tab, "Lower street", "front-0-2")
+  expect_draft(other, "New town")
+  tab.click("Undo")
+  expect_gold(other, "New town", 1, ["2: G → E"])
+  tab.click("More beats of fuel")
+  expect_draft(other, "New town")
+}
+
+test "a new size stops another tab's run and its half-made fold, and leaves it its plan" {
+  set_time_limit(120s)
+  (tab, other) = draw_and_plan_ford()
+  other.click("Start the engine")
+  tab.click("More columns")
+  expect status(other).starts_with("Beat 1.") and moves(other) == ["1: D → B"]
+  other.click("Line F")
+  expect status(other).contains("the line to lay F on")
+  tab.click("Undo")
+  expect not status(other).contains("the line to lay") and not other.is_visible("Line F")
+  expect moves(other) == ["1: D → B"] and other.count(css(".toast")) == 0
+}
+
+test "a column that changes par makes a draft and says why, and Undo brings the gold back" {
+  set_time_limit(120s)
+  (tab, other) = (open_game(), open_game())
+  copy_town(tab, "Overleaf")
+  win_gold(tab, "Overleaf", 3, "HD")
+  tab.click("More columns")
+  expect status(tab)
+    == "Draft. At this size the paper makes a different puzzle, so its par no longer holds. "
+      + "Undo can take that back."
+  expect_draft(other, "Overleaf")
+  expect check_town(tab).starts_with("Passed, at par 2.")
+  tab.click("Undo")
+  expect_gold(other, "Overleaf", 1, ["3: H → D"])
 }

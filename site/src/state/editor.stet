@@ -3,7 +3,7 @@ import extra/undo
 import widgets/toasts
 import ../rules/design { Design, Name, long_name_reason }
 import ../rules/layout { Columns, Fuel, Rows }
-import ../rules/own_town { OwnTown }
+import ../rules/own_town { Direction, OwnTown }
 import ../rules/paper { Face }
 import ../rules/search { Headway }
 import ../rules/town { Tile }
@@ -133,10 +133,10 @@ pub fn type_name(text: Str) {
 
 pub fn finish_typing() { @typed_name = none }
 
-fn restore(earlier: OwnTown) {
-  my_towns.restore(@town_id, earlier)
+fn restore(other: OwnTown, direction: Direction) {
+  my_towns.restore(@town_id, other, direction)
   @known = @own_town?.design
-  if @known != earlier.design {
+  if @known != other.design {
     @complaint = "A town that has passed can't have a blank name, so it keeps this one."
   }
 }
@@ -144,13 +144,13 @@ fn restore(earlier: OwnTown) {
 pub fn undo_edit() {
   begin_step()
   var town = copy @own_town else return
-  if @history.undo(edit town) { restore(town) }
+  if @history.undo(edit town) { restore(town, :undo) }
 }
 
 pub fn redo_edit() {
   begin_step()
   var town = copy @own_town else return
-  if @history.redo(edit town) { restore(town) }
+  if @history.redo(edit town) { restore(town, :redo) }
 }
 
 pub var headway = Headway {}

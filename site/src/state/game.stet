@@ -77,6 +77,8 @@ task follow_own_town {
   restart on @saved_level
 
   if @saved_level is some(level) {
+    // A sheet of another size folds differently, so a run of the old one means nothing.
+    if level.town.sheet != @level.town.sheet { jump_to(@selected) }
     @level = level
   } else {
     toasts.show("“{@level.name}” was changed or deleted in the workshop, so it has been put away.")

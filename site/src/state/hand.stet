@@ -34,9 +34,11 @@ pub fn let_go() {
   @pulled = none
 }
 
+live sheet = game.level.town.sheet
+
 // Half a fold means nothing once it's about some other paper.
 task let_go_when_interrupted {
-  restart on game.source, game.plan, game.selected, game.can_add_move, screen.current
+  restart on game.source, @sheet, game.plan, game.selected, game.can_add_move, screen.current
 
   let_go()
 }

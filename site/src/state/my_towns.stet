@@ -4,7 +4,7 @@ import page
 import storage
 import ../rules/design { Design }
 import ../rules/layout { Layout }
-import ../rules/own_town { OwnTown }
+import ../rules/own_town { Direction, OwnTown, Puzzle }
 import ../rules/paper { Move }
 import ../rules/shelf { Shelf }
 
@@ -28,19 +28,19 @@ pub fn revise(id: Str, design: Design) {
   @saved.change(it => it.change(id, town => town.revise(design)))
 }
 
-pub fn restore(id: Str, earlier: OwnTown) {
-  @saved.change(it => it.change(id, town => town.restore(earlier)))
+pub fn restore(id: Str, other: OwnTown, direction: Direction) {
+  @saved.change(it => it.change(id, town => town.restore(other, direction)))
 }
 
 pub fn approve(id: Str, checked: Layout, solution: List<Move?>) {
   @saved.change(it => it.change(id, town => town.approve(checked, solution)))
 }
 
-pub fn record_plan(id: Str, played: Layout, slots: List<Move?>) {
+pub fn record_plan(id: Str, played: Puzzle, slots: List<Move?>) {
   @saved.change(it => it.change(id, town => town.record_plan(played, slots)))
 }
 
-pub fn record_win(id: Str, played: Layout, moves: Int) {
+pub fn record_win(id: Str, played: Puzzle, moves: Int) {
   @saved.change(it => it.change(id, town => town.record_win(played, moves)))
 }
 

@@ -2,9 +2,9 @@
 // A town from the workshop keeps its plan and its stamp with its drawing, in my_towns.stet.
 import json { Json }
 import storage
-import ../rules/layout { Layout }
 import ../rules/levels { Level, levels }
 import ../rules/notation { read_plan, write_plan }
+import ../rules/own_town { Puzzle }
 import ../rules/plan { Plan }
 import ../rules/score { Stamp, stamp_for }
 import ./my_towns
@@ -23,16 +23,16 @@ Progress is Json
 live saved = storage.slot("folding-town", Progress {})
 
 // Which town is being played. One from the workshop is a different town once its puzzle has
-// changed, so it goes by its bare layout.
-pub type Source = built_in(index: Int) | own(id: Text, layout: Layout)
+// changed.
+pub type Source = built_in(index: Int) | own(id: Text, puzzle: Puzzle)
 
 // This is none if the town has been deleted, or its puzzle has changed.
 pub fn level_of(source: Source) -> Level? {
   match source {
     :built_in(index) => levels[index]
-    :own(id, layout) => {
+    :own(id, puzzle) => {
       town = try my_towns.shelf.towns.get(id)
-      if town.design.layout.bare() == layout { town.level() } else { none }
+      if town.puzzle() == puzzle { town.level() } else { none }
     }
   }
 }
@@ -40,7 +40,7 @@ pub fn level_of(source: Source) -> Level? {
 // This is none unless the town has passed.
 pub fn own_source(id: Str) -> Source? {
   town = try my_towns.shelf.towns.get(id)
-  if town.has_passed() { Source.own(id, town.design.layout.bare()) } else { none }
+  Source.own(id, try town.puzzle())
 }
 
 // The stamp of one of the twelve.
@@ -54,7 +54,7 @@ pub fn record_win(source: Source, moves: Int) {
       name = levels[index].name
       it.fewest_moves[name] = min(moves, it.fewest_moves.get(name) else moves)
     })
-    :own(id, layout) => my_towns.record_win(id, layout, moves)
+    :own(id, puzzle) => my_towns.record_win(id, puzzle, moves)
   }
 }
 
@@ -91,6 +91,6 @@ pub fn plan_for(source: Source, level: Level) -> Plan {
 pub fn record_plan(source: Source, plan: Plan) {
   match source {
     :built_in(index) => @saved.change(it => it.plans[levels[index].name] = write_plan(plan.slots))
-    :own(id, layout) => my_towns.record_plan(id, layout, plan.slots)
+    :own(id, puzzle) => my_towns.record_plan(id, puzzle, plan.slots)
   }
 }

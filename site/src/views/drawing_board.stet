@@ -1,5 +1,6 @@
 // The workshop's second screen, where one town is drawn.
 import icons { Icon }
+import ../rules/own_town { OwnTown }
 import ../state/editor
 import ../state/screen
 import ./brushes { Brushes }
@@ -51,7 +52,7 @@ pub view DrawingBoard() {
         </button>
       </div>
       <Canvas layout={town.design.layout}/>
-      <Remark par={town.level()?.par()}/>
+      <Remark town={town}/>
     </section>
     <section class="kit paper" aria-label="Tools">
       <Brushes/>
@@ -61,17 +62,23 @@ pub view DrawingBoard() {
   </main>
 }
 
-view Remark(par: Int?) {
+view Remark(town: OwnTown) {
+  par = town.level()?.par()
+
   <div class="remark" class.passed={par is not none} class.refused={editor.complaint is not none}>
     <p id="status" role="status">
       if editor.complaint is some(complaint) {
         {complaint}
       } else if par is some(moves) {
         <strong>"Passed, at par {moves}."</strong>
-        " Scenery keeps that. Changing its streets, customers, holes, size or fuel will make it a draft again."
+        " Decorating keeps that, unless added paper changes par. Changing the puzzle or cutting paper makes it a draft."
       } else if editor.check.running {
         <strong>"Checking…"</strong>
         " A town with many streets can take a minute."
+      } else if town.is_spoiled_by_size {
+        <strong>"Draft."</strong>
+        " At this size the paper makes a different puzzle, so its par no longer holds."
+        if editor.can_undo and not editor.can_redo { " Undo can take that back." }
       } else {
         <strong>"Draft."</strong>
         " Choose something to paint, and press the squares or drag along them."
