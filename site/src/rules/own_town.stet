@@ -13,12 +13,17 @@ import ./search { confirm, max_par }
 const brief =
   "A town from the workshop. It has been checked, so there's a way to reach every customer."
 
-// What a town has only once it has passed. The solution is as short as any.
+const resized_brief =
+  "This town has been resized in the workshop. The new sheet will show once its par is checked."
+
+// What a town has only once it has passed. The solution is as short as any. After a change of size
+// it's still the solution of the `former` layout, until a search has found whether par is the same.
 pub data Pass {
   solution: List<Move?>,
   seal: u32,
   plan: List<Move?> = [],
   fewest_moves: Int? = none,
+  former: Layout? = none,
 }
 
 pub Pass is Json
@@ -39,7 +44,35 @@ fn seal_for(layout: Layout, solution: [Move?]) -> u32 {
   crc.crc32(0, concat([size, layout.symbols(:front), layout.symbols(:back), write_plan(solution)]))
 }
 
-// The town as it's played, or none if it's a draft.
+// The town as it was when its par was last known to be true, or none if it's a draft.
+pub fn OwnTown.last_level(self) -> Level? {
+  claim if result is some(level) {
+    @pass?.solution == level.solution
+      and level.solution.size == @design.layout.fuel
+      and 1 <= level.par() <= max_par
+      and moves_played(drive(level.town, level.solution), level.solution) == level.par()
+  }
+
+  pass = try @pass
+  layout = pass.former else @design.layout
+  if pass.seal != seal_for(layout, pass.solution)
+      or pass.solution.size != @design.layout.fuel
+      or layout.skeleton() != @design.layout.skeleton() {
+    return none
+  }
+
+  level = Level {
+    name: @design.name,
+    brief: if pass.former is none { brief } else { resized_brief },
+    town: layout.town(),
+    solution: pass.solution,
+  }
+
+  played = try moves_played(drive(level.town, level.solution), level.solution)
+  if played == level.par() and 1 <= played <= max_par { level } else { none }
+}
+
+// The town as it's drawn, or none unless it's known to pass.
 pub fn OwnTown.level(self) -> Level? {
   claim if result is some(level) {
     @pass?.solution == level.solution
@@ -48,31 +81,31 @@ pub fn OwnTown.level(self) -> Level? {
       and moves_played(drive(level.town, level.solution), level.solution) == level.par()
   }
 
-  (pass, layout) = (try @pass, @design.layout)
-  if pass.seal != seal_for(layout, pass.solution) or pass.solution.size != layout.fuel {
-    return none
-  }
-
-  level = Level { name: @design.name, brief, town: layout.town(), solution: pass.solution }
-  played = try moves_played(drive(level.town, level.solution), level.solution)
-  if played == level.par() and 1 <= played <= max_par { level } else { none }
+  if @pass?.former is none { @last_level() } else { none }
 }
 
 pub fn OwnTown.has_passed(self) -> Bool { @level() is not none }
 
+pub fn OwnTown.is_draft(self) -> Bool { @last_level() is none }
+
+// The par that's waiting to be confirmed at the town's new size, if there is one.
+pub fn OwnTown.par_in_doubt(self) -> Int? {
+  if @pass?.former is none { none } else { @last_level()?.par() }
+}
+
 pub fn OwnTown.puzzle(self) -> Puzzle? {
-  Puzzle { skeleton: @design.layout.skeleton(), par: (try @level()).par() }
+  Puzzle { skeleton: @design.layout.skeleton(), par: (try @last_level()).par() }
 }
 
 pub fn OwnTown.stamp(self) -> Stamp {
-  level = @level() else return :unsolved
+  level = @last_level() else return :unsolved
   stamp_for(@pass?.fewest_moves, level.par())
 }
 
 // A check's result is dropped if the town has been redrawn since, or has passed in another tab.
 pub fn OwnTown.approve(edit self, checked: Layout, solution: List<Move?>) {
   claim @design == old @design
-  claim if checked == @design.layout and not old @has_passed() {
+  claim if checked == @design.layout and old @is_draft() {
     @pass is some(pass)
       and pass.solution == solution
       and pass.plan == []
@@ -81,7 +114,7 @@ pub fn OwnTown.approve(edit self, checked: Layout, solution: List<Move?>) {
     @pass == old @pass
   }
 
-  if checked != @design.layout or @has_passed() { return }
+  if checked != @design.layout or not @is_draft() { return }
   @pass = Pass { solution, seal: seal_for(checked, solution) }
   @is_spoiled_by_size = false
 }
@@ -92,31 +125,43 @@ spec fn has_earnings_of(town: OwnTown, earlier: OwnTown) -> Bool {
     and town.pass?.fewest_moves == earlier.pass?.fewest_moves
 }
 
+// Takes in what a search for the same par has found. That's dropped if the town has been redrawn or
+// resized since, or another tab has got there first.
+pub fn OwnTown.settle(edit self, searched: Layout, par: Int, found: List<Move?>?) {
+  if @par_in_doubt() != par or searched.bare() != @design.layout.bare() { return }
+  if found is some(solution) and edit @pass is some(pass) {
+    pass.solution = solution
+    pass.seal = seal_for(@design.layout, solution)
+    pass.former = none
+  } else {
+    @pass = none
+    @is_spoiled_by_size = true
+  }
+}
+
 // A town that has passed keeps its name in place of a blank one.
 fn OwnTown.decorate(edit self, design: Design) {
-  var pass = copy @pass else panic("only a town that has passed has anything to keep")
-  is_resized = design.layout.bare() != @design.layout.bare()
+  pass = copy @pass else panic("a draft has nothing to keep")
+  (known, layout) = (copy (pass.former else @design.layout), design.layout)
   if not design.name.is_blank() { @design.name = design.name }
-  @design.layout = design.layout
-  if is_resized {
-    is_quick = pass.solution.count(slot => slot is not none) == 1
-    found = if is_quick and design.layout.is_one_piece() {
-      confirm(design.layout.town(), pass.solution)
-    } else {
-      none
-    }
-
-    pass.solution = found else {
-      self = OwnTown { design: @design, is_spoiled_by_size: is_quick }
-      return
-    }
+  @design.layout = layout
+  if layout.bare() == known.bare() {
+    @pass = Pass { ..pass, seal: seal_for(layout, pass.solution), former: none }
+    return
   }
 
-  @pass = Pass { ..pass, seal: seal_for(design.layout, pass.solution) }
+  // More paper folds differently, so par has to be found again. Only the quick answers come here.
+  @pass = Pass { ..pass, former: known }
+  par = pass.solution.count(slot => slot is not none)
+  if not layout.is_one_piece() {
+    @settle(layout, par, none)
+  } else if par == 1 {
+    @settle(layout, par, confirm(layout.town(), pass.solution))
+  }
 }
 
 pub fn OwnTown.revise(edit self, design: Design) {
-  spec is_decorating = old @has_passed() and design.layout.decorates(old @design.layout)
+  spec is_decorating = not old @is_draft() and design.layout.decorates(old @design.layout)
   claim @design.layout == design.layout
   claim @design.name
     == if design.name.is_blank() and is_decorating { old @design.name } else { design.name }
@@ -128,7 +173,7 @@ pub fn OwnTown.revise(edit self, design: Design) {
     @pass == if design.layout == old @design.layout { old @pass } else { none }
   }
 
-  if @has_passed() and design.layout.decorates(@design.layout) {
+  if not @is_draft() and design.layout.decorates(@design.layout) {
     @decorate(design)
   } else {
     if design.layout != @design.layout { @pass = none }
@@ -153,16 +198,16 @@ pub fn OwnTown.restore(edit self, other: OwnTown, direction: Direction) {
   is_decorating = if direction == :undo { here.decorates(there) } else { there.decorates(here) }
   if here.bare() == there.bare() and @pass is not none {
     @revise(other.design)
-  } else if not is_decorating or not @has_passed() {
+  } else if not is_decorating or @is_draft() {
     self = other
-  } else if other.has_passed() {
+  } else if not other.is_draft() {
     @go_back_to(other)
   } else {
     @decorate(other.design)
   }
 }
 
-// The other size has its par already. If that's the same, the plan and the best run go with it.
+// The other size has a par of its own. If that's the same, the plan and the best run go with it.
 fn OwnTown.go_back_to(edit self, other: OwnTown) {
   (played, earned) = (@puzzle(), copy @pass)
   self = other

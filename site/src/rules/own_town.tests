@@ -174,46 +174,119 @@ test "undoing added meadow brings back the par and the stamp of a sheet whose pa
   expect town == before
 }
 
+test "a higher par waits for a search, and meanwhile the town is played only as it was" {
+  before = won(thirsty.layout)
+  var town = resized(before, 8, 2)
+  expect town.level() is none and town.par_in_doubt() == 2 and town.stamp() == :perfect
+  expect town.last_level()?.town == thirsty.layout.town() and town.puzzle() == before.puzzle()
+
+  // A late Check, or an answer about another size or par, changes nothing.
+  (waiting, wider) = (copy town, copy town.design.layout)
+  town.approve(wider, read_plan("GE . ."))
+  town.settle(wider.resized(9, 2), 2, none)
+  town.settle(wider, 3, none)
+  expect town == waiting
+
+  town.revise(Design { name: "", layout: wider.painted(Face { home: Cell { x: 7, y: 0 } }, :mill) })
+  town.settle(wider, 2, solve(wider.town(), 3))
+  expect town.level()?.town == town.design.layout.town() and town.level()?.name == "Hill"
+  expect town.stamp() == :perfect and town.pass?.plan == before.pass?.plan
+}
+
+test "a par that's in doubt is dropped if the saved town's streets have been changed" {
+  var town = resized(won(thirsty.layout), 8, 2)
+  town.design.layout = drawn(["D__h___.", "........"])
+  expect town.is_draft() and town.par_in_doubt() is none
+}
+
 type Column = Int where 1 <= it <= 6
 
 type Step =
   | pave(Column)
   | flood(Column)
+  | graze(Column)
   | fuel(Fuel)
+  | widen
+  | narrow
+  | deepen
   | rename
   | start_check
   | finish_check
+  | finish_confirming
   | undo
   | redo
 
 type Steps = List<Step> where it.size <= 20
 
+// The river's par outlasts any added meadow, and these flaps' pars don't.
+type Start = river | flap | two_flaps
+
+fn paint(layout: Layout, x: Int, y: Int, tile: Tile) -> Layout {
+  layout.painted(Face { home: Cell { x: min(x, layout.columns - 1), y } }, tile) catch _ { layout }
+}
+
 test "whatever is done to a town, and however late a check ends, any par that it has is true" (
+  start: Start,
   steps: Steps,
 ) {
-  var town = won_river(), history = undo.History<OwnTown>.new(), being_checked = river.layout
+  set_time_limit(120s)
+  var town = match start {
+    :river => won_river()
+    :flap => won(two_folds_if_wider)
+    :two_flaps => won(two_folds_if_wider.resized(5, 2))
+  }
+
+  var history = undo.History<OwnTown>.new(), being_checked = copy town.design.layout
+  var being_confirmed = copy town
   for step in steps {
+    before = copy town
     var design = copy town.design, other = copy town
+    (columns, rows) = (design.layout.columns, design.layout.rows)
     match step {
-      :pave(x) =>
-        design.layout = design.layout.painted(Face { home: Cell { x, y: 0 } }, :low_street)
-      :flood(x) => design.layout = design.layout.painted(Face { home: Cell { x, y: 0 } }, :water)
+      :pave(x) => design.layout = paint(design.layout, x, 0, :low_street)
+      :flood(x) => design.layout = paint(design.layout, x, 0, :water)
+      :graze(x) => design.layout = paint(design.layout, x, 1, :sheep)
       :fuel(beats) => design.layout = design.layout.with_fuel(beats)
+      :widen => design.layout = design.layout.resized(min(columns + 1, 9), rows)
+      :narrow => design.layout = design.layout.resized(max(columns - 1, 3), rows)
+      :deepen => design.layout = design.layout.resized(columns, min(rows + 1, 4))
       :rename => design.name = if design.name == "" { "River" } else { "" }
       :start_check => being_checked = design.layout
       :finish_check => if solve(being_checked.town(), being_checked.fuel) is some(solution) {
         town.approve(being_checked, solution)
       }
+      :finish_confirming => {
+        answer(edit town, being_confirmed)
+        being_confirmed = town
+      }
       :undo => if history.undo(edit other) { town.restore(other, :undo) }
       :redo => if history.redo(edit other) { town.restore(other, :redo) }
     }
 
-    if step is :pave(_) | :flood(_) | :fuel(_) | :rename {
-      history.change(edit town, it => it.revise(design))
-    }
+    if design != before.design { history.change(edit town, it => it.revise(design)) }
+    if being_confirmed.par_in_doubt() is none { being_confirmed = town }
+    if town.last_level() is some(level) { expect has_true_par(level) }
+    if town.level() is some(level) { expect level.town == town.design.layout.town() }
 
-    if town.level() is some(level) {
-      expect can_be_solved(level, level.par()) and not can_be_solved(level, level.par() - 1)
+    // Once any search has ended, added meadow has cost the town nothing unless its par was wrong.
+    if step is :widen | :deepen and before.last_level() is some(level) {
+      var settled = copy town
+      answer(edit settled, town)
+      expect settled.has_passed() == has_true_par(Level { ..level, town: design.layout.town() })
+      if settled.has_passed() {
+        expect settled.stamp() == before.stamp() and settled.pass?.plan == before.pass?.plan
+      }
     }
+  }
+}
+
+fn has_true_par(level: Level) -> Bool {
+  can_be_solved(level, level.par()) and not can_be_solved(level, level.par() - 1)
+}
+
+// Gives a town the answer to the question that it had when it was `asker`.
+fn answer(edit town: OwnTown, asker: OwnTown) {
+  if asker.par_in_doubt() is some(par) and asker.pass is some(pass) {
+    town.settle(asker.design.layout, par, confirm(asker.design.layout.town(), pass.solution))
   }
 }

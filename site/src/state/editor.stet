@@ -122,7 +122,7 @@ pub fn type_name(text: Str) {
 
   @typed_name = name
   @complaint = none
-  if name.is_blank() and town.has_passed() {
+  if name.is_blank() and not town.is_draft() {
     former = (@step_start else town).design.name
     @complaint = "A town that has passed can't have a blank name. It's still “{former}”."
     revise(Design { ..town.design, name: former })

@@ -36,6 +36,10 @@ pub fn approve(id: Str, checked: Layout, solution: List<Move?>) {
   @saved.change(it => it.change(id, town => town.approve(checked, solution)))
 }
 
+pub fn settle(id: Str, searched: Layout, par: Int, found: List<Move?>?) {
+  @saved.change(it => it.change(id, town => town.settle(searched, par, found)))
+}
+
 pub fn record_plan(id: Str, played: Puzzle, slots: List<Move?>) {
   @saved.change(it => it.change(id, town => town.record_plan(played, slots)))
 }

@@ -32,12 +32,12 @@ pub fn level_of(source: Source) -> Level? {
     :built_in(index) => levels[index]
     :own(id, puzzle) => {
       town = try my_towns.shelf.towns.get(id)
-      if town.puzzle() == puzzle { town.level() } else { none }
+      if town.puzzle() == puzzle { town.last_level() } else { none }
     }
   }
 }
 
-// This is none unless the town has passed.
+// This is none if the town is a draft.
 pub fn own_source(id: Str) -> Source? {
   town = try my_towns.shelf.towns.get(id)
   Source.own(id, try town.puzzle())

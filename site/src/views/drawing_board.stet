@@ -57,7 +57,7 @@ pub view DrawingBoard() {
     <section class="kit paper" aria-label="Tools">
       <Brushes/>
       <Measures layout={town.design.layout}/>
-      <Inspection design={town.design} has_passed={town.has_passed()}/>
+      <Inspection town={town}/>
     </section>
   </main>
 }
@@ -72,6 +72,9 @@ view Remark(town: OwnTown) {
       } else if par is some(moves) {
         <strong>"Passed, at par {moves}."</strong>
         " Decorating keeps that, unless added paper changes par. Changing the puzzle or cutting paper makes it a draft."
+      } else if town.par_in_doubt() is some(moves) {
+        <strong>"Checking par {moves} at this size…"</strong>
+        " You can go on decorating. If par still holds, the town keeps its plan and its stamp."
       } else if editor.check.running {
         <strong>"Checking…"</strong>
         " A town with many streets can take a minute."

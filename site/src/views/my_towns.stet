@@ -87,7 +87,13 @@ view Card(id: Text, town: OwnTown) {
     <div class="words">
       <h3>{@name}</h3>
       <p class="standing">
-        if @par is some(moves) { "Par {moves}" } else { "Draft" }
+        if @par is some(moves) {
+          "Par {moves}"
+        } else if town.par_in_doubt() is some(moves) {
+          "Checking par {moves}…"
+        } else {
+          "Draft"
+        }
       </p>
       <p class="size">"{@layout.columns} by {@layout.rows} · {@layout.fuel} beats"</p>
     </div>

@@ -1,0 +1,51 @@
+// Finds out whether a town that has been resized still has its par. The question is saved with the
+// town, so any tab takes it up, whatever it's showing, and a reload doesn't lose it.
+import worker
+import ../rules/layout { Layout }
+import ../rules/paper { Move }
+import ../rules/search { Headway, Search }
+import ./my_towns
+
+// The layout is bare, so that painting scenery doesn't start the search again.
+data Question { id: Text, layout: Layout, par: Int, known: List<Move?> }
+
+fn first_question() -> Question? {
+  for id, town in my_towns.shelf.towns {
+    if town.par_in_doubt() is some(par) and town.pass is some(pass) {
+      return Question { id, layout: town.design.layout.bare(), par, known: pass.solution }
+    }
+  }
+
+  none
+}
+
+live question = first_question()
+
+// This is none while a worker can't be started.
+pub var headway: Headway? = Headway {}
+
+task answer_questions {
+  restart on @question
+
+  @headway = Headway {}
+  while @question is some(question) {
+    await answer(copy question)
+    await sleep(5s)
+  }
+}
+
+fn answer(question: Question) {
+  Question { id, layout, par, known } = question
+  var search = await worker.keep(() => Search(layout.town(), layout.fuel)) else {
+    @headway = none
+    return
+  }
+
+  loop {
+    match await search.run(it => it.step_to_confirm(known)) {
+      :searching(headway) => @headway = headway
+      :solved(slots) => return my_towns.settle(id, layout, par, slots)
+      :unsolved => return my_towns.settle(id, layout, par, none)
+    }
+  }
+}
