@@ -61,6 +61,7 @@ pub fn drive(town: Town, slots: [Move?]) -> Journey {
   claim if result.ending == :out_of_fuel { driven == slots.size }
   claim if result.ending is :stopped(mishap) {
     driven < slots.size
+      and play(town, result.papers[driven], slots[driven], result.last_face()) returns _
       and play(town, result.papers[driven], slots[driven], result.last_face()) == :stopped(mishap)
   }
 
@@ -80,5 +81,64 @@ pub fn drive(town: Town, slots: [Move?]) -> Journey {
     papers,
     route,
     ending: if serves_everyone(town, route) { :delivered } else { :out_of_fuel },
+  }
+}
+
+// The towns have the same paper, depot, customers and streets.
+spec fn differ_only_in_scenery(town: Town, other: Town) -> Bool {
+  other.sheet == town.sheet
+    and other.depot == town.depot
+    and other.customers == town.customers
+    and every face: Face { other.tile(face).lane == town.tile(face).lane }
+}
+
+proof fn scenery_changes_no_beat(town: Town, other: Town, paper: Paper, move: Move?, van: Face) {
+  require differ_only_in_scenery(town, other)
+  claim if play(town, paper, move, van) returns plain
+      and play(other, paper, move, van) returns pretty {
+    pretty == plain
+  }
+}
+
+// The two runs keep together for as long as both go on.
+proof fn scenery_changes_no_step(town: Town, other: Town, slots: [Move?], beat: Size) {
+  require differ_only_in_scenery(town, other)
+  decreases beat
+  claim if drive(town, slots) returns plain
+      and drive(other, slots) returns pretty
+      and beat < min(plain.route.size, pretty.route.size) {
+    pretty.route[..beat + 1] == plain.route[..beat + 1]
+  }
+
+  if beat > 0
+      and drive(town, slots) returns plain
+      and drive(other, slots) returns pretty
+      and beat < min(plain.route.size, pretty.route.size) {
+    scenery_changes_no_step(town, other, slots, beat - 1)
+    scenery_changes_no_beat(
+      town,
+      other,
+      plain.papers[beat - 1],
+      slots[beat - 1],
+      plain.route[beat - 1],
+    )
+  }
+}
+
+// Every plan drives and ends the same way, so painting scenery needs no new check.
+pub proof fn scenery_changes_no_run(town: Town, other: Town, slots: [Move?]) {
+  require differ_only_in_scenery(town, other)
+  claim if drive(town, slots) returns plain and drive(other, slots) returns pretty {
+    pretty.route == plain.route and pretty.ending == plain.ending
+  }
+
+  if drive(town, slots) returns plain and drive(other, slots) returns pretty {
+    spec last = min(plain.beats_driven(), pretty.beats_driven())
+    scenery_changes_no_step(town, other, slots, last)
+    if last < slots.size {
+      scenery_changes_no_beat(town, other, plain.papers[last], slots[last], plain.route[last])
+    }
+
+    prove plain.route.size == pretty.route.size
   }
 }

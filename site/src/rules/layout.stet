@@ -191,6 +191,8 @@ fn bare_tile(tile: Tile) -> Tile {
 
 // The same sheet with meadow for all of its scenery, which is all that the game's rules see of it.
 pub fn Layout.bare(self) -> Layout {
+  claim (result.columns, result.rows, result.fuel, result.depot) == (@columns, @rows, @fuel, @depot)
+
   squares = @squares.map(square => square.map(print => Print {
     front: bare_tile(print.front),
     back: bare_tile(print.back),
@@ -201,14 +203,32 @@ pub fn Layout.bare(self) -> Layout {
 
 // The bare sheet, with meadow added until it's as large as any. No decorating changes this.
 pub fn Layout.skeleton(self) -> Layout {
-  largest = @resized(9, 4) catch _ { panic("growing keeps the depot") }
-  largest.bare()
+  @bare().resized(9, 4) catch _ { panic("growing keeps the depot") }
 }
 
 // Whether painting scenery and adding meadow can make this of the earlier layout. That doesn't say
 // that it has the same par, since more paper folds differently.
 pub fn Layout.decorates(self, earlier: Layout) -> Bool {
   @columns >= earlier.columns and @rows >= earlier.rows and @skeleton() == earlier.skeleton()
+}
+
+// Painting leaves the bare sheet alone exactly when it changes nothing, or only scenery for
+// scenery.
+pub proof fn only_scenery_is_for_looks(layout: Layout, face: Face, brush: Tile?) {
+  require layout.has(face.home)
+
+  spec under = layout.tile_at(face)
+  claim if layout.painted(face, brush) returns painted {
+    (painted.bare() == layout.bare())
+      == (brush == under or (brush?.is_scenery() == true and under?.is_scenery() == true))
+  }
+}
+
+// Adding columns or rows counts as decorating, and removing any doesn't.
+pub proof fn only_growing_decorates(layout: Layout, columns: Columns, rows: Rows) {
+  claim if layout.resized(columns, rows) returns resized {
+    resized.decorates(layout) == (columns >= layout.columns and rows >= layout.rows)
+  }
 }
 
 // One side's squares, in the symbols that `Town.new` reads.

@@ -8,7 +8,7 @@ import ./levels { Level }
 import ./notation { write_plan }
 import ./paper { Move }
 import ./score { Stamp, moves_played, stamp_for }
-import ./search { confirm, max_par }
+import ./search { confirm, max_par, needs }
 
 const brief =
   "A town from the workshop. It has been checked, so there's a way to reach every customer."
@@ -120,14 +120,35 @@ pub fn OwnTown.approve(edit self, checked: Layout, solution: List<Move?>) {
 }
 
 spec fn has_earnings_of(town: OwnTown, earlier: OwnTown) -> Bool {
-  town.pass?.solution == earlier.pass?.solution
-    and town.pass?.plan == earlier.pass?.plan
-    and town.pass?.fewest_moves == earlier.pass?.fewest_moves
+  town.pass?.plan == earlier.pass?.plan and town.pass?.fewest_moves == earlier.pass?.fewest_moves
+}
+
+// The town's solution is tied to its drawing as that is now.
+spec fn is_sealed(town: OwnTown) -> Bool {
+  town.pass is some(pass)
+    and pass.former is none
+    and pass.seal == seal_for(town.design.layout, pass.solution)
+}
+
+// The town has all that it had, and needs no search.
+spec fn is_passed_like(town: OwnTown, earlier: OwnTown) -> Bool {
+  has_earnings_of(town, earlier)
+    and town.pass?.solution == earlier.pass?.solution
+    and is_sealed(town)
 }
 
 // Takes in what a search for the same par has found. That's dropped if the town has been redrawn or
 // resized since, or another tab has got there first.
 pub fn OwnTown.settle(edit self, searched: Layout, par: Int, found: List<Move?>?) {
+  claim @design == old @design
+  claim if old @par_in_doubt() != par or searched.bare() != @design.layout.bare() {
+    self == old self
+  } else if found is none {
+    @pass is none
+  } else {
+    has_earnings_of(self, old self) and @pass?.solution == found and is_sealed(self)
+  }
+
   if @par_in_doubt() != par or searched.bare() != @design.layout.bare() { return }
   if found is some(solution) and edit @pass is some(pass) {
     pass.solution = solution
@@ -141,6 +162,9 @@ pub fn OwnTown.settle(edit self, searched: Layout, par: Int, found: List<Move?>?
 
 // A town that has passed keeps its name in place of a blank one.
 fn OwnTown.decorate(edit self, design: Design) {
+  claim @design.layout == design.layout
+  claim @design.name == if design.name.is_blank() { old @design.name } else { design.name }
+
   pass = copy @pass else panic("a draft has nothing to keep")
   (known, layout) = (copy (pass.former else @design.layout), design.layout)
   if not design.name.is_blank() { @design.name = design.name }
@@ -166,7 +190,24 @@ pub fn OwnTown.revise(edit self, design: Design) {
   claim @design.name
     == if design.name.is_blank() and is_decorating { old @design.name } else { design.name }
   claim if old @has_passed() and design.layout.bare() == old @design.layout.bare() {
+    is_passed_like(self, old self)
+  }
+
+  // Added paper costs the plan and the stamp only if the town wouldn't pass at the same par.
+  claim if is_decorating and old @last_level() is some(level) {
     has_earnings_of(self, old self)
+      or not design.layout.is_one_piece()
+      or needs(design.layout.town(), design.layout.fuel, level.par() + 1)
+      or not needs(design.layout.town(), design.layout.fuel, level.par())
+  }
+
+  // A par is never taken on trust for a sheet of another size.
+  claim if old @level() is some(level)
+      and design.layout.bare() != old @design.layout.bare()
+      and @pass is some(pass)
+      and pass.former is none {
+    needs(design.layout.town(), design.layout.fuel, level.par())
+      and pass.solution.count(slot => slot is not none) == level.par()
   }
 
   claim if not is_decorating {
@@ -187,7 +228,20 @@ pub fn OwnTown.revise(edit self, design: Design) {
 pub fn OwnTown.restore(edit self, other: OwnTown, direction: Direction) {
   claim @design.layout == other.design.layout
   claim if old @has_passed() and other.design.layout.bare() == old @design.layout.bare() {
-    has_earnings_of(self, old self)
+    is_passed_like(self, old self)
+  }
+
+  // Undoing a cut, or making it again, isn't decorating.
+  spec first = if direction == :undo { other.design.layout } else { old @design.layout }
+  spec second = if direction == :undo { old @design.layout } else { other.design.layout }
+  claim if second.columns < first.columns or second.rows < first.rows { self == other }
+
+  // Wherever decorating is undone or redone to the same par, the plan and the best run go too.
+  claim if second.decorates(first) and old @puzzle() is some(puzzle) and @puzzle() == puzzle {
+    @pass?.plan == old @pass?.plan
+      and if old @pass?.fewest_moves is some(moves) {
+        @pass?.fewest_moves is some(best) and best <= moves
+      }
   }
 
   claim if old @pass is none or other.design.layout.skeleton() != old @design.layout.skeleton() {

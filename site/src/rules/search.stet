@@ -377,6 +377,16 @@ pub fn Search.step_to_confirm(edit self, known: List<Move?>) -> Finding {
 
 // Waits for the answer, which is quick only if `known` has one move.
 pub fn confirm(town: Town, known: List<Move?>) -> List<Move?>? {
+  spec par = known.count(slot => slot is not none)
+  claim if result is some(slots) {
+    slots.size == known.size
+      and slots.count(slot => slot is not none) == par
+      and moves_played(drive(town, slots), slots) == par
+      and needs(town, known.size, par)
+  } else {
+    needs(town, known.size, par + 1) or not needs(town, known.size, par)
+  }
+
   var search = Search(town, known.size)
   loop {
     match search.step_to_confirm(known) {

@@ -27,6 +27,7 @@ pub var headway: Headway? = Headway {}
 task answer_questions {
   restart on @question
 
+  // An answer changes the question, so this goes round again only if there was none.
   @headway = Headway {}
   while @question is some(question) {
     await answer(copy question)
