@@ -115,13 +115,6 @@ proof fn scenery_changes_no_step(town: Town, other: Town, slots: [Move?], beat: 
       and drive(other, slots) returns pretty
       and beat < min(plain.route.size, pretty.route.size) {
     scenery_changes_no_step(town, other, slots, beat - 1)
-    scenery_changes_no_beat(
-      town,
-      other,
-      plain.papers[beat - 1],
-      slots[beat - 1],
-      plain.route[beat - 1],
-    )
   }
 }
 
@@ -138,7 +131,5 @@ pub proof fn scenery_changes_no_run(town: Town, other: Town, slots: [Move?]) {
     if last < slots.size {
       scenery_changes_no_beat(town, other, plain.papers[last], slots[last], plain.route[last])
     }
-
-    prove plain.route.size == pretty.route.size
   }
 }
