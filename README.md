@@ -50,13 +50,15 @@ Where the ticket was silent:
 - Every edit is saved at once. A drag, or a spell of typing in the name, is one step for Undo. A finger paints by a tap or along a row, and scrolls up and down.
 - A name's characters are Unicode code points, and its spaces are kept. Only a draft may have a blank name, so Undo won't give one to a town that has passed. Undoing a new name keeps whatever the town has earned since.
 - Painting scenery over a street, a customer or a hole changes the puzzle.
-- When a passed town gains a column or a row, or Undo takes one away, the page finds its par again by itself. At par 1 that's done at once. Otherwise it's done in a worker, and goes on through decorating, leaving the drawing and reloading. Until it ends, the town keeps its plan and its stamp but offers no Play or Share, and a game that's open on it stays on the former sheet and says so. That's the one time when the game lags the drawing, since the new sheet's par isn't known yet.
-- At a new size, the plan is kept move for move, though its folds may lie differently. A new size stops a run, and scenery doesn't.
+- When a passed town gains a column or a row, or Undo takes one away, the page finds its par again by itself. At par 1 that's done at once. Otherwise it's done in a worker, goes on through decorating, leaving the drawing and reloading, and tries again if the page is offline. Until it ends, the town keeps its plan and its stamp but offers no Play or Share, and a game that's open on it stays on the former sheet and says so. That's the one time when the game lags the drawing, since the new sheet's par isn't known yet.
+- If par is the same at a new size, the stamp stays and the plan is kept move for move, even in the rare town where its folds now lie differently and it no longer wins. The hints are always for the new sheet. A new size stops a run, and scenery doesn't.
+- Undoing a column or a row is held to the same rule. If the smaller sheet has another par, the town gets back what it had at that size, and Redo returns the rest.
+- A Share dialog that's open follows another tab's decorating. Under a sheet of five columns or fewer, the back's caption takes two lines.
 - Changing a town back by hand doesn't bring back its par, plan or stamp. Only Undo does.
 - If another tab edits the town that's being drawn, the edit shows here, abandons a check and empties Undo. A tab that's playing a town which becomes a draft or is deleted says so, and goes to the last of the twelve that was open.
 - Opening the workshop stops a run. A reload goes back to the game, and not to the drawing.
 - A link that matches only a draft adds a second town. The notice about a bad link stays until it's closed, or another link is opened.
-- A check runs in a worker. In Chromium on a desktop, a copy of one of the twelve takes under half a second, and the slowest town found, 9 by 4 and all streets, takes about 30 seconds and 400 MB.
+- A check runs in a worker. In Chromium on a desktop, a copy of one of the twelve takes under half a second, and the slowest town found, 9 by 4 and all streets, takes about 30 seconds and 400 MB. Finding par again at a new size is never a longer search than a check, and took under a second in each town tried.
 - A saved par is trusted, and not searched for again. A town whose squares, fuel or solution have been changed in the browser's storage counts as a draft. If the saved towns can't be read at all, My towns starts empty.
 
 ## The rules that it keeps
@@ -78,7 +80,10 @@ These are proved, for any town and any plan:
 And these are proved of the workshop:
 
 - **No plan wins with fewer moves than the par that the search finds.** If it finds none, no plan of five moves or fewer wins. That its own plan wins, with exactly that many moves, is checked on every call, and again whenever a saved town is offered for play.
-- A check's result is kept only for the squares and fuel that were checked. Changing those drops the par, the plan and the stamp, and renaming doesn't. Undo and Redo never pair a par with other squares or fuel, and a plan or a win isn't saved on a town that has been redrawn.
+- A check's result is kept only for the squares and fuel that were checked. Any edit but renaming or decorating drops the par, the plan and the stamp, and Undo and Redo of such an edit give back the town as it was. No edit gives a draft a par. A plan or a win is saved only on a town with the same streets, customers, depot, holes, fuel and par as the one that was played.
+- **Scenery changes no run.** In two towns that differ only in scenery, every plan takes the same route and ends the same way.
+- **Painting scenery over scenery keeps a passed town's solution, plan and best run,** and so do Undo and Redo of it. No other painting is taken to be for looks. Adding columns or rows counts as decorating, and removing any doesn't. Undo and Redo of added paper keep the plan and the best run whenever the town is left with the same par.
+- **The search at a new size confirms a par only if it's true there, and gives up on it only if it isn't.** The edit that adds the paper never takes the old par on trust, and never drops the plan or the best run unless the par is wrong or the paper is in pieces. An answer that comes later keeps them if it confirms the par, and is ignored if the town's size or puzzle has changed since.
 - **Reading a link's text gives back exactly the name, squares and fuel that it was written from.**
 - **Adding, changing, deleting or receiving a town leaves every other town in the workshop as it was,** with its plan and its stamp. No change brings a deleted town back.
 - A drawing keeps within the limits on size and fuel, and has one depot, on the front. Painting changes only its own square, apart from the street that the depot leaves. Resizing keeps the squares that fit, and adds meadow. Each is refused exactly when it would lose the depot or put it on the back.
@@ -94,10 +99,12 @@ These are only tested:
 - How the maps are read, and that each town can be solved at par and not in fewer moves, by trying every plan.
 - End, the legend, the advice under the mat, the animation, dragging, the keys, Undo, hints, stamps and saving. One test plays all twelve towns through the page, and another makes generated edits in two tabs.
 - That a drawing is turned into the right town for the search and the game, that the search ends, and that the page keeps its answer with that town. The search is also compared with a plain one on generated towns, and par is checked after generated edits, undos and late checks.
+- That drawings which differ only in scenery become towns that do, so that a decorated town can still be played, and that the worker's answer about a new size reaches its town. Every brush is tried on every square of one town, and the generated edits include resizing and late answers.
+- That the drawing, the card, the game and a new link show the same decorated town, that a tab which is playing stays in it, and that a town which was saved before there was decorating keeps its gold. Trying again after being offline was checked by hand.
 - That the workshop leaves the twelve's plans and stamps alone. It saves its towns under a key of its own.
 - That a link gets into and out of the address bar, that a cut or changed one is called damaged, and that a town which is here already is found.
 - Check's refusals, progress and Stop, painting by mouse, touch and keys, the workshop's Undo, and what other tabs see. A page test runs a worker's job on the page's own thread, so the times above, and that Stop ends a real worker, were measured by hand.
-- That the page fits windows from 320 to 1920 pixels wide, with its stamps in order. In every town, a run is in view at 390 by 844, and the town and the timeline at 844 by 390.
+- That the page fits windows from 320 to 1920 pixels wide, with its stamps in order. In every town, a run is in view at 390 by 844, and the town and the timeline at 844 by 390. The back's caption is inside the flat copy's panel at every number of columns.
 
 Indexes and arithmetic that the compiler couldn't prove safe are checked at run time. So are the drawing's assumptions that the van is on a street, and that only a move can jam the paper or cover the van.
 
