@@ -72,34 +72,40 @@ These are proved, for any town and any plan:
 - A run ends at its first jam, cover or miss, and gives that reason. It runs out of fuel only at the end of the timeline.
 - A run is won exactly when the van has passed every customer, and the van then drives no farther. Only such a run has the headline "All delivered!", and every other has a spot to mark on the flat copy.
 - **A run earns gold exactly when it's won with no more than par moves played.** Those are the moves up to and including the beat of the last delivery. A run that leaves someone waiting earns no stamp. That the verdict, the postmark and the saved stamp show this is only tested.
-- A fold can be made exactly when the paper touches both of its lines, and an unfold when there's a fold to open. Nothing else changes the paper.
+- A fold between two lines an even distance apart can be made exactly when the paper touches both, and an unfold when there's a fold to open. Nothing else changes the paper.
 - A fold takes every corner where a flap or a pleat would, and keeps the layers in order. It never tears the paper, or puts two squares in the same layer of one cell.
 - No beat takes the van to the other lane.
-- A plan never holds more moves than its limit, and takes any move that fits. No edit changes its limit or its length. Adding, removing or swapping moves leaves the other beats alone. Loading a plan that fits gives every move back, and clearing one leaves none.
+- A plan never holds more moves than its limit, and takes any move that fits. No edit changes its limit or its number of beats. Adding, removing or swapping moves leaves the other beats alone. Loading a plan that fits gives every move back, and clearing one leaves none.
 
 And these are proved of the workshop:
 
-- **No plan wins with fewer moves than the par that the search finds.** If it finds none, no plan of five moves or fewer wins. That its own plan wins, with exactly that many moves, is checked on every call, and again whenever a saved town is offered for play.
-- A check's result is kept only for the squares and fuel that were checked. Any edit but renaming or decorating drops the par, the plan and the stamp, and Undo and Redo of such an edit give back the town as it was. No edit gives a draft a par. A plan or a win is saved only on a town with the same streets, customers, depot, holes, fuel and par as the one that was played.
+- **No plan wins with fewer moves than the par that Check finds.** If it finds none, no plan of five moves or fewer wins. That the plan it found wins, with exactly that many moves, is checked on every call, and again whenever a saved town is offered for play.
+- A check's result is kept only for the squares and fuel that were checked.
 - **Scenery changes no run.** In two towns that differ only in scenery, every plan takes the same route and ends the same way.
-- **Painting scenery over scenery keeps a passed town's solution, plan and best run,** and so do Undo and Redo of it. No other painting is taken to be for looks. Adding columns or rows counts as decorating, and removing any doesn't. Undo and Redo of added paper keep the plan and the best run whenever the town is left with the same par.
-- **The search at a new size confirms a par only if it's true there, and gives up on it only if it isn't.** The edit that adds the paper never takes the old par on trust, and never drops the plan or the best run unless the par is wrong or the paper is in pieces. An answer that comes later keeps them if it confirms the par, and is ignored if the town's size or puzzle has changed since.
+- **Painting scenery over scenery keeps a passed town's hints, plan and stamp,** and so do Undo and Redo of it.
+- Adding columns or rows counts as decorating, and removing any doesn't.
+- An edit that doesn't count as renaming or decorating drops the par, the plan and the stamp. Undo and Redo of it give back the town as it was. No edit gives a draft a par.
+- A plan or a win is saved only if the town still counts as the puzzle that was played, at the same par.
+- **The search at a new size confirms a par only if it's true there, and gives up on it only if it isn't.** Adding paper to a playable town never takes the old par on trust. It keeps the plan and the stamp, unless par changes or the paper is in pieces. The search's answer is ignored if the town's size or puzzle has changed meanwhile.
+- Undo and Redo of added paper keep the plan and the stamp, if the town has the same par just before and just after. If the new size has made it a draft, what was planned or won during the search is lost (see REVIEWS.md).
 - **Reading a link's text gives back exactly the name, squares and fuel that it was written from.**
 - **Adding, changing, deleting or receiving a town leaves every other town in the workshop as it was,** with its plan and its stamp. No change brings a deleted town back.
 - A drawing keeps within the limits on size and fuel, and has one depot, on the front. Painting changes only its own square, apart from the street that the depot leaves. Resizing keeps the squares that fit, and adds meadow. Each is refused exactly when it would lose the depot or put it on the back.
 
-The proofs stop at plain values, so none says what the page draws or what a handler passes to the rules. They take a town's tiles and customers as given. They're about calls that return: the count of layers would overflow at 40 folds, and no plan here holds more than 7 moves.
+The proofs cover the rules, and not what the page draws or what its buttons ask of them. They take a town's squares and customers as given. They don't cover two tabs saving at once, when one can overwrite the other's change to any town. A tab that's merely open saves too, when its search at a new size ends. Nor do they cover a crash: the count of layers would overflow at 40 folds, but no plan here holds more than 7 moves.
 
 These are only tested:
 
+- **That changing a street, a customer, the depot, a hole or the fuel counts as a new puzzle, and not as decorating.** The proofs above about dropping or saving a plan and a stamp rely on this. Finding whether the paper is in pieces is only tested too.
+- That par is found again after Undo or Redo of a new size, or a second new size during the search, and that the new sheet can't be played until then.
 - That the drawn streets are the ones that the rules go by. Chromium measures them, and the van's wheels, at the start of each beat of every town's solution.
-- That the proofs' idea of a fold is real paper's. Loose cards are folded and unfolded by hand, and have to agree on each square's place, layer, side and orientation.
+- That the proofs' idea of a fold is real paper's. A separate model folds and unfolds piles of loose cards, and has to agree on each square's place, layer, side and orientation.
 - That the page shows the report and the mark, what the explanation under the headline says, and where the mark and the trail go. Each kind of ending is run through the page. The trail and the mark are also checked on every run that's one move from a solution, and on every drive that a plan can make, the leaps' numbers have to be clear of each other, the letters and the captions.
 - That the van or its outline shows in whichever beat is chosen. The drawing and the rules have to agree on whether it's hidden, in every beat of every run that's one move from a solution, and after generated folds.
 - How the maps are read, and that each town can be solved at par and not in fewer moves, by trying every plan.
 - End, the legend, the advice under the mat, the animation, dragging, the keys, Undo, hints, stamps and saving. One test plays all twelve towns through the page, and another makes generated edits in two tabs.
 - That a drawing is turned into the right town for the search and the game, that the search ends, and that the page keeps its answer with that town. The search is also compared with a plain one on generated towns, and par is checked after generated edits, undos and late checks.
-- That drawings which differ only in scenery become towns that do, so that a decorated town can still be played, and that the worker's answer about a new size reaches its town. Every brush is tried on every square of one town, and the generated edits include resizing and late answers.
+- That a decorated town can still be played and still shows its stamp, and that the answer of a search at a new size reaches its town. Every brush is tried on every square of one town, and the generated edits include resizing and late answers.
 - That the drawing, the card, the game and a new link show the same decorated town, that a tab which is playing stays in it, and that a town which was saved before there was decorating keeps its gold. Trying again after being offline was checked by hand.
 - That the workshop leaves the twelve's plans and stamps alone. It saves its towns under a key of its own.
 - That a link gets into and out of the address bar, that a cut or changed one is called damaged, and that a town which is here already is found.
