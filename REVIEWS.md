@@ -40,3 +40,49 @@ These look deliberate, or README.md names them, but each could hurt a player.
 ### What's called proved
 
 In a scratch copy, I made the rules take a change of fuel for decorating, and every claim in rules/ still proved. So that a changed puzzle becomes a draft is only tested. README.md now says so, along with a few smaller gaps.
+
+## 2027-01-08, a second look, of e7ec0a6
+
+The code is as it was above. I looked mostly at what a hand does: fingers, double clicks, and keys in the middle of a drag. I drove the released site in Chromium, with its touch emulation in place of a real phone. I didn't try the two bugs above again.
+
+### Bugs, worst first
+
+**3. Pinching to zoom in on the drawing paints it, and costs a town its gold.**
+
+- Input: on a touch screen of 390 by 844, copy Nobridge, check it, win gold, and press Workshop and Edit. Put two fingers side by side on the front's third row, 60 pixels apart about its fourth square, and spread them.
+- Right: the page zooms, and the town is as it was. README.md says that a finger paints "by a tap or along a row", and this is neither. The squares are about 40 pixels wide there, so zooming is a natural way to start decorating.
+- Seen: the page zooms, and the square under the second finger (front, row 3, column 5) becomes a lower street, which is the brush that the page starts with. The town is saved as a draft, without par, plan or gold. The line that says so is outside the zoomed view. Undo brings them back, but after a reload they're gone for good.
+- It came in all 9 pinches that were more sideways than upright, slow or quick, one of them at 768 by 1024. A slanting one painted two squares. Upright pinches and scrolling painted nothing.
+
+**4. A double click on Edit paints a street, and costs a town its gold.**
+
+- Input: at 1280 by 800, copy Nobridge, check it and win gold. Make one more town, so that Nobridge is the second card in My towns. Double-click the middle of its Edit button.
+- Right: the drawing opens with the town as it was, since nobody chose a square. A double click on Delete, where the second click lands on the dialog's own Delete, rightly deletes nothing.
+- Seen: the drawing opens as a draft, with a lower street at the front's bottom right. It says only "Draft. Choose something to paint…". Undo mends it, but someone who presses My towns has lost the plan and the gold for good. Painting the woods back and pressing Check gives only the par.
+- It needs the button to lie where a square will be. That was so of the second card at 1280, 1366, 1440 and 1920 wide, and of the first at 1024. A double click on the first card's Copy likewise gave a copy that differed from its original. A double tap on a phone did no harm.
+
+**5. After Undo in the middle of a stroke, the mouse can paint with no button down.**
+
+- Input: in a gold Nobridge's drawing, choose Sheep and press More columns. Hold the mouse down on a square of the new column, and press Ctrl+Z twice, which takes the column away. Let go over the tools, and then move the mouse over a street.
+- Right: nothing is painted, since the button is up.
+- Seen: the street becomes sheep, and the town a draft. It doesn't come if the button is let go beside the sheet, or if the column is still there.
+
+**6. The drawing can say "Undo can take that back" when it can't.**
+
+- Input: go offline with the browser's cache empty, and press More columns on a gold Dog Ear. Press My towns and Edit, paint one sheep, and go online.
+- Right: the line doesn't offer Undo, since the column's step went when the drawing was left.
+- Seen: "Draft. At this size the paper makes a different puzzle, so its par no longer holds. Undo can take that back." Undo takes away the sheep, and is then disabled. The town stays a 9 by 4 draft.
+
+### For the owner to decide
+
+- **Any stray street costs the gold for good once the drawing is left.** README.md says that changing a town back by hand doesn't return it, and that's what makes bugs 3 to 5 costly. Should a town that passes again with the very same puzzle get back its plan and stamp? Should a passed town open with a scenery brush?
+- **A pinch on the game's mat folds the paper, and doesn't zoom.** In Nobridge, with beat 3 chosen, it replaced F onto D with E onto G. Undo is there for it.
+
+### Tried, and found right
+
+- 340 random plans in 170 random towns with holes and streets on both sides, each fold made by a real drag, in three windows. A separate model of loose cards agreed on the headline, the parcels and the place of the cross. No leap's number left the flat copy's panel.
+- About 7,600 random clicks, taps, drags and keys in the game and the workshop, with no panic. Nor did very quick clicks take the size or the fuel past its limits.
+- Storage that's full, which says so and saves the town once there's room, and storage that's blocked, which says so and still plays.
+- Going Back to the page after another tab's edits, one link opened in two tabs at once, a link that arrives under the Delete dialog, and the game's keys under How to play.
+- Names typed through an input method, pasted too long, and blanked and then undone.
+- The sheet holds still as the line under it changes, in 14 windows. With 300 towns, a dab of paint takes 0.1 s, and My towns takes 3 s to open.
