@@ -175,3 +175,30 @@ pub fn follow(address: Str, browser: Str = "friend") -> BrowserTab {
   expect becomes_true(5s, () => tab.address() == "/")
   tab
 }
+
+// The only town in My towns has this par, gold and this plan. This leaves the tab playing it.
+pub fn expect_gold(tab: BrowserTab, name: Str, par: Int, plan: [Text]) {
+  expect listed(tab) == ["{name}: Par {par}"] and tab.count(css("li .perfect")) == 1
+  expect tab.is_visible("Share {name}")
+  tab.click("Play {name}")
+  expect moves(tab) == plan and tab.texts(css("#budget"))[0].ends_with("par {par}")
+}
+
+pub fn expect_draft(tab: BrowserTab, name: Str) {
+  expect listed(tab) == ["{name}: Draft"] and tab.count(css("li .stamp")) == 0
+}
+
+pub fn edit_town(tab: BrowserTab, name: Str) {
+  tab.click("Workshop")
+  tab.click("Edit {name}")
+}
+
+// Checks the town that's being drawn, wins gold with one fold, and goes back to the drawing.
+pub fn win_gold(tab: BrowserTab, name: Str, beat: Int, letters: Str) {
+  expect check_town(tab).starts_with("Passed, at par 1.")
+  tab.click("Play")
+  select_beat(tab, beat)
+  fold(tab, letters)
+  run_to_end(tab)
+  edit_town(tab, name)
+}

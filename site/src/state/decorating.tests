@@ -1,8 +1,8 @@
 // Decorating a town that has passed, as the drawing, My towns, the game and links all see it.
 import test_tabs { BrowserTab, becomes_true, css, open_blank_tab }
 import ../helpers {
-  check_town, copy_town, draw_town, fold, follow, listed, map_of, moves, open_game, paint_with,
-  run_to_end, select_beat, share, status,
+  check_town, copy_town, draw_town, edit_town, expect_draft, expect_gold, fold, follow, listed,
+  map_of, moves, open_game, paint_with, run_to_end, select_beat, share, status, win_gold,
 }
 
 with test_tabs
@@ -18,33 +18,6 @@ fn shows(tab: BrowserTab, picture: Str, x: Int, y: Int) -> Bool {
   on_mat = tab.count(css("#mat .piece[transform$=' {place})'] {picture}"))
   expect on_mat == tab.count(css("#copy [transform='translate({place})'] {picture}"))
   on_mat > 0
-}
-
-// The only town in My towns has this par, gold and this plan. This leaves the tab playing it.
-fn expect_gold(tab: BrowserTab, name: Str, par: Int, plan: [Text]) {
-  expect listed(tab) == ["{name}: Par {par}"] and tab.count(css("li .perfect")) == 1
-  expect tab.is_visible("Share {name}")
-  tab.click("Play {name}")
-  expect moves(tab) == plan and tab.texts(css("#budget"))[0].ends_with("par {par}")
-}
-
-fn expect_draft(tab: BrowserTab, name: Str) {
-  expect listed(tab) == ["{name}: Draft"] and tab.count(css("li .stamp")) == 0
-}
-
-fn edit_town(tab: BrowserTab, name: Str) {
-  tab.click("Workshop")
-  tab.click("Edit {name}")
-}
-
-// Checks the town that's being drawn, wins gold with one fold, and goes back to the drawing.
-fn win_gold(tab: BrowserTab, name: Str, beat: Int, letters: Str) {
-  expect check_town(tab).starts_with("Passed, at par 1.")
-  tab.click("Play")
-  select_beat(tab, beat)
-  fold(tab, letters)
-  run_to_end(tab)
-  edit_town(tab, name)
 }
 
 // The ticket's fourth case. The first tab draws the town, and the second has planned its win.

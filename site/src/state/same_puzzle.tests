@@ -1,0 +1,109 @@
+// A plan and a stamp stay with the puzzle that they were earned in, and pass to no other.
+import test_tabs { BrowserTab, becomes_true, css, wait }
+import ../helpers {
+  check_town, draw_town, edit_town, expect_draft, expect_gold, fold, follow_hints, listed, moves,
+  open_game, run_to_end, status, win_gold,
+}
+
+with test_tabs
+
+const plan_lost = "Draft. The plan no longer wins at this size, so it's a different puzzle. Undo can take that back."
+
+// D onto B wins this, and C onto E wins it with one more column. Neither wins at the other size.
+fn draw_gap(tab: BrowserTab) { draw_town(tab, ["D#.", "..."], 3, back: [".#h", "..."]) }
+
+// The only town in My towns has par 1, an empty plan and no stamp. This leaves the tab playing it.
+fn expect_unplayed(tab: BrowserTab, name: Str) {
+  expect listed(tab) == ["{name}: Par 1"] and tab.count(css("li .stamp")) == 0
+  tab.click("Play {name}")
+  expect moves(tab) == []
+}
+
+test "a column with which the plan no longer wins makes a draft, and Undo brings everything back" {
+  set_time_limit(120s)
+  (tab, other) = (open_game(), open_game())
+  draw_gap(tab)
+  win_gold(tab, "New town", 1, "DB")
+  tab.click("More columns")
+  expect status(tab) == plan_lost
+  expect_draft(other, "New town")
+  tab.click("Undo")
+  expect_gold(other, "New town", 1, ["1: D → B"])
+
+  tab.click("Redo")
+  expect check_town(tab).starts_with("Passed, at par 1.")
+  expect_unplayed(other, "New town")
+  tab.click("Undo")
+  expect_gold(other, "New town", 1, ["1: D → B"])
+  tab.click("Redo")
+  expect_unplayed(tab, "New town")
+  fold(tab, "CE")
+  run_to_end(tab)
+  expect_gold(tab, "New town", 1, ["1: C → E"])
+}
+
+test "at par 2, the plan is tried once the search has found that par holds" {
+  set_time_limit(120s)
+  tab = open_game()
+  draw_town(tab, ["D.._#.", "......"], 3, back: [".....h"])
+  expect check_town(tab).starts_with("Passed, at par 2.")
+  tab.click("Play")
+  follow_hints(tab)
+  run_to_end(tab)
+  edit_town(tab, "New town")
+  tab.click("More columns")
+  expect becomes_true(5s, () => not status(tab).starts_with("Checking"))
+  expect status(tab) == plan_lost
+  tab.click("Undo")
+  expect_gold(tab, "New town", 2, ["1: B → D", "2: G → E"])
+}
+
+test "par alone decides if the plan is empty, or doesn't win" {
+  set_time_limit(120s)
+  (tab, other) = (open_game(), open_game())
+  draw_gap(tab)
+  _ = check_town(tab)
+  expect_unplayed(other, "New town")
+  if each(false, true) { fold(other, "RP") }
+  plan = moves(other)
+  tab.click("More columns")
+  expect status(tab).starts_with("Passed, at par 1.") and other.is_visible("Line E")
+  expect moves(other) == plan
+}
+
+test "gold that's won on added paper stays with that size, if its plan wins only there" {
+  set_time_limit(120s)
+  (tab, other) = (open_game(), open_game())
+  draw_gap(tab)
+  _ = check_town(tab)
+  tab.click("More columns")
+  expect_unplayed(other, "New town")
+  fold(other, "CE")
+  run_to_end(other)
+  tab.click("Undo")
+  expect_unplayed(other, "New town")
+  tab.click("Redo")
+  expect_gold(other, "New town", 1, ["1: C → E"])
+}
+
+test "a tab that has missed a new size can't save a plan or a win that belongs to the old one" {
+  set_time_limit(120s)
+  tab = open_game()
+  draw_gap(tab)
+  _ = check_town(tab)
+  tab.click("More columns")
+  wider = tab.stored(:local, "folding-town-workshop")
+  tab.click("Undo")
+  tab.click("Play")
+  if each(true, false) {
+    tab.store(:local, "folding-town-workshop", wider, is_heard: false)
+    fold(tab, "DB")
+  } else {
+    fold(tab, "DB")
+    tab.click("Start the engine")
+    tab.store(:local, "folding-town-workshop", wider, is_heard: false)
+    wait(10s)
+  }
+
+  expect_unplayed(tab, "New town")
+}
