@@ -9,6 +9,7 @@ import ./notation { write_plan }
 import ./paper { Move }
 import ./score { Stamp, moves_played, stamp_for }
 import ./search { confirm, max_par, needs }
+import ./town { Town }
 
 const brief =
   "A town from the workshop. It has been checked, so there's a way to reach every customer."
@@ -123,6 +124,13 @@ spec fn has_earnings_of(town: OwnTown, earlier: OwnTown) -> Bool {
   town.pass?.plan == earlier.pass?.plan and town.pass?.fewest_moves == earlier.pass?.fewest_moves
 }
 
+// If the plan won before, it still wins, with no more moves played.
+spec fn still_wins(plan: [Move?], before: Town, after: Town) -> Bool {
+  if moves_played(drive(before, plan), plan) is some(moves) {
+    moves_played(drive(after, plan), plan) is some(now) and now <= moves
+  }
+}
+
 // The town's solution is tied to its drawing as that is now.
 spec fn is_sealed(town: OwnTown) -> Bool {
   town.pass is some(pass)
@@ -147,6 +155,11 @@ pub fn OwnTown.settle(edit self, searched: Layout, par: Int, found: List<Move?>?
     @pass is none
   } else {
     has_earnings_of(self, old self) and @pass?.solution == found and is_sealed(self)
+  }
+
+  // Nobody is left with gold for a plan that has stopped winning.
+  claim if old @last_level() is some(level) and self != old self and @pass is some(pass) {
+    still_wins(pass.plan, level.town, @design.layout.town())
   }
 
   if @par_in_doubt() != par or searched.bare() != @design.layout.bare() { return }
@@ -201,13 +214,14 @@ pub fn OwnTown.revise(edit self, design: Design) {
       or not needs(design.layout.town(), design.layout.fuel, level.par())
   }
 
-  // A par is never taken on trust for a sheet of another size.
+  // Neither a par nor a winning plan is taken on trust for a sheet of another size.
   claim if old @level() is some(level)
       and design.layout.bare() != old @design.layout.bare()
       and @pass is some(pass)
       and pass.former is none {
     needs(design.layout.town(), design.layout.fuel, level.par())
       and pass.solution.count(slot => slot is not none) == level.par()
+      and still_wins(pass.plan, level.town, design.layout.town())
   }
 
   claim if not is_decorating {

@@ -285,7 +285,7 @@ fn has_true_par(level: Level) -> Bool {
 }
 
 // Gives a town the answer to the question that it had when it was `asker`.
-fn answer(edit town: OwnTown, asker: OwnTown) {
+pub fn answer(edit town: OwnTown, asker: OwnTown) {
   if asker.par_in_doubt() is some(par) and asker.pass is some(pass) {
     town.settle(asker.design.layout, par, confirm(asker.design.layout.town(), pass.solution))
   }

@@ -1,0 +1,113 @@
+// Where a plan and a stamp go, whatever is done to their town.
+import extra/undo
+import ./design { Design }
+import ./fold { Cell }
+import ./journey { drive }
+import ./layout { Layout, drawn }
+import ./notation { read_plan }
+import ./own_town { OwnTown, Puzzle, answer }
+import ./paper { Face, Move }
+import ./score { moves_played }
+import ./search { solve }
+import ./town { Tile }
+
+// At each size of these, some of `plans` win and some don't. The ledge has par 2.
+table Start | layout: Layout {
+  gap       | drawn(["D#.", "..."], back: [".#h"])
+  ford      | drawn(["D~~h", "...."])
+  ledge     | drawn(["D.._#.", "......"], back: [".....h"])
+}
+
+const plans: List<Text> = [
+  "DB . .", "CE . .", "DB RP .", "BD . .", "AC . .", "EC . .", "BD GE .", "BD FH .", "BD GE u",
+]
+
+type Choice = Int where 0 <= it <= 3
+
+type Step =
+  | widen
+  | narrow
+  | deepen
+  | pave
+  | graze
+  | refuel
+  | check
+  | settle
+  | win(Choice)
+  | undo
+  | redo
+
+type Steps = List<Step> where it.size <= 30
+
+fn edited(layout: Layout, step: Step) -> Layout {
+  (columns, rows, corner) = (layout.columns, layout.rows, Face { home: Cell { x: 0, y: 1 } })
+  match step {
+    :widen => layout.resized(min(columns + 1, 8), rows)
+    :narrow => layout.resized(max(columns - 1, 3), rows)
+    :deepen => layout.resized(columns, 3)
+    :pave => layout.painted(corner, Tile.low_street)
+    :graze => layout.painted(corner, Tile.sheep)
+    :refuel => layout.with_fuel(7 - layout.fuel)
+    else => layout
+  }
+}
+
+data Win { puzzle: Puzzle, plan: List<Move?>, moves: Int }
+
+// Plans and runs one of the ways to win, if the town can be played.
+fn win(edit town: OwnTown, choice: Choice) -> Win? {
+  (level, puzzle) = (try town.last_level(), try town.puzzle())
+  wins = ([level.solution] + plans.map(text => read_plan(text)))
+    .filter(plan => plan.size == level.solution.size)
+    .filter_map(plan => Win {
+      puzzle,
+      plan,
+      moves: try moves_played(drive(level.town, plan), plan),
+    })
+
+  won = wins[choice % wins.size]
+  town.record_plan(puzzle, won.plan)
+  town.record_win(puzzle, won.moves)
+  won
+}
+
+fn check(edit town: OwnTown) {
+  layout = copy town.design.layout
+  solution = solve(layout.town(), layout.fuel) else return
+  if layout.is_one_piece() and solution.any(slot => slot is not none) {
+    town.approve(layout, solution)
+  }
+}
+
+test "a town shows only a plan that won its puzzle, and that still wins with no more moves" (
+  start: Start,
+  first_win: Choice?,
+  steps: Steps,
+) {
+  set_time_limit(120s)
+  var town = OwnTown { design: Design { name: "Hill", layout: start.layout } }
+  var history = undo.History<OwnTown>.new(), wins = List<Win>()
+  for step in [Step.check, first_win.map(choice => Step.win(choice)) else :check] + steps {
+    var other = copy town
+    match step {
+      :check => check(edit town)
+      :settle => answer(edit town, other)
+      :win(choice) => if win(edit town, choice) is some(won) { wins.push(won) }
+      :undo => if history.undo(edit other) { town.restore(other, :undo) }
+      :redo => if history.redo(edit other) { town.restore(other, :redo) }
+      else => {
+        design = Design { ..other.design, layout: edited(other.design.layout, step) }
+        if design != other.design { history.change(edit town, it => it.revise(design)) }
+      }
+    }
+
+    plan = town.pass?.plan else []
+    expect (town.stamp() == :unsolved) == plan.is_empty()
+    if town.last_level() is some(level) and not plan.is_empty() {
+      moves = moves_played(drive(level.town, plan), plan) else Int.max_value()
+      expect wins.any(
+        won => won.puzzle == town.puzzle() and won.plan == plan and moves <= won.moves
+      )
+    }
+  }
+}
