@@ -23,13 +23,16 @@ Drag a move to another beat to reschedule it. Winning with no more than par move
 
 **Workshop**, in the header, lists your own towns. Start from a blank sheet or a copy of any town, and paint both sides. **Check** finds the town's par, and it passes if that's 1 to 5. A town that has passed can be played as the twelve are, and **Share** gives a link that holds it.
 
-**A question for the owner.** Adding a column or a row of meadow was asked for as decorating, but it isn't always only for looks. It moves the edge that a flap is lifted by, and adds a line to fold on. One more column takes Overleaf from par 1 to par 2, and leaves Dog Ear with no way to win. A playable town's par has to be true, so on just those sheets the town becomes a draft, says why, and Undo brings everything back. Would you rather that such a column or row were refused?
+Adding a column or a row of meadow isn't always only for looks. It moves the edge that a flap is lifted by, and adds a line to fold on. One more column takes Overleaf from par 1 to par 2, and leaves Dog Ear with no way to win. Even at the same par, it can stop a plan from winning. On just those sheets the town becomes a draft, says why, and Undo brings everything back.
+
+A town is **the same puzzle** as before if its streets, customers, depot, holes, fuel and par are the same, and its plan, if that won before, still wins with no more moves played. Its name, scenery and size may differ. **When the saved plan is empty or doesn't win, par alone decides.** The run that earned a stamp isn't kept, so a stamp can then go to a size at which that run wouldn't win.
 
 These must always hold:
 
 - However a playable town arrived, its par is true: some plan wins with that many moves, and none with fewer.
 - A link gives back exactly the town that was shared.
 - Making, changing, deleting or receiving a town never alters another town, its plan or its stamp.
+- A plan and a stamp stay with the puzzle that they were earned in, and pass to no other.
 - An edit that's only for looks never costs a town its par, its plan or its stamp.
 - The drawing, the card in My towns, the game and a new link all show the same town.
 
@@ -40,7 +43,7 @@ And these are the workshop's other rules:
 - There's always one depot, on the front, in the lower lane. Placing it elsewhere leaves a plain street. Painting over it, holing it or cutting it off is refused.
 - Check refuses a blank name, no customer, or paper in more than one piece. Stopping, editing or leaving abandons a check.
 - Changing a town's streets, customers, depot, holes or fuel, or removing a row or a column, makes it a draft again, without par, plan or stamp, and Undo brings those back. Renaming keeps them, but a blank name is refused. A copy starts without them.
-- Decorating keeps them too, with no Check. That's painting scenery over scenery, on either side, or adding a column or a row with which the town would still pass at the same par. Scenery is meadow, water, woods, cottages, field, mill, chapel and sheep. A draft stays a draft.
+- Decorating keeps them too, with no Check. That's painting scenery over scenery, on either side, or adding a column or a row with which the town would still pass as the same puzzle. Scenery is meadow, water, woods, cottages, field, mill, chapel and sheep. A draft stays a draft.
 - Undo and Redo of decorating change the picture, and keep whatever the town has earned since. A tab that's playing the town stays in it, with its plan, and shows the new picture. Share gives the town as it now looks, and an earlier link still gives the earlier picture.
 - Opening a link checks its town, adds it and opens it, unless a passed town has the same name, squares and fuel, which opens instead. A link that's damaged, or whose town doesn't pass, adds nothing.
 
@@ -51,8 +54,8 @@ Where the ticket was silent:
 - A name's characters are Unicode code points, and its spaces are kept. Only a draft may have a blank name, so Undo won't give one to a town that has passed. Undoing a new name keeps whatever the town has earned since.
 - Painting scenery over a street, a customer or a hole changes the puzzle.
 - When a passed town gains a column or a row, or Undo takes one away, the page finds its par again by itself. At par 1 that's done at once. Otherwise it's done in a worker, goes on through decorating, leaving the drawing and reloading, and tries again if the page is offline. Until it ends, the town keeps its plan and its stamp but offers no Play or Share, and a game that's open on it stays on the former sheet and says so. That's the one time when the game lags the drawing, since the new sheet's par isn't known yet.
-- If par is the same at a new size, the stamp stays and the plan is kept move for move, even in the rare town where its folds now lie differently and it no longer wins. The hints are always for the new sheet. A new size stops a run, and scenery doesn't.
-- Undoing a column or a row is held to the same rule. If the smaller sheet has another par, the town gets back what it had at that size, and Redo returns the rest.
+- The plan is tried at a new size once par is known to hold there, so if both fail, the drawing speaks of par. The hints are always for the new sheet. A new size stops a run, and scenery doesn't.
+- Undoing a column or a row is held to the same rule. If the other size is another puzzle, the town gets back what it had at that size, and Redo returns the rest. That goes by the plans of both sizes, so an empty plan never replaces one that wins only at its own size.
 - A Share dialog that's open follows another tab's decorating. Under a sheet of five columns or fewer, the back's caption takes two lines.
 - Changing a town back by hand doesn't bring back its par, plan or stamp. Only Undo does.
 - If another tab edits the town that's being drawn, the edit shows here, abandons a check and empties Undo. A tab that's playing a town which becomes a draft or is deleted says so, and goes to the last of the twelve that was open.

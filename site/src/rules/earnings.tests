@@ -66,8 +66,8 @@ fn win(edit town: OwnTown, choice: Choice) -> Win? {
     })
 
   won = wins[choice % wins.size]
-  town.record_plan(puzzle, won.plan)
-  town.record_win(puzzle, won.moves)
+  town.record_plan(puzzle, won.plan, won.moves)
+  town.record_win(puzzle, won.plan, won.moves)
   won
 }
 
@@ -110,4 +110,26 @@ test "a town shows only a plan that won its puzzle, and that still wins with no 
       )
     }
   }
+}
+
+test "Undo to a size whose par was still in doubt keeps a plan that wins at that size" {
+  var town = OwnTown { design: Design { name: "Ledge", layout: Start.ledge.layout } }
+  check(edit town)
+  var steps = List<OwnTown>()
+  for _ in 0..2 {
+    steps.push(town)
+    town.revise(Design { ..town.design, layout: edited(town.design.layout, :widen) })
+  }
+
+  // This wins with 7 columns or 8, and not with 6.
+  plan = read_plan("BD FH .")
+  answer(edit town, copy town)
+  puzzle = town.puzzle() else panic("its par holds")
+  town.record_plan(puzzle, plan, 2)
+  town.record_win(puzzle, plan, 2)
+  town.restore(steps[1], :undo)
+  answer(edit town, copy town)
+  expect town.has_passed() and town.stamp() == :perfect and town.pass?.plan == plan
+  town.restore(steps[0], :undo)
+  expect town == steps[0]
 }

@@ -2,6 +2,7 @@
 import crc
 import json { Json }
 import ./design { Design }
+import ./earnings { Earnings, does_as_well }
 import ./journey { drive }
 import ./layout { Layout }
 import ./levels { Level }
@@ -29,11 +30,18 @@ pub data Pass {
 
 pub Pass is Json
 
-// `is_spoiled_by_size` marks a draft that would have stayed passed, had its new size kept its par.
-pub data OwnTown { design: Design, pass: Pass? = none, is_spoiled_by_size: Bool = false }
+// `is_spoiled_by_size` marks a draft that would have stayed passed, had its new size been the same
+// puzzle. If only its plan told the two apart, and not its par, `is_plan_spoiled` is set too.
+pub data OwnTown {
+  design: Design,
+  pass: Pass? = none,
+  is_spoiled_by_size: Bool = false,
+  is_plan_spoiled: Bool = false,
+}
+
 pub OwnTown is Json
 
-// What a plan and a stamp belong to, which stays the same however a town is decorated.
+// What stays the same however a town is decorated. At another size, a plan has to win as well.
 pub data Puzzle { skeleton: Layout, par: Int }
 
 pub type Direction = undo | redo
@@ -103,6 +111,12 @@ pub fn OwnTown.stamp(self) -> Stamp {
   stamp_for(@pass?.fewest_moves, level.par())
 }
 
+fn OwnTown.earnings(self) -> Earnings? {
+  (level, pass) = (try @last_level(), try @pass)
+  sheet = pass.former else @design.layout
+  Earnings { sheet, par: level.par(), plan: pass.plan, fewest_moves: pass.fewest_moves }
+}
+
 // A check's result is dropped if the town has been redrawn since, or has passed in another tab.
 pub fn OwnTown.approve(edit self, checked: Layout, solution: List<Move?>) {
   claim @design == old @design
@@ -116,8 +130,7 @@ pub fn OwnTown.approve(edit self, checked: Layout, solution: List<Move?>) {
   }
 
   if checked != @design.layout or not @is_draft() { return }
-  @pass = Pass { solution, seal: seal_for(checked, solution) }
-  @is_spoiled_by_size = false
+  self = OwnTown { design: @design, pass: Pass { solution, seal: seal_for(checked, solution) } }
 }
 
 spec fn has_earnings_of(town: OwnTown, earlier: OwnTown) -> Bool {
@@ -131,11 +144,25 @@ spec fn still_wins(plan: [Move?], before: Town, after: Town) -> Bool {
   }
 }
 
+spec fn stops_winning(town: OwnTown, layout: Layout) -> Bool {
+  town.last_level() is some(level)
+    and town.pass is some(pass)
+    and not still_wins(pass.plan, level.town, layout.town())
+}
+
 // The town's solution is tied to its drawing as that is now.
 spec fn is_sealed(town: OwnTown) -> Bool {
   town.pass is some(pass)
     and pass.former is none
     and pass.seal == seal_for(town.design.layout, pass.solution)
+}
+
+// Each town's plan still wins on the sheet that the other is played on.
+spec fn do_both_plans_hold(town: OwnTown, other: OwnTown) -> Bool {
+  town.earnings() is some(one)
+    and other.earnings() is some(another)
+    and still_wins(one.plan, one.sheet.town(), another.sheet.town())
+    and still_wins(another.plan, another.sheet.town(), one.sheet.town())
 }
 
 // The town has all that it had, and needs no search.
@@ -151,7 +178,7 @@ pub fn OwnTown.settle(edit self, searched: Layout, par: Int, found: List<Move?>?
   claim @design == old @design
   claim if old @par_in_doubt() != par or searched.bare() != @design.layout.bare() {
     self == old self
-  } else if found is none {
+  } else if found is none or stops_winning(old self, @design.layout) {
     @pass is none
   } else {
     has_earnings_of(self, old self) and @pass?.solution == found and is_sealed(self)
@@ -163,13 +190,17 @@ pub fn OwnTown.settle(edit self, searched: Layout, par: Int, found: List<Move?>?
   }
 
   if @par_in_doubt() != par or searched.bare() != @design.layout.bare() { return }
-  if found is some(solution) and edit @pass is some(pass) {
+  earned = @earnings() else panic("a town whose par is in doubt has passed")
+  if found is some(solution)
+      and earned.belong_to(@design.layout, par)
+      and edit @pass is some(pass) {
     pass.solution = solution
     pass.seal = seal_for(@design.layout, solution)
     pass.former = none
   } else {
     @pass = none
     @is_spoiled_by_size = true
+    @is_plan_spoiled = found is not none
   }
 }
 
@@ -206,9 +237,10 @@ pub fn OwnTown.revise(edit self, design: Design) {
     is_passed_like(self, old self)
   }
 
-  // Added paper costs the plan and the stamp only if the town wouldn't pass at the same par.
+  // Added paper costs the plan and the stamp only if it makes another puzzle.
   claim if is_decorating and old @last_level() is some(level) {
     has_earnings_of(self, old self)
+      or stops_winning(old self, design.layout)
       or not design.layout.is_one_piece()
       or needs(design.layout.town(), design.layout.fuel, level.par() + 1)
       or not needs(design.layout.town(), design.layout.fuel, level.par())
@@ -231,9 +263,7 @@ pub fn OwnTown.revise(edit self, design: Design) {
   if not @is_draft() and design.layout.decorates(@design.layout) {
     @decorate(design)
   } else {
-    if design.layout != @design.layout { @pass = none }
-    @design = design
-    @is_spoiled_by_size = false
+    self = OwnTown { design, pass: if design.layout == @design.layout { @pass } else { none } }
   }
 }
 
@@ -250,12 +280,22 @@ pub fn OwnTown.restore(edit self, other: OwnTown, direction: Direction) {
   spec second = if direction == :undo { old @design.layout } else { other.design.layout }
   claim if second.columns < first.columns or second.rows < first.rows { self == other }
 
-  // Wherever decorating is undone or redone to the same par, the plan and the best run go too.
-  claim if second.decorates(first) and old @puzzle() is some(puzzle) and @puzzle() == puzzle {
+  // Wherever decorating is undone or redone to the same puzzle, the plan and the best run go too.
+  claim if second.decorates(first)
+      and old @puzzle() is some(puzzle)
+      and @puzzle() == puzzle
+      and (other.is_draft() or do_both_plans_hold(old self, other)) {
     @pass?.plan == old @pass?.plan
       and if old @pass?.fewest_moves is some(moves) {
         @pass?.fewest_moves is some(best) and best <= moves
       }
+  }
+
+  // They go to no size at which the plan stops winning, and that size keeps its own.
+  claim if other.has_passed()
+      and other.design.layout.bare() != old @design.layout.bare()
+      and stops_winning(old self, other.design.layout) {
+    self == other
   }
 
   claim if old @pass is none or other.design.layout.skeleton() != old @design.layout.skeleton() {
@@ -268,37 +308,62 @@ pub fn OwnTown.restore(edit self, other: OwnTown, direction: Direction) {
     @revise(other.design)
   } else if not is_decorating or @is_draft() {
     self = other
-  } else if not other.is_draft() {
-    @go_back_to(other)
-  } else {
+  } else if other.is_draft() or @is_nearer_than_former_of(other) {
     @decorate(other.design)
+  } else {
+    @go_back_to(other)
   }
 }
 
-// The other size has a par of its own. If that's the same, the plan and the best run go with it.
+// While the other's par is in doubt, it's played on a third size. The plan may win at the size
+// that's drawn and not at that one, and then the search has to start from here.
+fn OwnTown.is_nearer_than_former_of(self, other: OwnTown) -> Bool {
+  latest = @earnings() else return false
+  own = other.earnings() else return false
+  not latest.share_puzzle(own)
+    and latest.share_puzzle(Earnings { ..own, sheet: other.design.layout })
+}
+
+// The other size has earnings of its own. If it's the same puzzle, it takes the later plan and the
+// better run.
 fn OwnTown.go_back_to(edit self, other: OwnTown) {
-  (played, earned) = (@puzzle(), copy @pass)
+  earned = @earnings()
   self = other
-  if played is some(puzzle) and earned is some(pass) {
-    @record_plan(puzzle, pass.plan)
-    if pass.fewest_moves is some(moves) { @record_win(puzzle, moves) }
+  if earned is some(latest)
+      and other.earnings() is some(own)
+      and latest.share_puzzle(own)
+      and edit @pass is some(pass) {
+    pass.plan = latest.plan
+    if latest.fewest_moves is some(moves) { pass.note_win(moves) }
   }
 }
 
-// A tab may still be playing a puzzle that another has just changed, so this names the one it
-// means.
-pub fn OwnTown.record_plan(edit self, played: Puzzle, slots: List<Move?>) {
-  claim @design == old @design and @pass?.solution == old @pass?.solution
-  claim played == old @puzzle() or self == old self
+fn Pass.note_win(edit self, moves: Int) { @fewest_moves = min(moves, @fewest_moves else moves) }
 
-  if played == @puzzle() and edit @pass is some(pass) { pass.plan = slots }
+// A tab may still be playing a puzzle or a size that another has just changed. So it names the
+// puzzle that it means, and how many moves its plan takes to win there, if it does.
+fn OwnTown.accepts(self, played: Puzzle, slots: [Move?], moves: Int?) -> Bool {
+  played == @puzzle() and @last_level() is some(level) and does_as_well(slots, moves, level.town)
 }
 
-pub fn OwnTown.record_win(edit self, played: Puzzle, moves: Int) {
+// The plan wins on the sheet that the town is played on, with no more than this many moves.
+spec fn is_won_by(town: OwnTown, slots: [Move?], moves: Int) -> Bool {
+  town.last_level() is some(level)
+    and moves_played(drive(level.town, slots), slots) is some(played)
+    and played <= moves
+}
+
+pub fn OwnTown.record_plan(edit self, played: Puzzle, slots: List<Move?>, moves: Int?) {
   claim @design == old @design and @pass?.solution == old @pass?.solution
   claim played == old @puzzle() or self == old self
+  claim if moves is some(most) { is_won_by(old self, slots, most) or self == old self }
 
-  if played == @puzzle() and edit @pass is some(pass) {
-    pass.fewest_moves = min(moves, pass.fewest_moves else moves)
-  }
+  if @accepts(played, slots, moves) and edit @pass is some(pass) { pass.plan = slots }
+}
+
+pub fn OwnTown.record_win(edit self, played: Puzzle, slots: List<Move?>, moves: Int) {
+  claim @design == old @design and @pass?.solution == old @pass?.solution
+  claim (played == old @puzzle() and is_won_by(old self, slots, moves)) or self == old self
+
+  if @accepts(played, slots, moves) and edit @pass is some(pass) { pass.note_win(moves) }
 }

@@ -15,8 +15,8 @@ fn at_par_one(design: Design) -> Puzzle { Puzzle { skeleton: design.layout.skele
 pub fn won_river() -> OwnTown {
   var town = OwnTown { design: river }
   town.approve(river.layout, read_plan("GE . . ."))
-  town.record_plan(at_par_one(river), read_plan(". GE . ."))
-  town.record_win(at_par_one(river), 1)
+  town.record_plan(at_par_one(river), read_plan(". GE . ."), 1)
+  town.record_win(at_par_one(river), read_plan(". GE . ."), 1)
   town
 }
 
@@ -25,7 +25,7 @@ test "a stamp goes by the best run" {
   town.approve(river.layout, read_plan("GE . . ."))
   expect town.level()?.par() == 1 and town.stamp() == :unsolved
   for (moves, stamp) in [(2, Stamp.solved), (1, :perfect), (3, :perfect)] {
-    town.record_win(at_par_one(river), moves)
+    town.record_win(at_par_one(river), read_plan("GE . . ."), moves)
     expect town.stamp() == stamp
   }
 }
@@ -51,8 +51,8 @@ test "only scenery that's painted over scenery keeps a town passed" {
   scenery = [Tile.meadow, :water, :woods, :cottages, :field, :mill, :chapel, :sheep]
   var won = OwnTown { design: start }
   won.approve(start.layout, read_plan("GE . . ."))
-  won.record_plan(at_par_one(start), read_plan(". GE . ."))
-  won.record_win(at_par_one(start), 1)
+  won.record_plan(at_par_one(start), read_plan(". GE . ."), 1)
+  won.record_win(at_par_one(start), read_plan(". GE . ."), 1)
   for face in start.layout.faces() {
     for brush in Tile.all.map(tile => some(tile)) + [none] {
       layout = start.layout.painted(face, brush) catch _ { continue }
@@ -81,11 +81,17 @@ test "only a draft can have a blank name" {
 test "a check, a plan or a win for some other layout is dropped" {
   var draft = OwnTown { design: thirsty }, town = won_river()
   draft.approve(river.layout, read_plan("GE . . ."))
-  town.record_plan(at_par_one(thirsty), [])
-  town.record_win(at_par_one(thirsty), 0)
-  town.record_win(Puzzle { ..at_par_one(river), par: 2 }, 0)
+  town.record_plan(at_par_one(thirsty), [], none)
   town.approve(river.layout, read_plan(". GE . ."))
   expect draft.pass is none and town == won_river()
+
+  (plan, puzzle) = (read_plan("GE . . ."), at_par_one(river))
+  var unwon = OwnTown { design: river }
+  unwon.approve(river.layout, plan)
+  unwon.record_win(at_par_one(thirsty), plan, 1)
+  unwon.record_win(Puzzle { ..puzzle, par: 2 }, plan, 1)
+  unwon.record_win(puzzle, read_plan("GE RP . ."), 1)
+  expect unwon.stamp() == :unsolved
 }
 
 test "a saved town isn't played at a par that was found for something else" {
@@ -109,8 +115,8 @@ fn win(edit town: OwnTown) {
   solution = solve(layout.town(), layout.fuel) else panic("it can be won")
   town.approve(layout, solution)
   puzzle = town.puzzle() else panic("it has passed")
-  town.record_plan(puzzle, solution)
-  town.record_win(puzzle, puzzle.par)
+  town.record_plan(puzzle, solution, puzzle.par)
+  town.record_win(puzzle, solution, puzzle.par)
 }
 
 fn won(layout: Layout) -> OwnTown {
@@ -268,11 +274,13 @@ test "whatever is done to a town, and however late a check ends, any par that it
     if town.last_level() is some(level) { expect has_true_par(level) }
     if town.level() is some(level) { expect level.town == town.design.layout.town() }
 
-    // Once any search has ended, added meadow has cost the town nothing unless its par was wrong.
+    // Once any search has ended, added meadow has cost the town nothing unless it's another puzzle.
     if step is :widen | :deepen and before.last_level() is some(level) {
       var settled = copy town
       answer(edit settled, town)
-      expect settled.has_passed() == has_true_par(Level { ..level, town: design.layout.town() })
+      (plan, grown) = (before.pass?.plan else [], design.layout.town())
+      is_plan_good = plan.is_empty() or moves_played(drive(grown, plan), plan) == level.par()
+      expect settled.has_passed() == (has_true_par(Level { ..level, town: grown }) and is_plan_good)
       if settled.has_passed() {
         expect settled.stamp() == before.stamp() and settled.pass?.plan == before.pass?.plan
       }

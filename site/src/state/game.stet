@@ -136,26 +136,32 @@ fn change_plan(change: fn(edit Plan)) {
   if changed == @plan { return }
   @history.record(before)
   @plan = changed
-  progress.record_plan(@source, @plan)
+  progress.record_plan(@source, @plan, @played)
 }
 
 fn restore(draft: Draft) {
   @plan = draft.plan
-  progress.record_plan(@source, @plan)
+  progress.record_plan(@source, @plan, @played)
   jump_to(draft.selected)
 }
 
 live saved_plan = progress.plan_for(@source, @level)
 
 // Another tab may edit this town's plan. A run of the old plan then means nothing, and Undo would
-// erase that tab's work.
+// erase that tab's work. It may also have resized the town, so that this tab's edit wasn't saved.
 task follow_other_tabs {
-  restart on @saved_plan
+  restart on @saved_plan, @plan
 
   if @saved_plan == @plan { return }
   @history.clear()
   @plan = @saved_plan
-  jump_to(@selected)
+  if @saved_level is none {
+    // A draft may pass again as another puzzle, with the same squares and par.
+    @hinted_beats = 0
+    jump_to(0)
+  } else {
+    jump_to(@selected)
+  }
 }
 
 pub fn jump_to(beat: Int) {
@@ -181,7 +187,7 @@ fn finish_run() {
   select(@outlook.beats_driven())
   @last_run = @outlook
   @phase = :ended
-  if @played is some(moves) { progress.record_win(@source, moves) }
+  if @played is some(moves) { progress.record_win(@source, @plan, moves) }
 }
 
 // Moves the playhead a frame at a time, at a multiple of its usual speed.

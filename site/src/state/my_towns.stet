@@ -40,12 +40,12 @@ pub fn settle(id: Str, searched: Layout, par: Int, found: List<Move?>?) {
   @saved.change(it => it.change(id, town => town.settle(searched, par, found)))
 }
 
-pub fn record_plan(id: Str, played: Puzzle, slots: List<Move?>) {
-  @saved.change(it => it.change(id, town => town.record_plan(played, slots)))
+pub fn record_plan(id: Str, played: Puzzle, slots: List<Move?>, moves: Int?) {
+  @saved.change(it => it.change(id, town => town.record_plan(played, slots, moves)))
 }
 
-pub fn record_win(id: Str, played: Puzzle, moves: Int) {
-  @saved.change(it => it.change(id, town => town.record_win(played, moves)))
+pub fn record_win(id: Str, played: Puzzle, slots: List<Move?>, moves: Int) {
+  @saved.change(it => it.change(id, town => town.record_win(played, slots, moves)))
 }
 
 pub fn remove(id: Str) { @saved.change(it => it.remove(id)) }

@@ -48,13 +48,13 @@ pub fn stamp(level: Level) -> Stamp {
   stamp_for(@saved.value.fewest_moves.get(level.name), level.par())
 }
 
-pub fn record_win(source: Source, moves: Int) {
+pub fn record_win(source: Source, plan: Plan, moves: Int) {
   match source {
     :built_in(index) => @saved.change(it => {
       name = levels[index].name
       it.fewest_moves[name] = min(moves, it.fewest_moves.get(name) else moves)
     })
-    :own(id, puzzle) => my_towns.record_win(id, puzzle, moves)
+    :own(id, puzzle) => my_towns.record_win(id, puzzle, plan.slots, moves)
   }
 }
 
@@ -88,9 +88,10 @@ pub fn plan_for(source: Source, level: Level) -> Plan {
   plan
 }
 
-pub fn record_plan(source: Source, plan: Plan) {
+// `moves` is how many the plan takes to win, if it does.
+pub fn record_plan(source: Source, plan: Plan, moves: Int?) {
   match source {
     :built_in(index) => @saved.change(it => it.plans[levels[index].name] = write_plan(plan.slots))
-    :own(id, puzzle) => my_towns.record_plan(id, puzzle, plan.slots)
+    :own(id, puzzle) => my_towns.record_plan(id, puzzle, plan.slots, moves)
   }
 }

@@ -74,13 +74,17 @@ view Remark(town: OwnTown) {
         " Decorating keeps that, unless added paper changes par. Changing the puzzle or cutting paper makes it a draft."
       } else if town.par_in_doubt() is some(moves) {
         <strong>"Checking par {moves} at this size…"</strong>
-        " You can go on decorating. If par still holds, the town keeps its plan and its stamp."
+        " You can go on decorating. If it's still the same puzzle, the town keeps its plan and its stamp."
       } else if editor.check.running {
         <strong>"Checking…"</strong>
         " A town with many streets can take a minute."
       } else if town.is_spoiled_by_size {
         <strong>"Draft."</strong>
-        " At this size the paper makes a different puzzle, so its par no longer holds."
+        if town.is_plan_spoiled {
+          " The plan no longer wins at this size, so it's a different puzzle."
+        } else {
+          " At this size the paper makes a different puzzle, so its par no longer holds."
+        }
         if editor.can_undo and not editor.can_redo { " Undo can take that back." }
       } else {
         <strong>"Draft."</strong>
