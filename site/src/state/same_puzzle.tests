@@ -1,8 +1,8 @@
 // A plan and a stamp stay with the puzzle that they were earned in, and pass to no other.
 import test_tabs { BrowserTab, becomes_true, css, wait }
 import ../helpers {
-  check_town, draw_town, edit_town, expect_draft, expect_gold, fold, follow_hints, listed, moves,
-  open_game, run_to_end, status, win_gold,
+  check_town, copy_town, draw_town, edit_town, expect_draft, expect_gold, fold, follow,
+  follow_hints, listed, moves, open_game, paint_with, rename, run_to_end, share, status, win_gold,
 }
 
 with test_tabs
@@ -106,4 +106,111 @@ test "a tab that has missed a new size can't save a plan or a win that belongs t
   }
 
   expect_unplayed(tab, "New town")
+}
+
+fn gold_nobridge(tab: BrowserTab) {
+  copy_town(tab, "Nobridge")
+  win_gold(tab, "Nobridge", 3, "FD")
+}
+
+test "a column is taken away by hand after a reload, and Check gives back the plan and the gold" {
+  set_time_limit(120s)
+  tab = open_game()
+  copy_town(tab, "Dog Ear")
+  _ = check_town(tab)
+  tab.click("Play")
+  for letters in ["RP", "HD"] { fold(tab, letters) }
+  run_to_end(tab)
+  edit_town(tab, "Dog Ear")
+  tab.click("More columns")
+  tab.click("My towns")
+  wait(5s)
+  expect_draft(tab, "Dog Ear")
+  tab.reload()
+  edit_town(tab, "Dog Ear")
+  tab.click("Fewer columns")
+  expect check_town(tab).starts_with("Passed, at par 2.")
+  expect listed(tab).size == 1 and tab.texts(css(".size"))[0].starts_with("8 by 4")
+  expect_gold(tab, "Dog Ear", 2, ["1: R → P", "2: H → D"])
+}
+
+test "a plan that's made while par is in doubt comes back, by Undo or by Check" {
+  set_time_limit(120s)
+  (tab, other) = (open_game(), open_game())
+  copy_town(tab, "Dog Ear")
+  _ = check_town(tab)
+  other.click("Workshop")
+  other.click("Play Dog Ear")
+  tab.click("More columns")
+  for letter in ["R", "P"] { other.click("Line {letter}") }
+  expect status(tab).starts_with("Checking par 2") and moves(other) == ["1: R → P"]
+  expect becomes_true(5s, () => status(tab).starts_with("Draft."))
+  if each(true, false) {
+    tab.click("Undo")
+  } else {
+    tab.click("Fewer columns")
+    _ = check_town(tab)
+  }
+
+  tab.click("Play")
+  expect moves(tab) == ["1: R → P"]
+}
+
+test "Check gives the gold back with other scenery or at another size, and forgets it for more fuel" {
+  set_time_limit(120s)
+  (tab, other) = (open_game(), open_game())
+  gold_nobridge(tab)
+  paint_with(tab, "Lower street", "front-6-3")
+  expect_draft(tab, "Nobridge")
+  tab.reload()
+  edit_town(tab, "Nobridge")
+  paint_with(tab, "Sheep", "front-6-3")
+  expect_draft(other, "Nobridge")
+  _ = check_town(tab)
+  expect_gold(other, "Nobridge", 1, ["3: F → D"])
+
+  tab.click("Fewer rows")
+  expect_draft(other, "Nobridge")
+  _ = check_town(tab)
+  expect other.texts(css(".size")) == ["7 by 3 · 6 beats"]
+  expect_gold(other, "Nobridge", 1, ["3: F → D"])
+
+  for button in ["More beats of fuel", "Fewer beats of fuel"] {
+    tab.click(button)
+    _ = check_town(tab)
+    expect_unplayed(other, "Nobridge")
+  }
+
+  for _ in 0..2 { tab.click("Undo") }
+  expect_gold(other, "Nobridge", 1, ["3: F → D"])
+}
+
+test "neither a copy of a draft nor a link remembers its plan or its gold" {
+  set_time_limit(120s)
+  tab = open_game()
+  gold_nobridge(tab)
+  link = share(tab, "Share")
+  paint_with(tab, "Lower street", "front-6-3")
+  tab.click("My towns")
+  tab.click("Copy Nobridge")
+  rename(tab, "Twin")
+  for name in ["Twin", "Nobridge"] {
+    edit_town(tab, name)
+    paint_with(tab, "Woods", "front-6-3")
+    _ = check_town(tab)
+  }
+
+  expect listed(tab) == ["Twin: Par 1", "Nobridge: Par 1"] and tab.count(css("li .stamp")) == 1
+  expect tab.count(css("li:nth-child(2) .perfect")) == 1
+  tab.click("Play Twin")
+  expect moves(tab) == []
+  tab.click("Workshop")
+  tab.click("Play Nobridge")
+  expect moves(tab) == ["3: F → D"]
+
+  edit_town(tab, "Nobridge")
+  paint_with(tab, "Lower street", "front-6-3")
+  arrived = follow(link, browser: "tab")
+  expect moves(arrived) == [] and listed(arrived)[0] == "Nobridge: Par 1"
+  expect arrived.count(css("li .stamp")) == 0
 }
