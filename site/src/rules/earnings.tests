@@ -7,9 +7,9 @@ import ./layout { Layout, drawn }
 import ./notation { read_plan }
 import ./own_town { OwnTown, Puzzle, answer }
 import ./paper { Face, Move }
-import ./score { moves_played }
+import ./score { Stamp, moves_played }
 import ./search { solve }
-import ./town { Tile }
+import ./town { Tile, Town }
 
 // At each size of these, some of `plans` win and some don't. The ledge has par 2.
 table Start | layout: Layout {
@@ -79,36 +79,91 @@ fn check(edit town: OwnTown) {
   }
 }
 
+// A town in the workshop, and every win that it has had.
+data Bench { town: OwnTown, history: undo.History<OwnTown>, wins: List<Win> = [] }
+
+fn Bench.new(start: Start, first_win: Choice?) -> Bench {
+  town = OwnTown { design: Design { name: "Hill", layout: start.layout } }
+  var bench = Bench { town, history: undo.History<OwnTown>.new() }
+  bench.follow(:check)
+  if first_win is some(choice) { bench.follow(:win(choice)) }
+  bench
+}
+
+fn Bench.follow(edit self, step: Step) {
+  var other = copy @town
+  match step {
+    :check => check(edit @town)
+    :settle => answer(edit @town, other)
+    :win(choice) => if win(edit @town, choice) is some(won) { @wins.push(won) }
+    :undo => if @history.undo(edit other) { @town.restore(other, :undo) }
+    :redo => if @history.redo(edit other) { @town.restore(other, :redo) }
+    else => {
+      design = Design { ..other.design, layout: edited(other.design.layout, step) }
+      if design != other.design { @history.change(edit @town, it => it.revise(design)) }
+    }
+  }
+}
+
+// What a player sees of a town that isn't a draft.
+data Sight { puzzle: Puzzle, sheet: Town, plan: List<Move?>, stamp: Stamp }
+
+fn sight_of(town: OwnTown) -> Sight? {
+  (puzzle, level) = (try town.puzzle(), try town.last_level())
+  Sight { puzzle, sheet: level.town, plan: try town.pass?.plan, stamp: town.stamp() }
+}
+
+fn moves_on(sheet: Town, plan: [Move?]) -> Int {
+  moves_played(drive(sheet, plan), plan) else Int.max_value()
+}
+
+fn Sight.is_same_puzzle_as(self, earlier: Sight) -> Bool {
+  @puzzle == earlier.puzzle
+    and moves_on(@sheet, earlier.plan) <= moves_on(earlier.sheet, earlier.plan)
+}
+
 test "a town shows only a plan that won its puzzle, and that still wins with no more moves" (
   start: Start,
   first_win: Choice?,
   steps: Steps,
 ) {
   set_time_limit(120s)
-  var town = OwnTown { design: Design { name: "Hill", layout: start.layout } }
-  var history = undo.History<OwnTown>.new(), wins = List<Win>()
-  for step in [Step.check, first_win.map(choice => Step.win(choice)) else :check] + steps {
-    var other = copy town
-    match step {
-      :check => check(edit town)
-      :settle => answer(edit town, other)
-      :win(choice) => if win(edit town, choice) is some(won) { wins.push(won) }
-      :undo => if history.undo(edit other) { town.restore(other, :undo) }
-      :redo => if history.redo(edit other) { town.restore(other, :redo) }
-      else => {
-        design = Design { ..other.design, layout: edited(other.design.layout, step) }
-        if design != other.design { history.change(edit town, it => it.revise(design)) }
-      }
-    }
-
-    plan = town.pass?.plan else []
-    expect (town.stamp() == :unsolved) == plan.is_empty()
-    if town.last_level() is some(level) and not plan.is_empty() {
-      moves = moves_played(drive(level.town, plan), plan) else Int.max_value()
-      expect wins.any(
-        won => won.puzzle == town.puzzle() and won.plan == plan and moves <= won.moves
+  var bench = Bench(start, first_win)
+  for step in steps {
+    bench.follow(step)
+    expect (bench.town.stamp() == :unsolved) == (bench.town.pass?.plan else []).is_empty()
+    if sight_of(bench.town) is some(now) and not now.plan.is_empty() {
+      moves = moves_on(now.sheet, now.plan)
+      expect bench.wins.any(
+        won => won.puzzle == now.puzzle and won.plan == now.plan and moves <= won.moves
       )
     }
+  }
+}
+
+test "a town that's again the puzzle that it last was has the plan and the stamp that it last had" (
+  start: Start,
+  first_win: Choice?,
+  steps: Steps,
+) {
+  set_time_limit(120s)
+  var bench = Bench(start, first_win)
+  var last = sight_of(bench.town) else panic("each start passes")
+  for step in steps {
+    bench.follow(step)
+    now = sight_of(bench.town) else continue
+    is_same = now.is_same_puzzle_as(last)
+    if step is :undo | :redo {
+      // These may also bring back an older plan or stamp, which the puzzle had forgotten.
+      if is_same and last.is_same_puzzle_as(now) and last.stamp != :unsolved {
+        expect now.plan == last.plan and Int(now.stamp) >= Int(last.stamp)
+      }
+    } else if step is not :win(_) {
+      expect (now.plan, now.stamp)
+        == if is_same { (last.plan, last.stamp) } else { ([], :unsolved) }
+    }
+
+    last = now
   }
 }
 
