@@ -42,7 +42,8 @@ And these are the workshop's other rules:
 - A hole goes through both sides. Painting on one restores the paper, with meadow behind.
 - There's always one depot, on the front, in the lower lane. Placing it elsewhere leaves a plain street. Painting over it, holing it or cutting it off is refused.
 - Check refuses a blank name, no customer, or paper in more than one piece. Stopping, editing or leaving abandons a check.
-- Changing a town's streets, customers, depot, holes or fuel, or removing a row or a column, makes it a draft again, without par, plan or stamp, and Undo brings those back. Renaming keeps them, but a blank name is refused. A copy starts without them.
+- Changing a town's streets, customers, depot, holes or fuel, or removing a row or a column, makes it a draft again, without par, plan or stamp, and Undo brings those back. Renaming keeps them, but a blank name is refused. A copy starts without them, and so does a link's town.
+- A draft that passes Check as the same puzzle that it last was gets back its plan and its stamp, as they stood just before it became a draft, even after a reload. Undo gives back the same ones. Only the last puzzle is remembered, so passing as another forgets it, though Undo still brings it back.
 - Decorating keeps them too, with no Check. That's painting scenery over scenery, on either side, or adding a column or a row with which the town would still pass as the same puzzle. Scenery is meadow, water, woods, cottages, field, mill, chapel and sheep. A draft stays a draft.
 - Undo and Redo of decorating change the picture, and keep whatever the town has earned since. A tab that's playing the town stays in it, with its plan, and shows the new picture. Share gives the town as it now looks, and an earlier link still gives the earlier picture.
 - Opening a link checks its town, adds it and opens it, unless a passed town has the same name, squares and fuel, which opens instead. A link that's damaged, or whose town doesn't pass, adds nothing.
@@ -57,7 +58,7 @@ Where the ticket was silent:
 - The plan is tried at a new size once par is known to hold there, so if both fail, the drawing speaks of par. The hints are always for the new sheet. A new size stops a run, and scenery doesn't.
 - Undoing a column or a row is held to the same rule. If the other size is another puzzle, the town gets back what it had at that size, and Redo returns the rest. That goes by the plans of both sizes, so an empty plan never replaces one that wins only at its own size.
 - A Share dialog that's open follows another tab's decorating. Under a sheet of five columns or fewer, the back's caption takes two lines.
-- Changing a town back by hand doesn't bring back its par, plan or stamp. Only Undo does.
+- A town that's changed back by hand stays a draft until it's checked. The last puzzle is the last that could be played, even if Undo or Redo led to it, or made a draft of it. Whenever Undo or Redo lands on that puzzle, the town has its latest plan and its best stamp. A town that became a draft before drafts remembered anything has nothing to get back.
 - If another tab edits the town that's being drawn, the edit shows here, abandons a check and empties Undo. A tab that's playing a town which becomes a draft or is deleted says so, and goes to the last of the twelve that was open.
 - Opening the workshop stops a run. A reload goes back to the game, and not to the drawing.
 - A link that matches only a draft adds a second town. The notice about a bad link stays until it's closed, or another link is opened.

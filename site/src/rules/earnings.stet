@@ -1,4 +1,5 @@
 // A plan and a stamp, and which sheets count as the puzzle that they were earned in.
+import json { Json }
 import ./journey { drive }
 import ./layout { Layout }
 import ./paper { Move }
@@ -7,6 +8,7 @@ import ./town { Town }
 
 // `sheet` is the layout that the plan was last offered on, and `par` is that layout's.
 pub data Earnings { sheet: Layout, par: Int, plan: List<Move?>, fewest_moves: Int? }
+pub Earnings is Json
 
 // `moves` is how many the plan took to win on another sheet. If it didn't win, any sheet will do.
 pub fn does_as_well(plan: [Move?], moves: Int?, town: Town) -> Bool {

@@ -188,3 +188,12 @@ test "Undo to a size whose par was still in doubt keeps a plan that wins at that
   town.restore(steps[0], :undo)
   expect town == steps[0]
 }
+
+test "Undo brings back a plan that was forgotten, though the puzzle has passed again without it" {
+  var bench = Bench(:gap, 0)
+  won = copy bench.town
+  for step in [Step.refuel, :pave, :check, :undo, :refuel, :check] { bench.follow(step) }
+  expect bench.town.puzzle() == won.puzzle() and bench.town.stamp() == :unsolved
+  for _ in 0..2 { bench.follow(:undo) }
+  expect bench.town == won
+}

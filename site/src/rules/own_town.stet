@@ -32,11 +32,13 @@ pub Pass is Json
 
 // `is_spoiled_by_size` marks a draft that would have stayed passed, had its new size been the same
 // puzzle. If only its plan told the two apart, and not its par, `is_plan_spoiled` is set too.
+// A draft has `remembered` what it had when it was last a puzzle, and shows none of it.
 pub data OwnTown {
   design: Design,
   pass: Pass? = none,
   is_spoiled_by_size: Bool = false,
   is_plan_spoiled: Bool = false,
+  remembered: Earnings? = none,
 }
 
 pub OwnTown is Json
@@ -112,9 +114,15 @@ pub fn OwnTown.stamp(self) -> Stamp {
 }
 
 fn OwnTown.earnings(self) -> Earnings? {
+  claim (result is none) == @is_draft()
+
   (level, pass) = (try @last_level(), try @pass)
   sheet = pass.former else @design.layout
   Earnings { sheet, par: level.par(), plan: pass.plan, fewest_moves: pass.fewest_moves }
+}
+
+fn OwnTown.last_earnings(self) -> Earnings? {
+  if @is_draft() { @remembered } else { @earnings() }
 }
 
 // A check's result is dropped if the town has been redrawn since, or has passed in another tab.
@@ -123,14 +131,25 @@ pub fn OwnTown.approve(edit self, checked: Layout, solution: List<Move?>) {
   claim if checked == @design.layout and old @is_draft() {
     @pass is some(pass)
       and pass.solution == solution
-      and pass.plan == []
-      and pass.fewest_moves is none
+      and @remembered is none
+      and if old @remembered is some(last)
+          and is_same_puzzle(last, checked, solution.count(slot => slot is not none)) {
+            pass.plan == last.plan and pass.fewest_moves == last.fewest_moves
+          } else {
+            pass.plan == [] and pass.fewest_moves is none
+          }
   } else {
-    @pass == old @pass
+    self == old self
   }
 
   if checked != @design.layout or not @is_draft() { return }
-  self = OwnTown { design: @design, pass: Pass { solution, seal: seal_for(checked, solution) } }
+  var pass = Pass { solution, seal: seal_for(checked, solution) }
+  par = solution.count(slot => slot is not none)
+  if @remembered is some(last) and last.belong_to(checked, par) {
+    (pass.plan, pass.fewest_moves) = (last.plan, last.fewest_moves)
+  }
+
+  self = OwnTown { design: @design, pass }
 }
 
 spec fn has_earnings_of(town: OwnTown, earlier: OwnTown) -> Bool {
@@ -157,12 +176,50 @@ spec fn is_sealed(town: OwnTown) -> Bool {
     and pass.seal == seal_for(town.design.layout, pass.solution)
 }
 
-// Each town's plan still wins on the sheet that the other is played on.
-spec fn do_both_plans_hold(town: OwnTown, other: OwnTown) -> Bool {
-  town.earnings() is some(one)
-    and other.earnings() is some(another)
-    and still_wins(one.plan, one.sheet.town(), another.sheet.town())
-    and still_wins(another.plan, another.sheet.town(), one.sheet.town())
+spec fn is_same_puzzle(earned: Earnings, layout: Layout, par: Int) -> Bool {
+  layout.skeleton() == earned.sheet.skeleton()
+    and par == earned.par
+    and still_wins(earned.plan, earned.sheet.town(), layout.town())
+}
+
+// What the town last earned is for the other's puzzle, going by either plan.
+spec fn was_last_like(town: OwnTown, other: OwnTown) -> Bool {
+  town.last_earnings() is some(last)
+    and other.earnings() is some(own)
+    and is_same_puzzle(last, own.sheet, own.par)
+    and is_same_puzzle(own, last.sheet, last.par)
+}
+
+// The town has the plan that was last made, if any was, and a run that's as good as the best.
+spec fn has_the_latest(town: OwnTown, last: Earnings) -> Bool {
+  (last.plan == [] or town.pass?.plan == last.plan)
+    and if last.fewest_moves is some(moves) {
+      town.pass?.fewest_moves is some(best) and best <= moves
+    }
+}
+
+// The town is the other again, and has lost nothing that it had earned in the other's puzzle.
+spec fn is_put_back(town: OwnTown, earlier: OwnTown, other: OwnTown) -> Bool {
+  if other.is_draft() {
+    town == OwnTown { ..other, remembered: earlier.last_earnings() }
+  } else if was_last_like(earlier, other) and earlier.last_earnings() is some(last) {
+    town.design == other.design
+      and town.pass?.solution == other.pass?.solution
+      and has_the_latest(town, last)
+  } else {
+    town == other
+  }
+}
+
+// The town has its plan and its stamp still, or else remembers them.
+spec fn has_lost_nothing(town: OwnTown, earlier: OwnTown) -> Bool {
+  if earlier.last_earnings() is some(last) {
+    if town.pass is some(pass) and not earlier.is_draft() {
+      pass.plan == last.plan and pass.fewest_moves == last.fewest_moves
+    } else {
+      town.remembered == last
+    }
+  }
 }
 
 // The town has all that it had, and needs no search.
@@ -184,6 +241,8 @@ pub fn OwnTown.settle(edit self, searched: Layout, par: Int, found: List<Move?>?
     has_earnings_of(self, old self) and @pass?.solution == found and is_sealed(self)
   }
 
+  claim has_lost_nothing(self, old self)
+
   // Nobody is left with gold for a plan that has stopped winning.
   claim if old @last_level() is some(level) and self != old self and @pass is some(pass) {
     still_wins(pass.plan, level.town, @design.layout.town())
@@ -199,6 +258,7 @@ pub fn OwnTown.settle(edit self, searched: Layout, par: Int, found: List<Move?>?
     pass.former = none
   } else {
     @pass = none
+    @remembered = earned
     @is_spoiled_by_size = true
     @is_plan_spoiled = found is not none
   }
@@ -256,6 +316,7 @@ pub fn OwnTown.revise(edit self, design: Design) {
       and still_wins(pass.plan, level.town, design.layout.town())
   }
 
+  claim has_lost_nothing(self, old self)
   claim if not is_decorating {
     @pass == if design.layout == old @design.layout { old @pass } else { none }
   }
@@ -263,12 +324,15 @@ pub fn OwnTown.revise(edit self, design: Design) {
   if not @is_draft() and design.layout.decorates(@design.layout) {
     @decorate(design)
   } else {
-    self = OwnTown { design, pass: if design.layout == @design.layout { @pass } else { none } }
+    if @earnings() is some(earned) { @remembered = earned }
+    if design.layout != @design.layout { @pass = none }
+    @design = design
+    (@is_spoiled_by_size, @is_plan_spoiled) = (false, false)
   }
 }
 
-// Undo and Redo bring back a puzzle with whatever it had earned. If the step was only a new name or
-// decorating, the town keeps what it has earned since.
+// Undo and Redo bring back a puzzle with whatever it had earned. If that's the puzzle which the
+// town last was, it keeps what it has earned since.
 pub fn OwnTown.restore(edit self, other: OwnTown, direction: Direction) {
   claim @design.layout == other.design.layout
   claim if old @has_passed() and other.design.layout.bare() == old @design.layout.bare() {
@@ -278,37 +342,35 @@ pub fn OwnTown.restore(edit self, other: OwnTown, direction: Direction) {
   // Undoing a cut, or making it again, isn't decorating.
   spec first = if direction == :undo { other.design.layout } else { old @design.layout }
   spec second = if direction == :undo { old @design.layout } else { other.design.layout }
-  claim if second.columns < first.columns or second.rows < first.rows { self == other }
-
-  // Wherever decorating is undone or redone to the same puzzle, the plan and the best run go too.
-  claim if second.decorates(first)
-      and old @puzzle() is some(puzzle)
-      and @puzzle() == puzzle
-      and (other.is_draft() or do_both_plans_hold(old self, other)) {
-    @pass?.plan == old @pass?.plan
-      and if old @pass?.fewest_moves is some(moves) {
-        @pass?.fewest_moves is some(best) and best <= moves
-      }
+  claim if second.columns < first.columns or second.rows < first.rows {
+    is_put_back(self, old self, other)
   }
 
-  // They go to no size at which the plan stops winning, and that size keeps its own.
-  claim if other.has_passed()
-      and other.design.layout.bare() != old @design.layout.bare()
-      and stops_winning(old self, other.design.layout) {
-    self == other
+  // Wherever decorating is undone or redone to the same puzzle, the plan and the best run go too.
+  claim if second.decorates(first) and old @earnings() is some(last) {
+    if other.is_draft() {
+      has_lost_nothing(self, old self)
+    } else if was_last_like(old self, other) and @pass is not none {
+      has_the_latest(self, last)
+    }
+  }
+
+  // They go to no size that's another puzzle, which keeps its own.
+  claim if other.has_passed() and other.design.layout.bare() != old @design.layout.bare() {
+    is_put_back(self, old self, other)
   }
 
   claim if old @pass is none or other.design.layout.skeleton() != old @design.layout.skeleton() {
-    self == other
+    is_put_back(self, old self, other)
   }
 
   (here, there) = (copy @design.layout, other.design.layout)
   is_decorating = if direction == :undo { here.decorates(there) } else { there.decorates(here) }
   if here.bare() == there.bare() and @pass is not none {
     @revise(other.design)
-  } else if not is_decorating or @is_draft() {
-    self = other
-  } else if other.is_draft() or @is_nearer_than_former_of(other) {
+  } else if is_decorating
+      and not @is_draft()
+      and (other.is_draft() or @is_nearer_than_former_of(other)) {
     @decorate(other.design)
   } else {
     @go_back_to(other)
@@ -318,23 +380,29 @@ pub fn OwnTown.restore(edit self, other: OwnTown, direction: Direction) {
 // While the other's par is in doubt, it's played on a third size. The plan may win at the size
 // that's drawn and not at that one, and then the search has to start from here.
 fn OwnTown.is_nearer_than_former_of(self, other: OwnTown) -> Bool {
-  latest = @earnings() else return false
+  claim if result { not other.has_passed() and not was_last_like(self, other) }
+
+  last = @earnings() else return false
   own = other.earnings() else return false
-  not latest.share_puzzle(own)
-    and latest.share_puzzle(Earnings { ..own, sheet: other.design.layout })
+  not last.share_puzzle(own) and last.share_puzzle(Earnings { ..own, sheet: other.design.layout })
 }
 
-// The other size has earnings of its own. If it's the same puzzle, it takes the later plan and the
-// better run.
+// The other has earnings of its own, unless it's a draft. If they're for the puzzle that the town
+// last was, it takes the later plan and the better run.
 fn OwnTown.go_back_to(edit self, other: OwnTown) {
-  earned = @earnings()
+  claim is_put_back(self, old self, other)
+
+  earned = @last_earnings()
   self = other
-  if earned is some(latest)
-      and other.earnings() is some(own)
-      and latest.share_puzzle(own)
-      and edit @pass is some(pass) {
-    pass.plan = latest.plan
-    if latest.fewest_moves is some(moves) { pass.note_win(moves) }
+  own = other.earnings() else {
+    @remembered = earned
+    return
+  }
+
+  if earned is some(last) and last.share_puzzle(own) and edit @pass is some(pass) {
+    // A plan that has been cleared still has its slots. With none, nothing has been planned since.
+    if not last.plan.is_empty() { pass.plan = last.plan }
+    if last.fewest_moves is some(moves) { pass.note_win(moves) }
   }
 }
 

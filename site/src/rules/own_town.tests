@@ -33,7 +33,8 @@ test "a stamp goes by the best run" {
 test "a new layout makes a draft, and going back brings back the par, the plan and the stamp" {
   var town = won_river()
   town.revise(thirsty)
-  expect town == OwnTown { design: thirsty } and town.stamp() == :unsolved
+  expect town == OwnTown { design: thirsty, remembered: won_river().earnings() }
+  expect town.stamp() == :unsolved
   town.restore(won_river(), :undo)
   expect town == won_river() and town.stamp() == :perfect
 }
@@ -141,7 +142,7 @@ test "added meadow keeps a town's par, plan and stamp, and cutting it off again 
   cut = resized(grown, 7, 2)
   var town = copy cut
   town.restore(grown, :undo)
-  expect cut == OwnTown { design: river } and town == grown
+  expect cut == OwnTown { design: river, remembered: grown.earnings() } and town == grown
   town.restore(cut, :redo)
   expect town == cut
 }
