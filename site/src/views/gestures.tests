@@ -1,7 +1,9 @@
 // The paper is painted or folded only by a click, a tap, a key, or a drag of the held mouse or one
 // finger.
-import test_tabs { BrowserTab, css }
-import ../helpers { blank_sheet, copy_town, listed, map_of, open_game, status, win_gold }
+import test_tabs { BrowserTab, css, role, wait }
+import ../helpers {
+  blank_sheet, check_town, copy_town, listed, map_of, open_game, status, win_gold,
+}
 
 with test_tabs
 
@@ -46,4 +48,49 @@ test "two quick clicks on squares paint both, and so does a double click on one"
   for x in 1..=2 { tab.click(css("#at-front-{x}-0")) }
   tab.double_click(css("#at-front-4-0"))
   expect map_of(tab, "front")[0] == "D__._.."
+}
+
+fn press_twice(tab: BrowserTab, target: Str, by_finger: Bool) {
+  if not by_finger { return tab.double_click(target) }
+  box = tab.bounding_box(target)
+  (x, y) = (box.x + box.width / 2.0, box.y + box.height / 2.0)
+  for _ in 0..2 {
+    tab.finger_down(css("html"), x, y)
+    tab.finger_up()
+  }
+}
+
+test "pressing twice on whatever opens or uncovers a drawing paints nothing, in any window" {
+  set_time_limit(240s)
+  (width, height, by_finger) = each((1024, 768, false), (1440, 900, false), (1024, 768, true))
+  tab = open_game()
+  tab.resize(width, height)
+  copy_town(tab, "Nobridge")
+  _ = check_town(tab)
+
+  // A square that was clicked a moment ago doesn't make the next double click its own.
+  tab.click("Depot")
+  tab.click(css("#at-front-0-1"))
+  tab.click("Hole")
+  var squares_hit = 0
+  for (opener, target) in [
+    ("Share", "Close"),
+    ("How to play", "Back to the workshop"),
+    ("My towns", "Edit Nobridge"),
+    ("My towns", "Copy Nobridge"),
+    ("My towns", css("li:nth-child(2) [aria-label^=Edit]")),
+    ("My towns", css("li:nth-child(2) [aria-label^=Copy]")),
+    ("My towns", role(:menuitem, "Nobridge")),
+    ("My towns", "Blank sheet"),
+  ] {
+    wait(1s)
+    tab.click(opener)
+    if target == role(:menuitem, "Nobridge") { tab.click("Copy a town") }
+    button = tab.bounding_box(target)
+    press_twice(tab, target, by_finger)
+    expect tab.is_disabled("Undo") and tab.count(css(".spot.hole")) == 0
+    if tab.bounding_boxes(css(".spot")).any(square => square.overlaps(button)) { squares_hit += 1 }
+  }
+
+  expect squares_hit > 0 and listed(tab).size == 5
 }
