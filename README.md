@@ -52,6 +52,7 @@ Where the ticket was silent:
 
 - A blank sheet is 7 by 4, with 6 beats and the depot at the top left, and is called "New town". A copy keeps its original's name. My towns has the newest first.
 - Every edit is saved at once. A drag, or a spell of typing in the name, is one step for Undo. A finger paints by a tap or along a row, and scrolls up and down.
+- A double click that opens a drawing, or closes a dialog over it, paints nothing, and nor do any more clicks in that row.
 - A name's characters are Unicode code points, and its spaces are kept. Only a draft may have a blank name, so Undo won't give one to a town that has passed. Undoing a new name keeps whatever the town has earned since.
 - Painting scenery over a street, a customer or a hole changes the puzzle.
 - When a passed town gains a column or a row, or Undo takes one away, the page finds its par again by itself. At par 1 that's done at once. Otherwise it's done in a worker, goes on through decorating, leaving the drawing and reloading, and tries again if the page is offline. Until it ends, the town keeps its plan and its stamp but offers no Play or Share, and a game that's open on it stays on the former sheet and says so. That's the one time when the game lags the drawing, since the new sheet's par isn't known yet.

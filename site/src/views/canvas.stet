@@ -30,6 +30,9 @@ pub view Canvas(layout: Layout) {
   var stroke: Stroke? = none
   var has_painted = false
 
+  // Whether the mouse has begun a click on the sheet, and hasn't left it since.
+  var is_clicking_here = false
+
   // The one square that Tab stops at.
   var cursor = Face { home: Cell { x: 0, y: 0 } }
 
@@ -52,8 +55,17 @@ pub view Canvas(layout: Layout) {
   fn press(event: PointerEvent, face: Face) {
     if event.button != 0 { return }
     @stroke = Stroke { press: event, last: face }
-    @has_painted = not event.touch and not event.pen
-    if @has_painted { dab(face) }
+    @has_painted = false
+  }
+
+  // The mouse paints at once. But the rest of a double click that opened or uncovered the sheet
+  // isn't meant for it, and only mousedown, which follows pointerdown, counts the clicks.
+  fn press_mouse(event: PointerEvent, face: Face) {
+    held = @stroke else return
+    if event.button != 0 or held.press.touch or held.press.pen { return }
+    if event.click_count <= 1 { @is_clicking_here = true }
+    @has_painted = true
+    if @is_clicking_here { dab(face) } else { @stroke = none }
   }
 
   fn slide(event: PointerEvent) {
@@ -91,6 +103,7 @@ pub view Canvas(layout: Layout) {
     on.pointermove={slide(event)}
     on.pointerup={@stroke = none}
     on.pointercancel={@stroke = none}
+    on.pointerleave={@is_clicking_here = false}
   >
     <g aria-hidden="true">
       for side in Side.all {
@@ -115,6 +128,7 @@ pub view Canvas(layout: Layout) {
         aria-label="{brush_name(tile)}, {face.side.name}, row {face.home.y + 1}, column {face.home.x + 1}"
         on.focus={@cursor = face}
         on.pointerdown={press(event, face)}
+        on.mousedown={press_mouse(event, face)}
         on.pointermove={}
         on.click={if not replace(edit @has_painted, false) { dab(face) }}
         on.keydown={move_cursor(event, face)}

@@ -53,11 +53,9 @@ test "two quick clicks on squares paint both, and so does a double click on one"
 fn press_twice(tab: BrowserTab, target: Str, by_finger: Bool) {
   if not by_finger { return tab.double_click(target) }
   box = tab.bounding_box(target)
-  (x, y) = (box.x + box.width / 2.0, box.y + box.height / 2.0)
-  for _ in 0..2 {
-    tab.finger_down(css("html"), x, y)
-    tab.finger_up()
-  }
+  tab.tap(target)
+  tab.finger_down(css("html"), box.x + box.width / 2.0, box.y + box.height / 2.0)
+  tab.finger_up()
 }
 
 test "pressing twice on whatever opens or uncovers a drawing paints nothing, in any window" {
