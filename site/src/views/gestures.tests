@@ -1,8 +1,9 @@
 // The paper is painted or folded only by a click, a tap, a key, or a drag of the held mouse or one
 // finger.
-import test_tabs { BrowserTab, css, role, wait }
+import test_tabs { BrowserTab, css, open_blank_tab, role, wait }
 import ../helpers {
-  blank_sheet, check_town, copy_town, listed, map_of, open_game, status, win_gold,
+  blank_sheet, check_town, copy_town, expect_gold, listed, map_of, moves, open_game, status,
+  win_gold,
 }
 
 with test_tabs
@@ -91,4 +92,67 @@ test "pressing twice on whatever opens or uncovers a drawing paints nothing, in 
   }
 
   expect squares_hit > 0 and listed(tab).size == 5
+}
+
+fn open_phone() -> BrowserTab {
+  tab = open_blank_tab()
+  tab.add_touch_screen()
+  tab.resize(390, 844)
+  tab.visit("/")
+  tab.set_frame_rate(10)
+  tab
+}
+
+const canvas = css("#canvas")
+const mat = css("#mat")
+
+test "a pinch on a gold town's drawing paints nothing" {
+  set_time_limit(120s)
+  tab = open_phone()
+  copy_town(tab, "Nobridge")
+  win_gold(tab, "Nobridge", 3, "FD")
+  tab.finger_down(canvas, 250.0, 250.0)
+  tab.finger_down(canvas, 450.0, 250.0, finger: 2)
+  tab.finger_move(canvas, 650.0, 250.0, finger: 2)
+  tab.finger_move(canvas, 50.0, 250.0)
+  for finger in [1, 2] { tab.finger_up(finger: finger) }
+  expect_untouched(tab)
+  expect_gold(tab, "Nobridge", 1, ["3: F → D"])
+}
+
+test "a finger's paint stays, and its stroke ends when a second finger lands anywhere" {
+  set_time_limit(120s)
+  tab = open_phone()
+  blank_sheet(tab)
+  tab.finger_down(canvas, 50.0, 150.0)
+  tab.finger_move(canvas, 250.0, 150.0)
+  tab.finger_down(each(css("#at-front-5-3"), css("h1")), 5.0, 5.0, finger: 2)
+  tab.finger_up(finger: 2)
+  tab.finger_move(canvas, 550.0, 150.0)
+  tab.finger_up()
+  expect map_of(tab, "front") == ["D......", "___....", ".......", "......."]
+}
+
+test "a pinch on the mat folds nothing" {
+  set_time_limit(120s)
+  tab = open_phone()
+  tab.finger_down(mat, 200.0, 250.0)
+  tab.finger_down(mat, 400.0, 250.0, finger: 2)
+  tab.finger_move(mat, 600.0, 250.0, finger: 2)
+  for finger in [1, 2] { tab.finger_up(finger: finger) }
+  expect moves(tab) == []
+}
+
+test "the mouse stops painting when it's let go, even if Undo has taken its square away" {
+  set_time_limit(120s)
+  tab = open_game()
+  copy_town(tab, "Nobridge")
+  for button in ["Sheep", "More columns"] { tab.click(button) }
+  tab.point_at(canvas, 750.0, 50.0)
+  tab.pointer_down()
+  for _ in 0..2 { tab.press("ctrl+z") }
+  tab.point_at(css(".kit"), 10.0, 10.0)
+  tab.pointer_up()
+  tab.point_at(canvas, 150.0, 150.0)
+  expect_untouched(tab)
 }
