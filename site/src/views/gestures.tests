@@ -156,3 +156,48 @@ test "the mouse stops painting when it's let go, even if Undo has taken its squa
   tab.point_at(canvas, 150.0, 150.0)
   expect_untouched(tab)
 }
+
+data Finger { target: Text, x: F64, y: F64, to_x: F64 }
+
+// Each step is a finger's number, and whether it slides sideways or lifts.
+const pinches: List<List<(Int, Bool)>> = [
+  [(1, true), (2, true), (1, false), (2, false)],
+  [(2, true), (1, true), (2, false), (1, false)],
+  [(2, false), (1, true), (1, false)],
+  [(1, false), (2, true), (2, false)],
+  [(1, false), (2, false)],
+]
+
+test "two fingers change nothing, wherever they land and whichever moves or lifts first" {
+  set_time_limit(240s)
+  tab = open_phone()
+  paper = each(canvas, mat)
+  if paper == canvas { copy_town(tab, "Nobridge") }
+  left = Finger { target: paper, x: 200.0, y: 250.0, to_x: 0.0 }
+  right = Finger { target: paper, x: 400.0, y: 250.0, to_x: 600.0 }
+
+  // One may miss the paper, and land on a disabled button or the edge of the page.
+  button = Finger { target: role(:button, "Undo"), x: 9.0, y: 9.0, to_x: 90.0 }
+  edge = Finger { target: css("html"), x: 2.0, y: 30.0, to_x: 90.0 }
+  for fingers in [[left, right], [right, left], [right, button], [edge, right]] {
+    for pinch in pinches {
+      for i, one in fingers { tab.finger_down(one.target, one.x, one.y, finger: i + 1) }
+      for (finger, slides) in pinch {
+        Finger { target, y, to_x, .. } = fingers[finger - 1]
+        if slides {
+          tab.finger_move(target, to_x, y, finger: finger)
+        } else {
+          tab.finger_up(finger: finger)
+        }
+      }
+
+      expect tab.is_disabled("Undo")
+    }
+  }
+
+  // One finger still does.
+  tab.finger_down(paper, 400.0, 250.0)
+  tab.finger_move(paper, 600.0, 250.0)
+  tab.finger_up()
+  expect tab.is_enabled("Undo")
+}
