@@ -33,6 +33,7 @@ These must always hold:
 - A link gives back exactly the town that was shared.
 - Making, changing, deleting or receiving a town never alters another town, its plan or its stamp.
 - A plan and a stamp stay with the puzzle that they were earned in, and pass to no other.
+- The paper is painted or folded only by a click, a tap, a key, or a drag of the held mouse or one finger.
 - An edit that's only for looks never costs a town its par, its plan or its stamp.
 - The drawing, the card in My towns, the game and a new link all show the same town.
 
@@ -52,6 +53,7 @@ Where the ticket was silent:
 
 - A blank sheet is 7 by 4, with 6 beats and the depot at the top left, and is called "New town". A copy keeps its original's name. My towns has the newest first.
 - Every edit is saved at once. A drag, or a spell of typing in the name, is one step for Undo. A finger paints by a tap or along a row, and scrolls up and down.
+- Two fingers on the drawing zoom, and paint nothing. If one was already painting, that paint stays, and its stroke ends when the second lands, wherever that is.
 - A double click that opens a drawing, or closes a dialog over it, paints nothing, and nor do any more clicks in that row.
 - A name's characters are Unicode code points, and its spaces are kept. Only a draft may have a blank name, so Undo won't give one to a town that has passed. Undoing a new name keeps whatever the town has earned since.
 - Painting scenery over a street, a customer or a hole changes the puzzle.
@@ -127,6 +129,7 @@ Indexes and arithmetic that the compiler couldn't prove safe are checked at run 
 - A move that an earlier edit has made impossible jams the paper, and stops the run.
 - A plan may have two moves more than par. Every move in it counts toward that limit. Against par, a move in the beat of the last delivery counts, and a later one doesn't, since it isn't played. The fuel lasts as long as the timeline.
 - While planning, a van that's under paper or face down is drawn as an outline, upright on the cell where its square lies. If the run would end by covering it, the line under the mat says so in every later beat and at End, even while a fold is being made. Misses and jams wait for the engine.
+- Two fingers on the mat neither fold nor zoom. Paper that one finger had already pulled springs back if that finger moves on after a second has landed.
 - Pressing a letter that the lifted line can't land on lifts that one instead, and the line under the mat says why.
 - On an upright phone, the town stays at the top of the screen as the page scrolls. A run scrolls the beats up under it, so that the town, the verdict, the engine's button and both sides of the flat copy show together. Scrolling back uncovers them. Held sideways, a phone has the timeline beside the town.
 - A stamp that was saved when every move counted stays as it is, until a run betters it.

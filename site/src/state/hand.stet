@@ -4,6 +4,7 @@ import ../drawing/pose { Point, Swing, square_size }
 import ../drawing/pull { falls_shut, swing_for }
 import ../rules/fold { Axis, Fold, Line }
 import ./game
+import ./pointer
 import ./screen
 
 // How far past the sheet's edges a drag can start, in the drawing's units.
@@ -89,6 +90,11 @@ pub fn take_hold(event: PointerEvent) {
 
 pub fn pull_to(event: PointerEvent) {
   if @grip is some(grip) and grip.press.id == event.id {
+    if not pointer.is_dragging(event) {
+      (@grip, @pulled) = (none, none)
+      return
+    }
+
     (dx, dy) = (event.client_x - grip.press.client_x, event.client_y - grip.press.client_y)
     if grip.start is none and (dx * dx + dy * dy).sqrt() <= most_slip { return }
 

@@ -7,6 +7,7 @@ import ../rules/fold { Cell }
 import ../rules/layout { Layout }
 import ../rules/paper { Face, Side }
 import ../state/editor
+import ../state/pointer
 import ./brushes { brush_name }
 import ./flat_sheet { Caption, FlatSide, Letters, view_box }
 
@@ -71,6 +72,11 @@ pub view Canvas(layout: Layout) {
   fn slide(event: PointerEvent) {
     held = @stroke else return
     if held.press.id != event.id or editor.brush == :depot { return }
+    if not pointer.is_dragging(event) {
+      @stroke = none
+      return
+    }
+
     if not @has_painted {
       (dx, dy) = (event.client_x - held.press.client_x, event.client_y - held.press.client_y)
       if dx.abs() < max(least_slide, dy.abs()) { return }

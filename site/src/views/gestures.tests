@@ -176,10 +176,10 @@ test "two fingers change nothing, wherever they land and whichever moves or lift
   left = Finger { target: paper, x: 200.0, y: 250.0, to_x: 0.0 }
   right = Finger { target: paper, x: 400.0, y: 250.0, to_x: 600.0 }
 
-  // One may miss the paper, and land on a disabled button or the edge of the page.
-  button = Finger { target: role(:button, "Undo"), x: 9.0, y: 9.0, to_x: 90.0 }
+  // One may miss the paper, and land on the title or the edge of the page.
+  title = Finger { target: css("h1"), x: 9.0, y: 9.0, to_x: 90.0 }
   edge = Finger { target: css("html"), x: 2.0, y: 30.0, to_x: 90.0 }
-  for fingers in [[left, right], [right, left], [right, button], [edge, right]] {
+  for fingers in [[left, right], [right, left], [right, title], [edge, right]] {
     for pinch in pinches {
       for i, one in fingers { tab.finger_down(one.target, one.x, one.y, finger: i + 1) }
       for (finger, slides) in pinch {
