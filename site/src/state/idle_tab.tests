@@ -1,0 +1,48 @@
+// A tab in which nothing is done never loses what's done in another. Real tabs hear of each other's
+// saves a few milliseconds late, and a test's don't. So here the idle tab is in a browser of its
+// own, and the test carries the saves across.
+import test_tabs { BrowserTab, becomes_true, css, open_tab }
+import ../helpers { check_town, copy_town, map_of, open_game, status }
+
+with test_tabs
+
+fn saves_of(tab: BrowserTab) -> Map<Text, Text?> {
+  Map.of(tab.stored_keys(:local), key => (key, tab.stored(:local, key)))
+}
+
+// Tells one tab of whatever the other has saved since it had these.
+fn carry_saves(from: BrowserTab, to: BrowserTab, since: Map<Text, Text?> = Map()) {
+  for key, text in saves_of(from) {
+    if since.get(key) != some(text) { to.store(:local, key, text) }
+  }
+}
+
+test "another tab that finds par in the middle of a drag loses no sheep, and no step of Undo" {
+  set_time_limit(120s)
+  (tab, idle) = (open_game(), open_tab("/", browser: "idle"))
+  copy_town(tab, "Paper Ferry")
+  _ = check_town(tab)
+  before = map_of(tab, "back")
+  for button in ["Sheep", "More columns"] { tab.click(button) }
+  carry_saves(tab, idle)
+  heard = saves_of(idle)
+
+  moment = each(1, 3)
+  tab.hover(css("#at-back-0-2"))
+  tab.pointer_down()
+  for i, square in ["4-2", "8-2", "8-3", "0-3"] {
+    tab.hover(css("#at-back-{square}"))
+    if i == moment {
+      expect becomes_true(5s, () => saves_of(idle) != heard)
+      carry_saves(idle, tab, since: heard)
+    }
+  }
+
+  tab.pointer_up()
+  expect map_of(tab, "back")[2..] == ["sssssssss", "sssssssss"]
+  expect status(tab).starts_with("Passed, at par 3.")
+  tab.click("Undo")
+  expect map_of(tab, "back") == before.map(row => "{row}.")
+  tab.click("Undo")
+  expect map_of(tab, "back") == before and tab.is_disabled("Undo")
+}
