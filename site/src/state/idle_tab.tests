@@ -1,7 +1,7 @@
 // A tab in which nothing is done never loses what's done in another. Real tabs hear of each other's
 // saves a few milliseconds late, and a test's don't. So here the idle tab is in a browser of its
 // own, and the test carries the saves across.
-import test_tabs { BrowserTab, becomes_true, css, open_tab }
+import test_tabs { BrowserTab, becomes_true, css, open_tab, wait }
 import ../helpers { check_town, copy_town, map_of, open_game, status }
 
 with test_tabs
@@ -45,4 +45,39 @@ test "another tab that finds par in the middle of a drag loses no sheep, and no 
   expect map_of(tab, "back") == before.map(row => "{row}.")
   tab.click("Undo")
   expect map_of(tab, "back") == before and tab.is_disabled("Undo")
+}
+
+// The towns, plans and stamps, and which town is open.
+fn work_in(tab: BrowserTab) -> List<Text?> {
+  ["folding-town", "folding-town-workshop"].map(key => tab.stored(:local, key))
+}
+
+// Whenever such a save came, it could replace something newer.
+test "a tab that's left alone saves nothing over anyone's work, whatever it shows and hears" {
+  set_time_limit(240s)
+  (tab, idle) = (open_game(), open_tab("/", browser: "idle"))
+  name = each("Drawbridge", "Dog Ear")
+  copy_town(tab, name)
+  _ = check_town(tab)
+  carry_saves(tab, idle)
+  idle.click("Workshop")
+  if each(none, some("Play"), some("Edit")) is some(verb) { idle.click("{verb} {name}") }
+  carry_saves(idle, tab)
+
+  for target in [
+    "More columns",
+    "Undo",
+    css("#at-back-3-3"),
+    "Undo",
+    "More beats of fuel",
+    "My towns",
+    "Delete {name}",
+    css("dialog .danger"),
+  ] {
+    tab.click(target)
+    carry_saves(tab, idle)
+    heard = work_in(idle)
+    wait(2s)
+    expect work_in(idle) == heard
+  }
 }
