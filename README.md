@@ -34,6 +34,7 @@ These must always hold:
 - Making, changing, deleting or receiving a town never alters another town, its plan or its stamp.
 - A plan and a stamp stay with the puzzle that they were earned in, and pass to no other.
 - The paper is painted or folded only by a click, a tap, a key, or a drag of the held mouse or one finger.
+- A tab in which you do nothing never loses what you do in another.
 - An edit that's only for looks never costs a town its par, its plan or its stamp.
 - The drawing, the card in My towns, the game and a new link all show the same town.
 
@@ -57,7 +58,7 @@ Where the ticket was silent:
 - A double click that opens a drawing, or closes a dialog over it, paints nothing, and nor do any more clicks in that row.
 - A name's characters are Unicode code points, and its spaces are kept. Only a draft may have a blank name, so Undo won't give one to a town that has passed. Undoing a new name keeps whatever the town has earned since.
 - Painting scenery over a street, a customer or a hole changes the puzzle.
-- When a passed town gains a column or a row, or Undo takes one away, the page finds its par again by itself. At par 1 that's done at once. Otherwise it's done in a worker, goes on through decorating, leaving the drawing and reloading, and tries again if the page is offline. Until it ends, the town keeps its plan and its stamp but offers no Play or Share, and a game that's open on it stays on the former sheet and says so. That's the one time when the game lags the drawing, since the new sheet's par isn't known yet.
+- When a passed town gains a column or a row, or Undo takes one away, the page finds its par again by itself. At par 1 that's done at once. Otherwise it's done in a worker, goes on through decorating, leaving the drawing and reloading, and tries again if the page is offline. Any open tab can finish it. The answer is saved apart from the towns, and joins them at your next change. Until it ends, the town keeps its plan and its stamp but offers no Play or Share, and a game that's open on it stays on the former sheet and says so. That's the one time when the game lags the drawing, since the new sheet's par isn't known yet.
 - The plan is tried at a new size once par is known to hold there, so if both fail, the drawing speaks of par. The hints are always for the new sheet. A new size stops a run, and scenery doesn't.
 - Undoing a column or a row is held to the same rule. If the other size is another puzzle, the town gets back what it had at that size, and Redo returns the rest. That goes by the plans of both sizes, so an empty plan never replaces one that wins only at its own size.
 - A Share dialog that's open follows another tab's decorating. Under a sheet of five columns or fewer, the back's caption takes two lines.
@@ -99,7 +100,7 @@ And these are proved of the workshop:
 - **Adding, changing, deleting or receiving a town leaves every other town in the workshop as it was,** with its plan and its stamp. No change brings a deleted town back.
 - A drawing keeps within the limits on size and fuel, and has one depot, on the front. Painting changes only its own square, apart from the street that the depot leaves. Resizing keeps the squares that fit, and adds meadow. Each is refused exactly when it would lose the depot or put it on the back.
 
-The proofs cover the rules, and not what the page draws or what its buttons ask of them. They take a town's squares and customers as given. They don't cover two tabs saving at once, when one can overwrite the other's change to any town. A tab that's merely open saves too, when its search at a new size ends. Nor do they cover a crash: the count of layers would overflow at 40 folds, but no plan here holds more than 7 moves.
+The proofs cover the rules, and not what the page draws or what its buttons ask of them. They take a town's squares and customers as given. They don't cover two tabs saving at once, when one can overwrite the other's change to any town. That takes something done in each, though a run, a Check or a link that you started saves when it ends, even if you've gone to another tab by then. Nor do they cover a crash: the count of layers would overflow at 40 folds, but no plan here holds more than 7 moves.
 
 These are only tested:
 

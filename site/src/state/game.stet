@@ -51,9 +51,14 @@ pub fn show_hint() {
 }
 
 pub fn open_level(source: Source) {
-  opened = progress.level_of(source) else return
+  if progress.level_of(source) is none { return }
   screen.show(:town)
   progress.record_opening(source)
+  switch_to(source)
+}
+
+fn switch_to(source: Source) {
+  opened = progress.level_of(source) else panic("only a town that can be played is opened")
   if source == @source { return }
   @hinted_beats = 0
   @history.clear()
@@ -70,6 +75,12 @@ pub fn open_own_town(id: Str) {
 
 live saved_level = progress.level_of(@source)
 
+// Leaves the workshop. If the town has been put away, a reload should open the one in its place.
+pub fn come_back() {
+  screen.show(:town)
+  if @saved_level is none { progress.record_opening(progress.last_built_in()) }
+}
+
 // A town from the workshop can be renamed, decorated, redrawn or deleted, in this tab or another.
 // This waits until the workshop is left, since Undo may yet bring the town back.
 task follow_own_town {
@@ -82,7 +93,9 @@ task follow_own_town {
     @level = level
   } else {
     toasts.show("“{@level.name}” was changed or deleted in the workshop, so it has been put away.")
-    open_level(progress.last_built_in())
+
+    // Nobody may be using this tab, so it saves nothing.
+    switch_to(progress.last_built_in())
   }
 }
 

@@ -2,7 +2,7 @@
 // saves a few milliseconds late, and a test's don't. So here the idle tab is in a browser of its
 // own, and the test carries the saves across.
 import test_tabs { BrowserTab, becomes_true, css, open_tab, wait }
-import ../helpers { check_town, copy_town, map_of, open_game, status }
+import ../helpers { check_town, copy_town, edit_town, listed, map_of, open_game, status }
 
 with test_tabs
 
@@ -80,4 +80,36 @@ test "a tab that's left alone saves nothing over anyone's work, whatever it show
     wait(2s)
     expect work_in(idle) == heard
   }
+}
+
+test "a tab that's left alone finishes finding par when the first is closed, and its answer lasts" {
+  set_time_limit(120s)
+  (tab, idle) = (open_game(), open_game())
+  copy_town(tab, "Drawbridge")
+  _ = check_town(tab)
+  tab.click("More columns")
+  tab.close()
+  wait(2s)
+  idle.close()
+
+  // The new tab is given no time to search.
+  later = open_game()
+  expect listed(later) == ["Drawbridge: Par 2"]
+  later.click("Blank sheet")
+  expect listed(later) == ["New town: Draft", "Drawbridge: Par 2"]
+  expect later.stored(:local, "folding-town-answers") == `{"answers":[]}`
+}
+
+test "a reload stays in the town that took a draft's place, though the draft has passed since" {
+  set_time_limit(120s)
+  tab = open_game()
+  copy_town(tab, "Overleaf")
+  _ = check_town(tab)
+  tab.click("Play")
+  edit_town(tab, "Overleaf")
+  for button in ["More beats of fuel", "My towns", "Back to town"] { tab.click(button) }
+  edit_town(tab, "Overleaf")
+  expect check_town(tab).starts_with("Passed")
+  tab.reload()
+  expect tab.texts(css("hgroup h2")) == ["Nobridge"]
 }

@@ -4,6 +4,7 @@ import worker
 import ../rules/layout { Layout }
 import ../rules/paper { Move }
 import ../rules/search { Headway, Search }
+import ../rules/shelf { Answer }
 import ./my_towns
 
 // The layout is bare, so that painting scenery doesn't start the search again.
@@ -45,8 +46,8 @@ fn answer(question: Question) {
   loop {
     match await search.run(it => it.step_to_confirm(known)) {
       :searching(headway) => @headway = headway
-      :solved(slots) => return my_towns.settle(id, layout, par, slots)
-      :unsolved => return my_towns.settle(id, layout, par, none)
+      :solved(slots) => return my_towns.post(Answer { id, searched: layout, par, found: slots })
+      :unsolved => return my_towns.post(Answer { id, searched: layout, par, found: none })
     }
   }
 }

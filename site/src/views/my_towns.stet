@@ -9,7 +9,6 @@ import ../rules/own_town { OwnTown }
 import ../state/editor
 import ../state/game
 import ../state/my_towns
-import ../state/screen
 import ./flat_sheet { FlatSide }
 import ./sharing { ShareButton }
 import ./stamps { OwnStamp }
@@ -37,7 +36,7 @@ pub view MyTowns() {
             <menus.MenuItem on.click={start(design_of(level))}>{level.name}</menus.MenuItem>
           }
         </menus.Menu>
-        <button on.click={screen.show(:town)}>"Back to town"</button>
+        <button on.click={game.come_back()}>"Back to town"</button>
       </div>
     </header>
     if my_towns.shelf.towns.is_empty() {
