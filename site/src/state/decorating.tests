@@ -156,8 +156,8 @@ test "a row and a drag of fields keep the gold, and a street or more fuel makes 
   tab.drag(css("#at-front-4-0"), css("#at-front-5-0"))
   expect map_of(tab, "front") == ["D__hffh", ".......", "......."]
   expect status(tab)
-    == "Passed, at par 1. Decorating keeps that, unless added paper changes par. "
-      + "Changing the puzzle or cutting paper makes it a draft."
+    == "Passed, at par 1. Decorating keeps that. "
+      + "Cutting paper or changing the puzzle, as added paper can, makes it a draft."
   expect_gold(other, "New town", 1, ["2: G → E"])
 
   paint_with(tab, "Lower street", "front-0-2")

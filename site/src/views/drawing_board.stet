@@ -71,10 +71,10 @@ view Remark(town: OwnTown) {
         {complaint}
       } else if par is some(moves) {
         <strong>"Passed, at par {moves}."</strong>
-        " Decorating keeps that, unless added paper changes par. Changing the puzzle or cutting paper makes it a draft."
+        " Decorating keeps that. Cutting paper or changing the puzzle, as added paper can, makes it a draft."
       } else if town.par_in_doubt() is some(moves) {
         <strong>"Checking par {moves} at this size…"</strong>
-        " You can go on decorating. If it's still the same puzzle, the town keeps its plan and its stamp."
+        " You can go on decorating. If it's the same puzzle, it keeps its plan and its stamp."
       } else if editor.check.running {
         <strong>"Checking…"</strong>
         " A town with many streets can take a minute."
