@@ -115,6 +115,12 @@ pub fn OwnTown.stamp(self) -> Stamp {
 
 fn OwnTown.earnings(self) -> Earnings? {
   claim (result is none) == @is_draft()
+  claim if result is some(earned) and @last_level() is some(level) {
+    identical(earned.sheet.town(), level.town)
+      and earned.sheet.skeleton() == @design.layout.skeleton()
+      and earned.par == level.par()
+      and earned.plan == @pass?.plan
+  }
 
   (level, pass) = (try @last_level(), try @pass)
   sheet = pass.former else @design.layout
@@ -370,7 +376,7 @@ pub fn OwnTown.restore(edit self, other: OwnTown, direction: Direction) {
     @revise(other.design)
   } else if is_decorating
       and not @is_draft()
-      and (other.is_draft() or @is_nearer_than_former_of(other)) {
+      and (other.is_draft() or @fits_only_new_size_of(other)) {
     @decorate(other.design)
   } else {
     @go_back_to(other)
@@ -379,7 +385,7 @@ pub fn OwnTown.restore(edit self, other: OwnTown, direction: Direction) {
 
 // While the other's par is in doubt, it's played on a third size. The plan may win at the size
 // that's drawn and not at that one, and then the search has to start from here.
-fn OwnTown.is_nearer_than_former_of(self, other: OwnTown) -> Bool {
+fn OwnTown.fits_only_new_size_of(self, other: OwnTown) -> Bool {
   claim if result { not other.has_passed() and not was_last_like(self, other) }
 
   last = @earnings() else return false

@@ -35,6 +35,7 @@ pub fn Shelf.change(edit self, id: Str, change: pure fn(edit OwnTown)) {
 // What a search at a town's new size has found, which is a solution if its par still holds.
 pub data Answer { id: Text, searched: Layout, par: Int, found: List<Move?>? }
   where found.map(slots => slots.count(slot => slot is not none) == par) else true
+
 pub Answer is Json
 
 // However late an answer is, it changes no drawing, and no town but its own.
@@ -42,7 +43,9 @@ pub fn Shelf.settle(edit self, answer: Answer) {
   claim @towns.get(answer.id)?.design == (old @towns).get(answer.id)?.design
   claim differs_only_at(self, old self, answer.id)
 
-  if edit @towns.get(answer.id) is some(town) { town.settle(answer.searched, answer.par, answer.found) }
+  if edit @towns.get(answer.id) is some(town) {
+    town.settle(answer.searched, answer.par, answer.found)
+  }
 }
 
 pub fn Shelf.remove(edit self, id: Str) {
