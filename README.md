@@ -46,7 +46,7 @@ And these are the workshop's other rules:
 - Check refuses a blank name, no customer, or paper in more than one piece. Stopping, editing or leaving abandons a check.
 - Changing a town's streets, customers, depot, holes or fuel, or removing a row or a column, makes it a draft again, without par, plan or stamp, and Undo brings those back. Renaming keeps them, but a blank name is refused. A copy starts without them, and so does a link's town.
 - A draft that passes Check as the same puzzle that it last was gets back its plan and its stamp, as they stood just before it became a draft, even after a reload. Undo gives back the same ones. Only the last puzzle is remembered, so passing as another forgets it, though Undo still brings it back.
-- Decorating keeps them too, with no Check. That's painting scenery over scenery, on either side, or adding a column or a row with which the town would still pass as the same puzzle. Scenery is meadow, water, woods, cottages, field, mill, chapel and sheep. A draft stays a draft.
+- Decorating keeps the par, the plan and the stamp, with no Check. That's painting scenery over scenery, on either side, or adding a column or a row with which the town would still pass as the same puzzle. Scenery is meadow, water, woods, cottages, field, mill, chapel and sheep. A draft stays a draft.
 - Undo and Redo of decorating change the picture, and keep whatever the town has earned since. A tab that's playing the town stays in it, with its plan, and shows the new picture. Share gives the town as it now looks, and an earlier link still gives the earlier picture.
 - Opening a link checks its town, adds it and opens it, unless a passed town has the same name, squares and fuel, which opens instead. A link that's damaged, or whose town doesn't pass, adds nothing.
 
@@ -58,7 +58,7 @@ Where the ticket was silent:
 - A double click that opens a drawing, or closes a dialog over it, paints nothing, and nor do any more clicks in that row.
 - A name's characters are Unicode code points, and its spaces are kept. Only a draft may have a blank name, so Undo won't give one to a town that has passed. Undoing a new name keeps whatever the town has earned since.
 - Painting scenery over a street, a customer or a hole changes the puzzle.
-- When a passed town gains a column or a row, or Undo takes one away, the page finds its par again by itself. At par 1 that's done at once. Otherwise it's done in a worker, goes on through decorating, leaving the drawing and reloading, and tries again if the page is offline. Any open tab can finish it. The answer is saved apart from the towns, and joins them at your next change. Until it ends, the town keeps its plan and its stamp but offers no Play or Share, and a game that's open on it stays on the former sheet and says so. That's the one time when the game lags the drawing, since the new sheet's par isn't known yet.
+- When a passed town gains a column or a row, or Undo takes one away, the page finds its par again by itself. At par 1 that's done at once. Otherwise it's done in a worker, goes on through decorating, leaving the drawing and reloading, and tries again if the page is offline. Any open tab can finish it. Until it ends, the town keeps its plan and its stamp but offers no Play or Share, and a game that's open on it stays on the former sheet and says so. That's the one time when the game lags the drawing, since the new sheet's par isn't known yet.
 - The plan is tried at a new size once par is known to hold there, so if both fail, the drawing speaks of par. The hints are always for the new sheet. A new size stops a run, and scenery doesn't.
 - Undoing a column or a row is held to the same rule. If the other size is another puzzle, the town gets back what it had at that size, and Redo returns the rest. That goes by the plans of both sizes, so an empty plan never replaces one that wins only at its own size.
 - A Share dialog that's open follows another tab's decorating. Under a sheet of five columns or fewer, the back's caption takes two lines.
@@ -92,10 +92,12 @@ And these are proved of the workshop:
 - **Scenery changes no run.** In two towns that differ only in scenery, every plan takes the same route and ends the same way.
 - **Painting scenery over scenery keeps a passed town's hints, plan and stamp,** and so do Undo and Redo of it.
 - Adding columns or rows counts as decorating, and removing any doesn't.
-- An edit that doesn't count as renaming or decorating drops the par, the plan and the stamp. Undo and Redo of it give back the town as it was. No edit gives a draft a par.
-- A plan or a win is saved only if the town still counts as the puzzle that was played, at the same par.
-- **The search at a new size confirms a par only if it's true there, and gives up on it only if it isn't.** Adding paper to a playable town never takes the old par on trust. It keeps the plan and the stamp, unless par changes or the paper is in pieces. The search's answer is ignored if the town's size or puzzle has changed meanwhile.
-- Undo and Redo of added paper keep the plan and the stamp, if the town has the same par just before and just after. If the new size has made it a draft, what was planned or won during the search is lost (see REVIEWS.md).
+- An edit that doesn't count as renaming or decorating makes a draft. No edit gives a draft a par.
+- **No edit, and no search at a new size, loses a plan or a stamp.** The town either keeps them or remembers them.
+- **Check gives a draft the plan and the stamp that it remembers exactly when it passes as the same puzzle.** Otherwise it starts with neither, and forgets them.
+- A plan or a win is saved only if the town still has the squares, fuel and par that were played, and a plan that won there wins here with no more moves.
+- **The search at a new size confirms a par only if it's true there, and gives up on it only if it isn't.** Adding paper to a playable town never takes the old par on trust, and **never leaves it passed with a plan that has stopped winning, or needs more moves.** It keeps the plan and the stamp, unless one of those fails or the paper is in pieces. The search's answer changes no drawing and no other town, and is ignored if the town's size or puzzle has changed meanwhile.
+- When Undo or Redo takes a draft back, or changes the puzzle, undoes a cut or returns to a size that had passed, the town gets its latest plan and its best stamp if that's the puzzle which it last was. Any other puzzle comes back exactly as it was, and a draft goes on remembering the last.
 - **Reading a link's text gives back exactly the name, squares and fuel that it was written from.**
 - **Adding, changing, deleting or receiving a town leaves every other town in the workshop as it was,** with its plan and its stamp. No change brings a deleted town back.
 - A drawing keeps within the limits on size and fuel, and has one depot, on the front. Painting changes only its own square, apart from the street that the depot leaves. Resizing keeps the squares that fit, and adds meadow. Each is refused exactly when it would lose the depot or put it on the back.
@@ -104,8 +106,11 @@ The proofs cover the rules, and not what the page draws or what its buttons ask 
 
 These are only tested:
 
-- **That changing a street, a customer, the depot, a hole or the fuel counts as a new puzzle, and not as decorating.** The proofs above about dropping or saving a plan and a stamp rely on this. Finding whether the paper is in pieces is only tested too.
-- That par is found again after Undo or Redo of a new size, or a second new size during the search, and that the new sheet can't be played until then.
+- **That changing a street, a customer, the depot, a hole or the fuel counts as a new puzzle, and not as decorating.** The proofs above about dropping, saving or giving back a plan and a stamp rely on this. Finding whether the paper is in pieces is only tested too.
+- That par is found again after Undo or Redo of a new size, or a second new size during the search, and that the new sheet can't be played until then. So is which plan and stamp such a town then has.
+- That the rules above add up over many steps. After generated edits, checks, wins and undos, the plan on show has to have won that puzzle and to win still, and the same puzzle has to have the plan and the stamp that it last had. That a draft's memory outlasts a reload, shows no stamp and goes with no link is tested through the page.
+- **That the paper is painted or folded only when it's meant.** Chromium double-clicks each button that opens or uncovers a drawing, and tries two fingers in each order on the drawing and the mat. That's its touch emulation, and not a real phone. That a pinch zooms was checked by hand.
+- **That a tab which is left alone loses nothing.** It has to save no town, plan or stamp, whatever it hears of, and its answer is also made to arrive late in a drag. Two real tabs were raced by hand, 80 times.
 - That the drawn streets are the ones that the rules go by. Chromium measures them, and the van's wheels, at the start of each beat of every town's solution.
 - That the proofs' idea of a fold is real paper's. A separate model folds and unfolds piles of loose cards, and has to agree on each square's place, layer, side and orientation.
 - That the page shows the report and the mark, what the explanation under the headline says, and where the mark and the trail go. Each kind of ending is run through the page. The trail and the mark are also checked on every run that's one move from a solution, and on every drive that a plan can make, the leaps' numbers have to be clear of each other, the letters and the captions.
@@ -115,7 +120,7 @@ These are only tested:
 - That a drawing is turned into the right town for the search and the game, that the search ends, and that the page keeps its answer with that town. The search is also compared with a plain one on generated towns, and par is checked after generated edits, undos and late checks.
 - That a decorated town can still be played and still shows its stamp, and that the answer of a search at a new size reaches its town. Every brush is tried on every square of one town, and the generated edits include resizing and late answers.
 - That the drawing, the card, the game and a new link show the same decorated town, that a tab which is playing stays in it, and that a town which was saved before there was decorating keeps its gold. Trying again after being offline was checked by hand.
-- That the workshop leaves the twelve's plans and stamps alone. It saves its towns under a key of its own.
+- That the workshop leaves the twelve's plans and stamps alone. It saves under keys of its own.
 - That a link gets into and out of the address bar, that a cut or changed one is called damaged, and that a town which is here already is found.
 - Check's refusals, progress and Stop, painting by mouse, touch and keys, the workshop's Undo, and what other tabs see. A page test runs a worker's job on the page's own thread, so the times above, and that Stop ends a real worker, were measured by hand.
 - That the page fits windows from 320 to 1920 pixels wide, with its stamps in order. In every town, a run is in view at 390 by 844, and the town and the timeline at 844 by 390. The back's caption is inside the flat copy's panel at every number of columns.
@@ -140,6 +145,6 @@ Indexes and arithmetic that the compiler couldn't prove safe are checked at run 
 
 ## The code
 
-It's all in site/src. rules/ has the puzzle, the workshop's towns and their claims, and drawing/ has the plain functions that turn a journey into shapes and words. state/ has the vars, and views/ has the markup, with its styles beside it.
+It's all in site/src. rules/ has the puzzle, the workshop's towns and their claims, and drawing/ has the plain functions that turn a journey into shapes and words. state/ has the vars, and views/ has the markup, with its styles beside it. Only what a player does in a tab may save the towns or the plans from it, since a browser has no lock on them. So a search's answer waits under a key of its own, in state/my_towns.stet.
 
 The page uses Stet's look, icons, dialog, menus, toasts, tooltips, shortcuts, undo and extra/sortable's drag helper. It leaves the `Sortable` list, since moving one move mustn't shift the others to different beats. It leaves tabs for the towns, since their arrow keys are the timeline's. A run's result isn't a toast, since it has to stay until it's been studied. My towns leaves extra/data_table, since it's a gallery of pictures with no columns to sort, and the drawing leaves widgets/list_keys, whose arrows go along only one axis.
