@@ -1,6 +1,7 @@
 import test_tabs { BrowserTab, becomes_true, css, wait }
 import ./helpers {
-  fold, is_van_at, moves, open_game, open_plan, open_town, run_to_end, select_beat, slot, status,
+  budget, fold, is_van_at, moves, open_game, open_plan, open_town, run_to_end, select_beat, slot,
+  status,
 }
 import ./rules/levels { levels }
 import ./rules/notation { write_plan }
@@ -38,7 +39,7 @@ test "folding the river away delivers the parcel" {
   select_beat(tab, 3)
   fold(tab, "FD")
   expect moves(tab) == ["3: F → D"]
-  expect tab.texts(css("#budget")) == ["1 of 3 moves · par 1"]
+  expect budget(tab) == "1 of 3 moves · par 1"
   expect tab.count(css("#mat .served")) == 0
   run_to_end(tab)
   expect status(tab) == "All delivered! You played 1 move, and nobody could use fewer."

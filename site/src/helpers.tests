@@ -7,6 +7,16 @@ pub fn open_game() -> BrowserTab {
   tab
 }
 
+// Opens the game on a touch screen that's 390 pixels wide.
+pub fn open_phone(height: Int = 844) -> BrowserTab {
+  tab = open_blank_tab()
+  tab.add_touch_screen()
+  tab.resize(390, height)
+  tab.visit("/")
+  tab.set_frame_rate(10)
+  tab
+}
+
 // Opens the game as if this plan had been made on an earlier visit.
 pub fn open_plan(town: Str, plan: Str) -> BrowserTab {
   tab = open_blank_tab()
@@ -18,6 +28,16 @@ pub fn open_plan(town: Str, plan: Str) -> BrowserTab {
 }
 
 pub fn open_town(tab: BrowserTab, number: Int) { tab.click(css(".stamp:nth-child({number})")) }
+
+fn only_text(tab: BrowserTab, selector: Str) -> Text {
+  [text] = tab.texts(css(selector)) else panic("just one element matches")
+  text
+}
+
+// The name of the town that's being played.
+pub fn town_name(tab: BrowserTab) -> Text { only_text(tab, "hgroup h2") }
+
+pub fn budget(tab: BrowserTab) -> Text { only_text(tab, "#budget") }
 
 pub fn status(tab: BrowserTab) -> Text { tab.texts(css("#status"))[0] }
 
@@ -64,12 +84,14 @@ pub fn listed(tab: BrowserTab) -> List<Text> {
   List.filled_by(names.size, i => "{names[i]}: {standings[i]}")
 }
 
-// The workshop's brushes, by the symbols that the ticket's maps use.
+// The workshop's brushes, by the symbols that stand for them in a test's maps.
 const brushes: List<(u8, Text)> = [
   ('D', "Depot"), ('_', "Lower street"), ('^', "Upper street"), ('h', "Lower customer"),
   ('H', "Upper customer"), ('#', "Hole"), ('.', "Meadow"), ('~', "Water"), ('t', "Woods"),
   ('c', "Cottages"), ('f', "Field"), ('m', "Mill"), ('k', "Chapel"), ('s', "Sheep"),
 ]
+
+pub const ford: List<Text> = ["D~~h", "...."]
 
 pub fn blank_sheet(tab: BrowserTab) {
   tab.click("Workshop")
@@ -106,7 +128,7 @@ pub fn set_measure(tab: BrowserTab, label: Str, count: Int) {
   for _ in now..count { tab.click("More {label.lower_ascii()}") }
 }
 
-// Draws a town on a blank sheet, from maps as the ticket writes them.
+// Draws a town on a blank sheet, from maps that go row by row from the top.
 pub fn draw_town(tab: BrowserTab, front: [Text], fuel: Int, back: [Text] = []) {
   blank_sheet(tab)
   set_measure(tab, "Columns", front[0].size)
@@ -121,6 +143,9 @@ pub fn draw_town(tab: BrowserTab, front: [Text], fuel: Int, back: [Text] = []) {
     for square in squares { tab.click(css("#at-{square}")) }
   }
 }
+
+// D onto B wins this, at par 1.
+pub fn draw_ford(tab: BrowserTab) { draw_town(tab, ford, 3) }
 
 fn squares_with(symbol: u8, side: Str, rows: [Text]) -> List<Text> {
   var squares = List<Text>()
@@ -181,7 +206,7 @@ pub fn expect_gold(tab: BrowserTab, name: Str, par: Int, plan: [Text]) {
   expect listed(tab) == ["{name}: Par {par}"] and tab.count(css("li .perfect")) == 1
   expect tab.is_visible("Share {name}")
   tab.click("Play {name}")
-  expect moves(tab) == plan and tab.texts(css("#budget"))[0].ends_with("par {par}")
+  expect moves(tab) == plan and budget(tab).ends_with("par {par}")
 }
 
 pub fn expect_draft(tab: BrowserTab, name: Str) {
@@ -201,4 +226,10 @@ pub fn win_gold(tab: BrowserTab, name: Str, beat: Int, letters: Str) {
   fold(tab, letters)
   run_to_end(tab)
   edit_town(tab, name)
+}
+
+// Wins gold in a copy of Nobridge with F onto D in beat 3, and goes back to its drawing.
+pub fn gold_nobridge(tab: BrowserTab) {
+  copy_town(tab, "Nobridge")
+  win_gold(tab, "Nobridge", 3, "FD")
 }

@@ -1,9 +1,13 @@
 import ./levels { levels }
 
-// Reads maps as the ticket writes them, where "#" is a hole.
+// A test's maps have "#" for a hole, which is easier to see than the space that the program uses.
+pub fn with_holes(map: Str) -> Text { map.replace("#", " ") }
+
 pub fn drawn(front: [Text], back: [Text] = [], fuel: Int = 3) -> Layout {
-  town = Town(front.map(row => row.replace("#", " ")), back: back.map(row => row.replace("#", " ")))
-  Layout.copy_of(town, fuel)
+  Layout.copy_of(
+    Town(front.map(row => with_holes(row)), back: back.map(row => with_holes(row))),
+    fuel,
+  )
 }
 
 fn front(x: Int, y: Int) -> Face { Face { home: Cell { x, y } } }

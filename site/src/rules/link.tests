@@ -1,15 +1,16 @@
-import ./layout { drawn }
+import ./layout { drawn, with_holes }
 
 const zoe = Design {
   name: "<b>Zoë & 100% #1?</b>",
   layout: drawn(["##..", "D_..", "...."], back: ["##H."]),
 }
 
-// A well-formed link to a town that needn't keep the limits. Its back is meadow unless it's given.
-pub fn forged_link(name: Str, front: [Text], fuel: u8, back: Str? = none) -> Text {
-  symbols = front.join("")
+// A well-formed link to a town that needn't keep the limits. The rest of its back is meadow.
+pub fn forged_link(name: Str, front: [Text], fuel: u8, back: [Text] = []) -> Text {
+  symbols = with_holes(front.join(""))
+  behind = with_holes(back.join("")).pad_end(symbols.size, fill: '.')
   header = [u8(front[0].size), u8(front.size), fuel, u8(name.size)]
-  sealed(concat([header, symbols, back else ".".repeat(symbols.size), name]))
+  sealed(concat([header, symbols, behind, name]))
 }
 
 test "a link that has been shared goes on opening" {
@@ -52,7 +53,7 @@ test "a well-formed link to a town that breaks a limit says which" {
   expect read_link(forged_link("Hill", ["D.h", "..."], 3)) succeeds
   expect read_link(forged_link("Hill", ["D.h", "D.."], 3)) fails :refused(:many_depots)
   expect read_link(forged_link("Hill", ["_.h", "..."], 3)) fails :refused(:no_depot)
-  expect read_link(forged_link("Hill", ["D.h", "..."], 3, back: "D.....")) fails :refused(
+  expect read_link(forged_link("Hill", ["D.h", "..."], 3, back: ["D.."])) fails :refused(
     :depot_on_back
   )
   expect read_link(forged_link("Hill", List.filled(2, each("D.........", "Dh")), 3)) fails :refused(
@@ -64,7 +65,7 @@ test "a well-formed link to a town that breaks a limit says which" {
 }
 
 test "a hole through one side only, or an unknown square, is damage" {
-  expect read_link(forged_link("Hill", [each("D h", "D?h"), "..."], 3)) fails :damaged
+  expect read_link(forged_link("Hill", [each("D#h", "D?h"), "..."], 3)) fails :damaged
 }
 
 test "no bytes make the reader panic" (bytes: List<u8>) {

@@ -1,8 +1,9 @@
 // Decorating a town that has passed, as the drawing, My towns, the game and links all see it.
 import test_tabs { BrowserTab, becomes_true, css, open_blank_tab }
 import ../helpers {
-  check_town, copy_town, draw_town, edit_town, expect_draft, expect_gold, fold, follow, listed,
-  map_of, moves, open_game, paint_with, run_to_end, select_beat, share, status, win_gold,
+  check_town, copy_town, draw_ford, draw_town, edit_town, expect_draft, expect_gold, fold, follow,
+  gold_nobridge, listed, map_of, moves, open_game, paint_with, run_to_end, select_beat, share,
+  status, win_gold,
 }
 
 with test_tabs
@@ -20,10 +21,10 @@ fn shows(tab: BrowserTab, picture: Str, x: Int, y: Int) -> Bool {
   on_mat > 0
 }
 
-// The ticket's fourth case. The first tab draws the town, and the second has planned its win.
+// The first tab draws the ford, and the second has planned its win.
 fn draw_and_plan_ford() -> (BrowserTab, BrowserTab) {
   (tab, other) = (open_game(), open_game())
-  draw_town(tab, ["D~~h", "...."], 3)
+  draw_ford(tab)
   _ = check_town(tab)
   other.click("Workshop")
   other.click("Play New town")
@@ -35,8 +36,7 @@ fn draw_and_plan_ford() -> (BrowserTab, BrowserTab) {
 test "scenery on either side leaves a town its par, its plan and its gold" {
   set_time_limit(120s)
   tab = open_game()
-  copy_town(tab, "Nobridge")
-  win_gold(tab, "Nobridge", 3, "FD")
+  gold_nobridge(tab)
   paint_with(tab, "Sheep", "front-2-2")
   paint_with(tab, "Woods", "back-0-0")
   expect status(tab).starts_with("Passed, at par 1.") and tab.is_visible("Share")
@@ -128,8 +128,7 @@ test "a town that won gold before there was decorating keeps it, and a draft sta
 test "a column is added and painted, and removing it makes a draft until Undo" {
   set_time_limit(120s)
   (tab, other) = (open_game(), open_game())
-  copy_town(tab, "Nobridge")
-  win_gold(tab, "Nobridge", 3, "FD")
+  gold_nobridge(tab)
   tab.click("More columns")
   paint_with(tab, "Mill", "front-7-0")
   expect_gold(other, "Nobridge", 1, ["3: F → D"])

@@ -2,7 +2,7 @@
 // saves a few milliseconds late, and a test's don't. So here the idle tab is in a browser of its
 // own, and the test carries the saves across.
 import test_tabs { BrowserTab, becomes_true, css, open_tab, wait }
-import ../helpers { check_town, copy_town, edit_town, listed, map_of, open_game, status }
+import ../helpers { check_town, copy_town, edit_town, listed, map_of, open_game, status, town_name }
 
 with test_tabs
 
@@ -111,5 +111,5 @@ test "a reload stays in the town that took a draft's place, though the draft has
   edit_town(tab, "Overleaf")
   expect check_town(tab).starts_with("Passed")
   tab.reload()
-  expect tab.texts(css("hgroup h2")) == ["Nobridge"]
+  expect town_name(tab) == "Nobridge"
 }

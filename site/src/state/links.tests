@@ -1,7 +1,7 @@
 import test_tabs { BrowserTab, becomes_true, css, open_tab, wait }
 import ../helpers {
-  check_town, draw_town, fold, follow, listed, map_of, moves, open_game, open_plan, paint_with,
-  rename, run_to_end, share,
+  budget, check_town, draw_ford, draw_town, fold, follow, ford, listed, map_of, moves, open_game,
+  open_plan, paint_with, rename, run_to_end, share, town_name,
 }
 import ../rules/link { forged_link }
 
@@ -9,9 +9,7 @@ with test_tabs
 
 const zoe = "<b>Zoë & 100% #1?</b>"
 
-fn heading(tab: BrowserTab) -> Text { tab.texts(css("hgroup h2"))[0] }
-
-fn ford(name: Str = "Ford") -> Text { "/#town={forged_link(name, ["D~~h", "...."], 3)}" }
+fn ford_link(name: Str = "Ford") -> Text { "/#town={forged_link(name, ford, 3)}" }
 
 test "a link opens the very town that was shared, once, and holds nothing of its maker's play" {
   set_time_limit(120s)
@@ -22,11 +20,11 @@ test "a link opens the very town that was shared, once, and holds nothing of its
   address = share(maker, "Share")
 
   friend = follow(address)
-  expect heading(friend) == zoe and friend.texts(css("#budget")) == ["0 of 3 moves · par 1"]
+  expect town_name(friend) == zoe and budget(friend) == "0 of 3 moves · par 1"
   fold(friend, "PR")
   run_to_end(friend)
   again = follow(address)
-  expect heading(again) == zoe and moves(again) == ["1: P → R"]
+  expect town_name(again) == zoe and moves(again) == ["1: P → R"]
   expect listed(again) == ["{zoe}: Par 1"] and again.count(css("li .perfect")) == 1
   again.click("Edit {zoe}")
   expect again.value("Name") == zoe and again.texts(css("output")) == ["4", "3", "3"]
@@ -41,31 +39,31 @@ test "a link opens the very town that was shared, once, and holds nothing of its
 }
 
 test "a reload doesn't open the link again" {
-  tab = follow(ford())
+  tab = follow(ford_link())
   tab.click("Workshop")
   tab.click("Delete Ford")
   tab.click(css("dialog .danger"))
   tab.reload()
   wait(1s)
-  expect heading(tab) == "Nobridge" and listed(tab) == []
+  expect town_name(tab) == "Nobridge" and listed(tab) == []
 }
 
 test "a link that's pasted into an open page adds a town beside its draft and its namesake" {
-  tab = follow(ford())
+  tab = follow(ford_link())
   tab.click("Workshop")
   tab.click("Edit Ford")
   paint_with(tab, "Mill", "back-3-1")
-  draw_town(tab, ["D~~h", "...."], 3)
+  draw_ford(tab)
   rename(tab, "Ford")
-  tab.visit(ford())
-  expect becomes_true(5s, () => tab.is_visible("Start the engine") and heading(tab) == "Ford")
+  tab.visit(ford_link())
+  expect becomes_true(5s, () => tab.is_visible("Start the engine") and town_name(tab) == "Ford")
   expect listed(tab) == ["Ford: Par 1", "Ford: Draft", "Ford: Par 1"]
 }
 
 test "tabs that open links at the same time add each town once" {
-  tabs = [ford(), ford(), ford(name: "Weir")].map(address => open_tab(address))
+  tabs = [ford_link(), ford_link(), ford_link(name: "Weir")].map(address => open_tab(address))
   wait(2s)
-  expect tabs.map(heading) == ["Ford", "Ford", "Weir"]
+  expect tabs.map(town_name) == ["Ford", "Ford", "Weir"]
   expect listed(tabs[0]).sorted() == ["Ford: Par 1", "Weir: Par 1"]
 }
 
@@ -73,14 +71,14 @@ test "tabs that open links at the same time add each town once" {
 fn expect_turned_away(tab: BrowserTab, reason: Str) {
   expect tab.has_text(css(".toast"), "The link's town wasn't added. {reason}")
   expect tab.address() == "/" and tab.stored(:local, "folding-town-workshop") is none
-  expect heading(tab) == "Overleaf" and moves(tab) == ["3: H → D"]
+  expect town_name(tab) == "Overleaf" and moves(tab) == ["3: H → D"]
   tab.press("c")
   expect moves(tab) == []
 }
 
 test "a link that's cut short is damaged" {
   open_plan("Overleaf", ". . HD").close()
-  whole = ford()
+  whole = ford_link()
   tab = follow(whole[..each(3, 7, 8, 20, whole.size - 8, whole.size - 1)], browser: "tab")
   expect_turned_away(tab, "The link is damaged")
 }
@@ -104,8 +102,12 @@ test "a well-formed link to a town that breaks a limit or doesn't pass says why"
 test "stopping a link's check adds nothing" {
   maker = open_plan("Overleaf", ". . HD")
   streets = "_________"
-  slow =
-    forged_link("Maze", ["D________", streets, streets, "________H"], 10, back: streets.repeat(4))
+  slow = forged_link(
+    "Maze",
+    ["D________", streets, streets, "________H"],
+    10,
+    back: List.filled(4, streets),
+  )
   maker.close()
   tab = open_tab("/#town={slow}")
   wait(30ms)
@@ -124,7 +126,7 @@ test "the notice about a bad link stays until a good one comes" {
   tab = follow("/#town=")
   wait(10m)
   expect tab.has_text(css(".toast"), "The link is damaged")
-  tab.visit(ford())
+  tab.visit(ford_link())
   wait(1s)
-  expect heading(tab) == "Ford" and tab.count(css(".toast")) == 0
+  expect town_name(tab) == "Ford" and tab.count(css(".toast")) == 0
 }

@@ -1,14 +1,10 @@
 import test_tabs { BrowserTab, css, open_blank_tab, wait }
 import ../helpers {
-  check_town, draw_town, fold, follow_hints, listed, moves, open_game, open_plan, open_town,
-  paint_with, rename, run_to_end, select_beat, status,
+  budget, check_town, draw_ford, draw_town, fold, follow_hints, listed, moves, open_game, open_plan,
+  open_town, paint_with, rename, run_to_end, select_beat, status, town_name,
 }
 
 with test_tabs
-
-fn budget(tab: BrowserTab) -> Text { tab.texts(css("#budget"))[0] }
-
-fn town_name(tab: BrowserTab) -> Text { tab.texts(css("hgroup h2"))[0] }
 
 // The stamps that My towns shows.
 fn own_stamps(tab: BrowserTab) -> (Int, Int) {
@@ -18,7 +14,7 @@ fn own_stamps(tab: BrowserTab) -> (Int, Int) {
 
 // Opens a town for play that D onto B wins.
 fn play_ford(tab: BrowserTab, name: Str) {
-  draw_town(tab, ["D~~h", "...."], 3)
+  draw_ford(tab)
   rename(tab, name)
   expect check_town(tab).starts_with("Passed, at par 1.")
   tab.click("Play")
@@ -133,7 +129,7 @@ test "a copy starts as a draft, and a win over par earns the plain stamp" {
 
 test "undoing a new name keeps what another tab has won since" {
   (tab, other) = (open_game(), open_game())
-  draw_town(tab, ["D~~h", "...."], 3)
+  draw_ford(tab)
   rename(tab, "Ford")
   _ = check_town(tab)
   other.click("Workshop")

@@ -1,6 +1,7 @@
 import test_tabs { css, open_blank_tab, open_tab, wait }
 import ../helpers {
-  fold, is_van_at, moves, open_game, open_plan, open_town, run_to_end, select_beat, status,
+  budget, fold, is_van_at, moves, open_game, open_plan, open_town, run_to_end, select_beat, status,
+  town_name,
 }
 
 with test_tabs
@@ -13,7 +14,7 @@ test "the open town, its plan and the stamps outlast a reload" {
   tab.click("Next town")
   fold(tab, "EC")
   tab.reload()
-  expect tab.texts(css("hgroup h2")) == ["Twin Fords"] and moves(tab) == ["1: E → C"]
+  expect town_name(tab) == "Twin Fords" and moves(tab) == ["1: E → C"]
   tab.click("Town 1: Nobridge, solved at par")
   expect moves(tab) == ["1: F → D"]
 }
@@ -73,7 +74,7 @@ test "a move after the beat of the last delivery counts toward the limit, but no
   expect status(tab)
     == "All delivered! You played 1 move, and nobody could use fewer. 1 move wasn't played."
   expect tab.is_visible("Town 1: Nobridge, solved at par") and tab.count(css(".postmark.gold")) == 1
-  expect tab.texts(css("#budget")) == ["2 of 3 moves · par 1"]
+  expect budget(tab) == "2 of 3 moves · par 1"
 }
 
 test "a move in the beat of the last delivery counts against par" {

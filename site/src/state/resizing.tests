@@ -1,7 +1,7 @@
 import test_tabs { BrowserTab, becomes_true, css, wait }
 import ../helpers {
   check_town, copy_town, follow, follow_hints, listed, map_of, moves, open_game, paint_with,
-  run_to_end, share, status,
+  run_to_end, share, status, town_name,
 }
 
 with test_tabs
@@ -34,7 +34,7 @@ test "a town of par 3 gains a column with no Check, whatever is done while its p
   }
 
   expect becomes_true(5s, () => other.is_visible("Line J"))
-  expect other.texts(css("hgroup h2")) == ["Paper Ferry"] and moves(other) == plan
+  expect town_name(other) == "Paper Ferry" and moves(other) == plan
   expect not other.has_text(css("hgroup"), "has been resized") and other.count(css(".toast")) == 0
   expect listed(other) == ["Paper Ferry: Par 3"] and other.count(css("li .perfect")) == 1
 

@@ -2,7 +2,8 @@
 import test_tabs { BrowserTab, becomes_true, css, wait }
 import ../helpers {
   check_town, copy_town, draw_town, edit_town, expect_draft, expect_gold, fold, follow,
-  follow_hints, listed, moves, open_game, paint_with, rename, run_to_end, share, status, win_gold,
+  follow_hints, gold_nobridge, listed, moves, open_game, paint_with, rename, run_to_end, share,
+  status, win_gold,
 }
 
 with test_tabs
@@ -106,11 +107,6 @@ test "a tab that has missed a new size can't save a plan or a win that belongs t
   }
 
   expect_unplayed(tab, "New town")
-}
-
-fn gold_nobridge(tab: BrowserTab) {
-  copy_town(tab, "Nobridge")
-  win_gold(tab, "Nobridge", 3, "FD")
 }
 
 test "a column is taken away by hand after a reload, and Check gives back the plan and the gold" {

@@ -1,5 +1,5 @@
-import test_tabs { css, open_blank_tab }
-import ../helpers { blank_sheet, copy_town, map_of, open_game, paint_with, status }
+import test_tabs { css }
+import ../helpers { blank_sheet, copy_town, map_of, open_game, open_phone, paint_with, status }
 
 with test_tabs
 
@@ -94,10 +94,7 @@ test "a drag paints every square on its way, spares the depot, and is one step f
 
 test "a finger paints by a tap or along a row, and paints nothing as it scrolls" {
   set_time_limit(120s)
-  tab = open_blank_tab()
-  tab.add_touch_screen()
-  tab.resize(390, 600)
-  tab.visit("/")
+  tab = open_phone(height: 600)
   blank_sheet(tab)
   tab.tap(css("#at-front-6-0"))
   for (y, to_x, to_y) in [(150.0, 450.0, 150.0), (350.0, 150.0, 50.0)] {

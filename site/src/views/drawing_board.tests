@@ -1,5 +1,7 @@
 import test_tabs { css, wait }
-import ../helpers { check_town, copy_town, draw_town, fold, open_game, rename, run_to_end }
+import ../helpers {
+  check_town, copy_town, draw_ford, draw_town, fold, open_game, rename, run_to_end,
+}
 
 with test_tabs
 
@@ -43,7 +45,7 @@ test "on a phone, the squares and the brushes share the screen, and are large en
 test "a long name stays inside the postmark" {
   set_time_limit(120s)
   tab = open_game()
-  draw_town(tab, ["D~~h", "...."], 3)
+  draw_ford(tab)
   rename(tab, "Upper Wallop-on-the-Wold")
   _ = check_town(tab)
   tab.click("Play")

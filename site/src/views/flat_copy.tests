@@ -1,6 +1,7 @@
 import test_tabs { BrowserTab, becomes_true, css }
 import ../helpers {
   check_town, draw_town, fold, open_game, open_plan, open_town, run_to_end, select_beat, status,
+  town_name,
 }
 import ../rules/levels { levels }
 import ../rules/link { forged_link }
@@ -209,12 +210,12 @@ test "the back's caption fits the panel of a town of any size" {
   for columns in 3..=9 {
     for rows in [3, 4] {
       // Q onto S carries the van down its jetty, and sets it beside its customer.
-      (holes, meadow) = (" ".repeat(columns - 1), ".".repeat(columns - 2))
+      (holes, meadow) = ("#".repeat(columns - 1), ".".repeat(columns - 2))
       front: List<Text> = ["D{holes}", ".{holes}", ".h{meadow}", "..{meadow}"]
-      back = "{top_left}{holes}.{holes}".pad_end(columns * rows, fill: '.')
+      back: List<Text> = ["{top_left}{holes}", ".{holes}"]
       name = "{columns} by {rows}"
       tab.visit("/#town={forged_link(name, front[..rows], 3, back: back)}")
-      expect becomes_true(5s, () => tab.texts(css("hgroup h2")) == [name])
+      expect becomes_true(5s, () => town_name(tab) == name)
       expect_caption_fits(tab, words)
     }
   }

@@ -1,9 +1,9 @@
 // The paper is painted or folded only by a click, a tap, a key, or a drag of the held mouse or one
 // finger.
-import test_tabs { BrowserTab, css, open_blank_tab, role, wait }
+import test_tabs { BrowserTab, css, role, wait }
 import ../helpers {
-  blank_sheet, check_town, copy_town, expect_gold, listed, map_of, moves, open_game, status,
-  win_gold,
+  blank_sheet, check_town, copy_town, expect_gold, gold_nobridge, listed, map_of, moves, open_game,
+  open_phone, status,
 }
 
 with test_tabs
@@ -17,8 +17,7 @@ fn expect_untouched(tab: BrowserTab) {
 test "a double click on Edit opens a gold town as it was" {
   set_time_limit(120s)
   tab = open_game()
-  copy_town(tab, "Nobridge")
-  win_gold(tab, "Nobridge", 3, "FD")
+  gold_nobridge(tab)
   blank_sheet(tab)
   tab.click("My towns")
   button = tab.bounding_box("Edit Nobridge")
@@ -94,23 +93,13 @@ test "pressing twice on whatever opens or uncovers a drawing paints nothing, in 
   expect squares_hit > 0 and listed(tab).size == 5
 }
 
-fn open_phone() -> BrowserTab {
-  tab = open_blank_tab()
-  tab.add_touch_screen()
-  tab.resize(390, 844)
-  tab.visit("/")
-  tab.set_frame_rate(10)
-  tab
-}
-
 const canvas = css("#canvas")
 const mat = css("#mat")
 
 test "a pinch on a gold town's drawing paints nothing" {
   set_time_limit(120s)
   tab = open_phone()
-  copy_town(tab, "Nobridge")
-  win_gold(tab, "Nobridge", 3, "FD")
+  gold_nobridge(tab)
   tab.finger_down(canvas, 250.0, 250.0)
   tab.finger_down(canvas, 450.0, 250.0, finger: 2)
   tab.finger_move(canvas, 650.0, 250.0, finger: 2)

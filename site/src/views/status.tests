@@ -1,5 +1,5 @@
 import test_tabs { css }
-import ../helpers { fold, open_game, open_plan, run_to_end, select_beat, status }
+import ../helpers { fold, open_game, open_plan, run_to_end, select_beat, status, town_name }
 
 with test_tabs
 
@@ -19,7 +19,7 @@ test "Next town passes over the towns that are solved" {
   fold(tab, "FD")
   run_to_end(tab)
   tab.click("Next town")
-  expect tab.texts(css("hgroup h2")) == ["Drawbridge"]
+  expect town_name(tab) == "Drawbridge"
 }
 
 test "a cover is named in each later beat and at End, before any run" {
