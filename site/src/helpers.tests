@@ -147,6 +147,9 @@ pub fn draw_town(tab: BrowserTab, front: [Text], fuel: Int, back: [Text] = []) {
 // D onto B wins this, at par 1.
 pub fn draw_ford(tab: BrowserTab) { draw_town(tab, ford, 3) }
 
+// D onto B wins this, and C onto E wins it with one more column. Neither wins at the other size.
+pub fn draw_gap(tab: BrowserTab) { draw_town(tab, ["D#.", "..."], 3, back: [".#h", "..."]) }
+
 fn squares_with(symbol: u8, side: Str, rows: [Text]) -> List<Text> {
   var squares = List<Text>()
   for y, row in rows {

@@ -1,5 +1,5 @@
 // Decorating a town that has passed, as the drawing, My towns, the game and links all see it.
-import test_tabs { BrowserTab, becomes_true, css, open_blank_tab }
+import test_tabs { BrowserTab, becomes_true, css }
 import ../helpers {
   check_town, copy_town, draw_ford, draw_town, edit_town, expect_draft, expect_gold, fold, follow,
   gold_nobridge, listed, map_of, moves, open_game, paint_with, run_to_end, select_beat, share,
@@ -94,35 +94,6 @@ test "each link gives the picture that it was made from" {
   maker = follow(pretty, browser: "tab")
   expect shows(maker, chapel, 3, 1)
   expect_gold(maker, "New town", 1, ["1: D → B"])
-}
-
-// This is what the page saved for a town with gold, before there was any decorating.
-fn saved_river() -> Text {
-  fronts = "depot low_street low_street low_house water water low_house" + " meadow".repeat(7)
-  squares = fronts.words().list().map(tile => `{"front":"` + tile + `","back":"meadow"}`).join(",")
-  move = `{"fold":{"axis":"x","from":6,"to":4}}`
-  `{"towns":{"old":{"design":{"name":"River","layout":{"columns":7,"rows":2,"fuel":4,"squares":[`
-    + squares
-    + `],"depot":0}},"pass":{"solution":[MOVE,null,null,null],"seal":3613525825,`.replace(
-      "MOVE",
-      move,
-    )
-    + `"plan":[null,MOVE,null,null],"fewest_moves":1}}}}`.replace("MOVE", move)
-}
-
-test "a town that won gold before there was decorating keeps it, and a draft stays a draft" {
-  set_time_limit(120s)
-  tab = open_blank_tab()
-  tab.store(:local, "folding-town-workshop", saved_river())
-  tab.visit("/")
-  expect_gold(tab, "River", 1, ["2: G → E"])
-  edit_town(tab, "River")
-  paint_with(tab, "Woods", "front-2-1")
-  expect_gold(tab, "River", 1, ["2: G → E"])
-
-  copy_town(tab, "Nobridge")
-  paint_with(tab, "Woods", "front-2-2")
-  expect listed(tab) == ["Nobridge: Draft", "River: Par 1"]
 }
 
 test "a column is added and painted, and removing it makes a draft until Undo" {

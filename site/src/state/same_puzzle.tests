@@ -1,17 +1,14 @@
 // A plan and a stamp stay with the puzzle that they were earned in, and pass to no other.
 import test_tabs { BrowserTab, becomes_true, css, wait }
 import ../helpers {
-  check_town, copy_town, draw_town, edit_town, expect_draft, expect_gold, fold, follow,
-  follow_hints, gold_nobridge, listed, moves, open_game, paint_with, rename, run_to_end, share,
-  status, win_gold,
+  check_town, copy_town, draw_gap, draw_town, edit_town, expect_draft, expect_gold, fold, follow,
+  follow_hints, gold_nobridge, listed, map_of, moves, open_game, paint_with, rename, run_to_end,
+  share, status, win_gold,
 }
 
 with test_tabs
 
 const plan_lost = "Draft. The plan no longer wins at this size, so it's a different puzzle. Undo can take that back."
-
-// D onto B wins this, and C onto E wins it with one more column. Neither wins at the other size.
-fn draw_gap(tab: BrowserTab) { draw_town(tab, ["D#.", "..."], 3, back: [".#h", "..."]) }
 
 // The only town in My towns has par 1, an empty plan and no stamp. This leaves the tab playing it.
 fn expect_unplayed(tab: BrowserTab, name: Str) {
@@ -209,4 +206,80 @@ test "neither a copy of a draft nor a link remembers its plan or its gold" {
   arrived = follow(link, browser: "tab")
   expect moves(arrived) == [] and listed(arrived)[0] == "Nobridge: Par 1"
   expect arrived.count(css("li .stamp")) == 0
+}
+
+test "a hole that's mended with other scenery gives back the plain stamp, and no gold" {
+  set_time_limit(120s)
+  tab = open_game()
+  copy_town(tab, "Nobridge")
+  _ = check_town(tab)
+  tab.click("Play")
+  for letters in ["FD", "TR"] { fold(tab, letters) }
+  run_to_end(tab)
+  edit_town(tab, "Nobridge")
+  paint_with(tab, "Hole", "front-6-3")
+  expect status(tab).starts_with("Draft.")
+  paint_with(tab, "Water", "front-6-3")
+  _ = check_town(tab)
+  expect listed(tab) == ["Nobridge: Par 1"]
+  expect tab.count(css("li .solved")) == 1 and tab.count(css("li .perfect")) == 0
+  tab.click("Play Nobridge")
+  expect moves(tab) == ["1: F → D", "2: T → R"]
+}
+
+test "a check that's refused forgets nothing" {
+  set_time_limit(120s)
+  tab = open_game()
+  gold_nobridge(tab)
+  paint_with(tab, "Meadow", "front-6-1")
+  expect check_town(tab) == "The town has no customer."
+  paint_with(tab, "Upper customer", "front-6-1")
+  expect check_town(tab) == "No plan of five moves or fewer wins."
+  paint_with(tab, "Lower customer", "front-6-1")
+  _ = check_town(tab)
+  expect_gold(tab, "Nobridge", 1, ["3: F → D"])
+}
+
+test "a depot that's moved and put back leaves a draft, and Check gives back the gold" {
+  set_time_limit(120s)
+  tab = open_game()
+  gold_nobridge(tab)
+  paint_with(tab, "Depot", "front-1-1")
+  expect map_of(tab, "front")[1] == "_D_~~_h"
+  paint_with(tab, "Depot", "front-0-1")
+  expect map_of(tab, "front")[1] == "D__~~_h" and status(tab).starts_with("Draft.")
+  _ = check_town(tab)
+  expect_gold(tab, "Nobridge", 1, ["3: F → D"])
+}
+
+test "a draft remembers a plan that loses, too" {
+  set_time_limit(120s)
+  tab = open_game()
+  copy_town(tab, "Nobridge")
+  _ = check_town(tab)
+  tab.click("Play")
+  fold(tab, "TR")
+  edit_town(tab, "Nobridge")
+  tab.click("More beats of fuel")
+  tab.reload()
+  edit_town(tab, "Nobridge")
+  tab.click("Fewer beats of fuel")
+  _ = check_town(tab)
+  expect listed(tab) == ["Nobridge: Par 1"] and tab.count(css("li .stamp")) == 0
+  tab.click("Play Nobridge")
+  expect moves(tab) == ["1: T → R"]
+  run_to_end(tab)
+  expect status(tab).starts_with("Missed connection in beat 3.")
+}
+
+test "a column that's a loose piece makes a draft at once, and one Undo brings everything back" {
+  set_time_limit(120s)
+  tab = open_game()
+  draw_town(tab, ["D~~h#", "....#"], 3)
+  win_gold(tab, "New town", 1, "DB")
+  tab.click("More columns")
+  expect status(tab).starts_with("Draft.")
+  expect check_town(tab).starts_with("The paper is in more than one piece.")
+  tab.click("Undo")
+  expect_gold(tab, "New town", 1, ["1: D → B"])
 }

@@ -132,6 +132,19 @@ test "a pinch on the mat folds nothing" {
   expect moves(tab) == []
 }
 
+test "paper that one finger has pulled springs back if it moves on after a second has landed" {
+  set_time_limit(120s)
+  tab = open_phone()
+  tab.finger_down(mat, 500.0, 150.0)
+  tab.finger_move(mat, 330.0, 150.0)
+  expect status(tab) == "Beat 1. Let go to fold F onto D."
+  tab.finger_down(mat, 100.0, 350.0, finger: 2)
+  tab.finger_move(mat, 310.0, 150.0)
+  expect status(tab).starts_with("Beat 1. Drag the paper")
+  for finger in [1, 2] { tab.finger_up(finger: finger) }
+  expect moves(tab) == []
+}
+
 test "the mouse stops painting when it's let go, even if Undo has taken its square away" {
   set_time_limit(120s)
   tab = open_game()
