@@ -5,6 +5,7 @@ import ../rules/fold { Axis, max_line }
 import ../rules/journey { Journey, drive }
 import ../rules/levels { Level }
 import ../rules/paper { Move, Paper }
+import ../rules/plan { count_moves }
 
 pub fn choices_for(paper: Paper) -> List<Move?> {
   var choices: List<Move?> = [none, some(:unfold)]
@@ -41,7 +42,7 @@ pub fn every_drive(level: Level, slots: [Move?] = []) -> List<Journey> {
   if journey.ending == :delivered or slots.size == level.solution.size { return journeys }
 
   paper = journey.papers[slots.size]
-  is_full = slots.count(slot => slot is not none) == level.empty_plan().limit
+  is_full = count_moves(slots) == level.empty_plan().limit
   for choice in choices_for(paper) {
     if is_full and choice is not none { continue }
     if play(level.town, paper, choice, journey.last_face()) is :drove_to(_) {

@@ -3,6 +3,7 @@ import ../rules/beat { Miss }
 import ../rules/journey { Journey }
 import ../rules/notation { describe }
 import ../rules/paper { Move }
+import ../rules/plan { count_moves }
 import ../rules/score { moves_played, stamp_for }
 import ./scene { is_tipped }
 
@@ -51,7 +52,7 @@ fn last_move(journey: Journey, slots: [Move?]) -> Move {
 
 fn praise(journey: Journey, slots: [Move?], par: Int) -> Text {
   played = moves_played(journey, slots) else panic("only a win is praised")
-  unplayed = slots.count(slot => slot is not none) - played
+  unplayed = count_moves(slots) - played
   is_gold = stamp_for(played, par) == :perfect
   verdict = if is_gold { "and nobody could use fewer" } else { "but it can be done in {par}" }
   rest = if unplayed > 0 {

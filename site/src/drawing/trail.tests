@@ -4,6 +4,7 @@ import ../rules/layout { Columns, Rows }
 import ../rules/levels { levels }
 import ../rules/notation { read_plan }
 import ../rules/paper { Move }
+import ../rules/plan { count_moves }
 import ./detours { choices_for, detours, every_drive }
 import ./scene { end_time, scene_at }
 
@@ -59,7 +60,7 @@ test "the numbers are clear in a town of any shape that's all streets" (
   var slots = List<Move?>()
   for _ in 0..10 {
     paper = drive(town, slots).papers[slots.size]
-    is_full = slots.count(slot => slot is not none) == 7
+    is_full = count_moves(slots) == 7
     onward = choices_for(paper).filter(
       slot => not (is_full and slot is not none)
         and drive(town, slots + [slot]).beats_driven() > slots.size

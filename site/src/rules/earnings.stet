@@ -1,9 +1,8 @@
 // A plan and a stamp, and which sheets count as the puzzle that they were earned in.
 import json { Json }
-import ./journey { drive }
 import ./layout { Layout }
 import ./paper { Move }
-import ./score { moves_played }
+import ./score { moves_to_win }
 import ./town { Town }
 
 // `sheet` is the layout that the plan was last offered on, and `par` is that layout's.
@@ -13,14 +12,14 @@ pub Earnings is Json
 // `moves` is how many the plan took to win on another sheet. If it didn't win, any sheet will do.
 pub fn does_as_well(plan: [Move?], moves: Int?, town: Town) -> Bool {
   most = moves else return true
-  moves_played(drive(town, plan), plan) is some(played) and played <= most
+  moves_to_win(town, plan) is some(played) and played <= most
 }
 
 // Whether this is the same puzzle, though its scenery and its size may differ.
 pub fn Earnings.belong_to(self, layout: Layout, par: Int) -> Bool {
   layout.skeleton() == @sheet.skeleton()
     and par == @par
-    and does_as_well(@plan, moves_played(drive(@sheet.town(), @plan), @plan), layout.town())
+    and does_as_well(@plan, moves_to_win(@sheet.town(), @plan), layout.town())
 }
 
 // Both plans are tried. Otherwise an empty one could replace a plan that wins at only one size, and

@@ -2,12 +2,11 @@
 import extra/undo
 import ./design { Design }
 import ./fold { Cell }
-import ./journey { drive }
 import ./layout { Layout, drawn }
 import ./notation { read_plan }
 import ./own_town { OwnTown, Puzzle, answer }
 import ./paper { Face, Move }
-import ./score { Stamp, moves_played }
+import ./score { Stamp, moves_to_win }
 import ./search { solve }
 import ./town { Tile, Town }
 
@@ -59,11 +58,7 @@ fn win(edit town: OwnTown, choice: Choice) -> Win? {
   (level, puzzle) = (try town.last_level(), try town.puzzle())
   wins = ([level.solution] + plans.map(text => read_plan(text)))
     .filter(plan => plan.size == level.solution.size)
-    .filter_map(plan => Win {
-      puzzle,
-      plan,
-      moves: try moves_played(drive(level.town, plan), plan),
-    })
+    .filter_map(plan => Win { puzzle, plan, moves: try moves_to_win(level.town, plan) })
 
   won = wins[choice % wins.size]
   town.record_plan(puzzle, won.plan, won.moves)
@@ -113,9 +108,7 @@ fn sight_of(town: OwnTown) -> Sight? {
   Sight { puzzle, sheet: level.town, plan: try town.pass?.plan, stamp: town.stamp() }
 }
 
-fn moves_on(sheet: Town, plan: [Move?]) -> Int {
-  moves_played(drive(sheet, plan), plan) else Int.max_value()
-}
+fn moves_on(sheet: Town, plan: [Move?]) -> Int { moves_to_win(sheet, plan) else Int.max_value() }
 
 fn Sight.is_same_puzzle_as(self, earlier: Sight) -> Bool {
   @puzzle == earlier.puzzle

@@ -1,7 +1,7 @@
 // The twelve towns. town.stet has the key to their maps, and notation.stet to their solutions.
 import ./notation { read_plan }
 import ./paper { Move }
-import ./plan { Plan }
+import ./plan { Plan, count_moves }
 import ./town { Town }
 
 const spare_moves = 2
@@ -9,7 +9,7 @@ const spare_moves = 2
 // The solution is as short as any, and has a slot for each beat that the van has fuel for.
 pub data Level { name: Text, brief: Text, town: Town, solution: List<Move?> }
 
-pub fn Level.par(self) -> Size { @solution.count(slot => slot is not none) }
+pub fn Level.par(self) -> Size { count_moves(@solution) }
 
 pub fn Level.empty_plan(self) -> Plan { Plan(@solution.size, @par() + spare_moves) }
 

@@ -3,12 +3,12 @@ import crc
 import json { Json }
 import ./design { Design }
 import ./earnings { Earnings, does_as_well }
-import ./journey { drive }
 import ./layout { Layout }
 import ./levels { Level }
 import ./notation { write_plan }
 import ./paper { Move }
-import ./score { Stamp, moves_played, stamp_for }
+import ./plan { count_moves }
+import ./score { Stamp, moves_to_win, stamp_for }
 import ./search { confirm, max_par, needs }
 import ./town { Town }
 
@@ -61,7 +61,7 @@ pub fn OwnTown.last_level(self) -> Level? {
     @pass?.solution == level.solution
       and level.solution.size == @design.layout.fuel
       and 1 <= level.par() <= max_par
-      and moves_played(drive(level.town, level.solution), level.solution) == level.par()
+      and moves_to_win(level.town, level.solution) == level.par()
   }
 
   pass = try @pass
@@ -79,7 +79,7 @@ pub fn OwnTown.last_level(self) -> Level? {
     solution: pass.solution,
   }
 
-  played = try moves_played(drive(level.town, level.solution), level.solution)
+  played = try moves_to_win(level.town, level.solution)
   if played == level.par() and 1 <= played <= max_par { level } else { none }
 }
 
@@ -89,7 +89,7 @@ pub fn OwnTown.level(self) -> Level? {
     @pass?.solution == level.solution
       and level.solution.size == @design.layout.fuel
       and 1 <= level.par() <= max_par
-      and moves_played(drive(level.town, level.solution), level.solution) == level.par()
+      and moves_to_win(level.town, level.solution) == level.par()
   }
 
   if @pass?.former is none { @last_level() } else { none }
@@ -139,7 +139,7 @@ pub fn OwnTown.approve(edit self, checked: Layout, solution: List<Move?>) {
       and pass.solution == solution
       and @remembered is none
       and if old @remembered is some(last)
-          and is_same_puzzle(last, checked, solution.count(slot => slot is not none)) {
+          and is_same_puzzle(last, checked, count_moves(solution)) {
             pass.plan == last.plan and pass.fewest_moves == last.fewest_moves
           } else {
             pass.plan == [] and pass.fewest_moves is none
@@ -150,7 +150,7 @@ pub fn OwnTown.approve(edit self, checked: Layout, solution: List<Move?>) {
 
   if checked != @design.layout or not @is_draft() { return }
   var pass = Pass { solution, seal: seal_for(checked, solution) }
-  par = solution.count(slot => slot is not none)
+  par = count_moves(solution)
   if @remembered is some(last) and last.belong_to(checked, par) {
     (pass.plan, pass.fewest_moves) = (last.plan, last.fewest_moves)
   }
@@ -164,8 +164,8 @@ spec fn has_earnings_of(town: OwnTown, earlier: OwnTown) -> Bool {
 
 // If the plan won before, it still wins, with no more moves played.
 spec fn still_wins(plan: [Move?], before: Town, after: Town) -> Bool {
-  if moves_played(drive(before, plan), plan) is some(moves) {
-    moves_played(drive(after, plan), plan) is some(now) and now <= moves
+  if moves_to_win(before, plan) is some(moves) {
+    moves_to_win(after, plan) is some(now) and now <= moves
   }
 }
 
@@ -286,7 +286,7 @@ fn OwnTown.decorate(edit self, design: Design) {
 
   // More paper folds differently, so par has to be found again. Only the quick answers come here.
   @pass = Pass { ..pass, former: known }
-  par = pass.solution.count(slot => slot is not none)
+  par = count_moves(pass.solution)
   if not layout.is_one_piece() {
     @settle(layout, par, none)
   } else if par == 1 {
@@ -318,7 +318,7 @@ pub fn OwnTown.revise(edit self, design: Design) {
       and @pass is some(pass)
       and pass.former is none {
     needs(design.layout.town(), design.layout.fuel, level.par())
-      and pass.solution.count(slot => slot is not none) == level.par()
+      and count_moves(pass.solution) == level.par()
       and still_wins(pass.plan, level.town, design.layout.town())
   }
 
@@ -423,7 +423,7 @@ fn OwnTown.accepts(self, played: Puzzle, slots: [Move?], moves: Int?) -> Bool {
 // The plan wins on the sheet that the town is played on, with no more than this many moves.
 spec fn is_won_by(town: OwnTown, slots: [Move?], moves: Int) -> Bool {
   town.last_level() is some(level)
-    and moves_played(drive(level.town, slots), slots) is some(played)
+    and moves_to_win(level.town, slots) is some(played)
     and played <= moves
 }
 

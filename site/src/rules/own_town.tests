@@ -280,7 +280,7 @@ test "whatever is done to a town, and however late a check ends, any par that it
       var settled = copy town
       answer(edit settled, town)
       (plan, grown) = (before.pass?.plan else [], design.layout.town())
-      is_plan_good = plan.is_empty() or moves_played(drive(grown, plan), plan) == level.par()
+      is_plan_good = plan.is_empty() or moves_to_win(grown, plan) == level.par()
       expect settled.has_passed() == (has_true_par(Level { ..level, town: grown }) and is_plan_good)
       if settled.has_passed() {
         expect settled.stamp() == before.stamp() and settled.pass?.plan == before.pass?.plan

@@ -1,8 +1,17 @@
 // The player's timeline, which has a slot for each beat and only so many moves to fill them with.
 import ./paper { Move }
 
+// The claims here count for themselves, so that they check `count_moves`.
+spec fn filled_slots(slots: [Move?]) -> Int { slots.count(slot => slot is not none) }
+
+pub fn count_moves(slots: [Move?]) -> Size {
+  claim result == filled_slots(slots)
+
+  slots.count(slot => slot is not none)
+}
+
 pub type Plan { pub readonly slots: List<Move?>, pub readonly limit: Size }
-  claim @slots.count(slot => slot is not none) <= @limit
+  claim filled_slots(@slots) <= @limit
 
 pub fn Plan.new(beats: Size, limit: Size) -> Plan {
   claim result.limit == limit and result.slots.size == beats
@@ -11,11 +20,11 @@ pub fn Plan.new(beats: Size, limit: Size) -> Plan {
   Plan { slots: List.filled(beats, none), limit }
 }
 
-pub fn Plan.move_count(self) -> Size { @slots.count(slot => slot is not none) }
+pub fn Plan.move_count(self) -> Size { count_moves(@slots) }
 
 // Replacing a move doesn't use up another.
 pub fn Plan.has_room_at(self, beat: Int) -> Bool {
-  spec moves = @slots.count(slot => slot is not none)
+  spec moves = filled_slots(@slots)
   claim result
     == (0 <= beat < @slots.size
       and (if @slots[beat] is none { moves + 1 } else { moves }) <= @limit)
@@ -60,9 +69,7 @@ pub fn Plan.replace_with(edit self, slots: [Move?]) {
     @slots[n] is none or (n < slots.size and @slots[n] == slots[n])
   }
 
-  claim if slots.size == @slots.size and slots.count(slot => slot is not none) <= @limit {
-    @slots == slots
-  }
+  claim if slots.size == @slots.size and filled_slots(slots) <= @limit { @slots == slots }
 
   self = Plan(@slots.size, @limit)
   for beat, slot in slots {

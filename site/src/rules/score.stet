@@ -1,6 +1,7 @@
 // What a run earns. Only the moves that were played count against par.
 import ./journey { Journey, drive }
 import ./paper { Move }
+import ./plan { count_moves }
 import ./town { Town }
 
 pub type Stamp = unsolved | solved | perfect
@@ -8,7 +9,15 @@ pub type Stamp = unsolved | solved | perfect
 // The moves that it took to win, or none if the run was lost.
 pub fn moves_played(journey: Journey, slots: [Move?]) -> Int? {
   if journey.ending != :delivered { return none }
-  slots[..journey.beats_driven()].count(slot => slot is not none)
+  count_moves(slots[..journey.beats_driven()])
+}
+
+// The moves that a plan takes to win this town, or none if it loses.
+pub fn moves_to_win(town: Town, slots: [Move?]) -> Int? {
+  // Other claims use this function, so a slip in it has to be caught here.
+  claim result == moves_played(drive(town, slots), slots)
+
+  moves_played(drive(town, slots), slots)
 }
 
 pub fn stamp_for(played: Int?, par: Int) -> Stamp {

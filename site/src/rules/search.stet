@@ -3,7 +3,8 @@ import ./beat { play }
 import ./fold { Axis, Fold, max_line }
 import ./journey { Journey, drive }
 import ./paper { Face, Move, Paper }
-import ./score { moves_played }
+import ./plan { count_moves }
+import ./score { moves_to_win }
 import ./town { Town }
 
 // The search gives up on a town that needs more moves than this.
@@ -223,7 +224,7 @@ proof fn the_rest_of_a_win(
   require every paper in journey.papers { paper.squares == town.sheet.squares }
   require position.paper(town) == journey.papers[beat] and position.van == journey.route[beat]
   require position.beats_left >= driven - beat
-  require position.moves_left >= slots[beat..driven].count(slot => slot is not none)
+  require position.moves_left >= count_moves(slots[beat..driven])
   require are_distinct(position.waiting)
   require every face in position.waiting { journey.route[beat + 1..].has(face) }
   decreases driven - beat
@@ -246,7 +247,8 @@ proof fn the_rest_of_a_win(
   }
 }
 
-// Every plan that wins within the fuel plays at least this many moves.
+// Every plan that wins within the fuel plays at least this many moves. This counts them for itself,
+// so that the claims which use it check `moves_to_win`.
 pub spec fn needs(town: Town, fuel: Int, moves: Int) -> Bool {
   every slots: List<Move?> {
     if drive(town, slots) returns journey and slots.size <= fuel and journey.ending == :delivered {
@@ -266,13 +268,13 @@ proof fn no_win_is_missed(town: Town, start: Position) {
     if drive(town, slots) returns journey
         and slots.size <= start.beats_left
         and journey.ending == :delivered {
-      slots[..journey.beats_driven()].count(slot => slot is not none) > start.moves_left
+      count_moves(slots[..journey.beats_driven()]) > start.moves_left
     }
   } by {
     if drive(town, slots) returns journey
         and slots.size <= start.beats_left
         and journey.ending == :delivered
-        and slots[..journey.beats_driven()].count(slot => slot is not none) <= start.moves_left {
+        and count_moves(slots[..journey.beats_driven()]) <= start.moves_left {
       the_rest_of_a_win(town, slots, journey, 0, start)
     }
   }
@@ -309,10 +311,10 @@ pub fn Search.step(edit self) -> Finding {
 
   // The solution wins, and no plan wins with fewer moves.
   claim if result is :solved(slots) {
-    par = slots.count(slot => slot is not none)
+    par = count_moves(slots)
     slots.size == @fuel
       and par <= max_par
-      and moves_played(drive(@town, slots), slots) == par
+      and moves_to_win(@town, slots) == par
       and needs(@town, @fuel, par)
   }
 
@@ -331,9 +333,8 @@ pub fn Search.step(edit self) -> Finding {
 
   start = start_of(@town, @fuel, @moves)
   if find_win(@town, start, edit @dead_ends) is some(slots) {
-    is_true = slots.size == @fuel
-      and slots.count(slot => slot is not none) == @moves
-      and moves_played(drive(@town, slots), slots) == @moves
+    is_true =
+      slots.size == @fuel and count_moves(slots) == @moves and moves_to_win(@town, slots) == @moves
     if not is_true { panic("the search goes by the game's rules") }
     return :solved(slots)
   }
@@ -349,39 +350,39 @@ pub fn Search.step(edit self) -> Finding {
 // Like `step`, but asks only whether the town has the same par as `known`, which is the solution of
 // another sheet. So it can end sooner, and it gives `:unsolved` for any other par.
 pub fn Search.step_to_confirm(edit self, known: List<Move?>) -> Finding {
-  require known.size == @fuel and known.count(slot => slot is not none) <= max_par
+  require known.size == @fuel and count_moves(known) <= max_par
 
-  spec par = known.count(slot => slot is not none)
+  spec par = count_moves(known)
   claim identical(@town, old @town) and @fuel == old @fuel
   claim if result is :solved(slots) {
     slots.size == @fuel
-      and slots.count(slot => slot is not none) == par
-      and moves_played(drive(@town, slots), slots) == par
+      and count_moves(slots) == par
+      and moves_to_win(@town, slots) == par
       and needs(@town, @fuel, par)
   }
 
   // It never gives up on a par that's true.
   claim if result == :unsolved { needs(@town, @fuel, par + 1) or not needs(@town, @fuel, par) }
 
-  moves = known.count(slot => slot is not none)
+  moves = count_moves(known)
   match @step() {
     :searching(headway) if headway.moves > moves => :unsolved
     :searching(headway) => {
-      still_wins = headway.moves == moves and moves_played(drive(@town, known), known) == moves
+      still_wins = headway.moves == moves and moves_to_win(@town, known) == moves
       if still_wins { :solved(known) } else { :searching(headway) }
     }
-    :solved(slots) if slots.count(slot => slot is not none) == moves => :solved(slots)
+    :solved(slots) if count_moves(slots) == moves => :solved(slots)
     else => :unsolved
   }
 }
 
 // Waits for the answer, which is quick only if `known` has one move.
 pub fn confirm(town: Town, known: List<Move?>) -> List<Move?>? {
-  spec par = known.count(slot => slot is not none)
+  spec par = count_moves(known)
   claim if result is some(slots) {
     slots.size == known.size
-      and slots.count(slot => slot is not none) == par
-      and moves_played(drive(town, slots), slots) == par
+      and count_moves(slots) == par
+      and moves_to_win(town, slots) == par
       and needs(town, known.size, par)
   } else {
     needs(town, known.size, par + 1) or not needs(town, known.size, par)

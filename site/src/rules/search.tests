@@ -14,9 +14,7 @@ pub fn solve(town: Town, fuel: Size) -> List<Move?>? {
   }
 }
 
-fn par_of(town: Town, fuel: Size) -> Int? {
-  solve(town, fuel).map(slots => slots.count(slot => slot is not none))
-}
+fn par_of(town: Town, fuel: Size) -> Int? { solve(town, fuel).map(slots => count_moves(slots)) }
 
 test "the twelve have the pars that they were given" {
   expect levels.filter_map(level => par_of(level.town, level.solution.size))
@@ -67,7 +65,7 @@ test "a par is confirmed by a new solution if need be, and not by an old one tha
   expect confirm(taller, read_plan(". SQ .")) == read_plan(". TP .")
 
   (ford, long_way) = (Town(["D~~hh", ".....", "....."]), read_plan("DB SQ ."))
-  expect moves_played(drive(ford, long_way), long_way) == 2 and confirm(ford, long_way) is none
+  expect moves_to_win(ford, long_way) == 2 and confirm(ford, long_way) is none
 }
 
 type Fuel = Size where 3 <= it <= 6

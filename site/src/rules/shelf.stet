@@ -4,6 +4,7 @@ import ./design { Design }
 import ./layout { Layout }
 import ./own_town { OwnTown }
 import ./paper { Move }
+import ./plan { count_moves }
 
 pub type Shelf { pub readonly towns: Map<Text, OwnTown> = Map() }
 pub Shelf is Json
@@ -34,7 +35,7 @@ pub fn Shelf.change(edit self, id: Str, change: pure fn(edit OwnTown)) {
 
 // What a search at a town's new size has found, which is a solution if its par still holds.
 pub data Answer { id: Text, searched: Layout, par: Int, found: List<Move?>? }
-  where found.map(slots => slots.count(slot => slot is not none) == par) else true
+  where found.map(slots => count_moves(slots) == par) else true
 
 pub Answer is Json
 
