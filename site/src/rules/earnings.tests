@@ -1,102 +1,22 @@
 // Where a plan and a stamp go, whatever is done to their town.
-import extra/undo
-import ./design { Design }
-import ./fold { Cell }
-import ./layout { Layout, drawn }
+import ./bench { Bench, Choice, Spot, Start, Step, Steps }
 import ./notation { read_plan }
-import ./own_town { OwnTown, Puzzle, answer }
-import ./paper { Face, Move }
+import ./own_town { OwnTown, Puzzle }
+import ./paper { Move }
 import ./score { Stamp, moves_to_win }
-import ./search { solve }
-import ./town { Tile, Town }
+import ./town { Town }
 
-// At each size of these, some of `plans` win and some don't. The ledge has par 2.
-table Start | layout: Layout {
-  gap       | drawn(["D#.", "..."], back: [".#h"])
-  ford      | drawn(["D~~h", "...."])
-  ledge     | drawn(["D.._#.", "......"], back: [".....h"])
-}
+const corner = Spot { x: 0, y: 1 }
 
-const plans: List<Text> = [
-  "DB . .", "CE . .", "DB RP .", "BD . .", "AC . .", "EC . .", "BD GE .", "BD FH .", "BD GE u",
-]
-
-type Choice = Int where 0 <= it <= 3
-
-type Step =
-  | widen
-  | narrow
-  | deepen
-  | pave
-  | graze
-  | refuel
-  | check
-  | settle
-  | win(Choice)
-  | undo
-  | redo
-
-type Steps = List<Step> where it.size <= 30
-
-fn edited(layout: Layout, step: Step) -> Layout {
-  (columns, rows, corner) = (layout.columns, layout.rows, Face { home: Cell { x: 0, y: 1 } })
+// With one square to paint and two amounts of fuel, a town often comes back to an earlier puzzle.
+// Checks end at once, so that it often passes as one.
+fn kept_close(step: Step) -> Step {
   match step {
-    :widen => layout.resized(min(columns + 1, 8), rows)
-    :narrow => layout.resized(max(columns - 1, 3), rows)
-    :deepen => layout.resized(columns, 3)
-    :pave => layout.painted(corner, Tile.low_street)
-    :graze => layout.painted(corner, Tile.sheep)
-    :refuel => layout.with_fuel(7 - layout.fuel)
-    else => layout
-  }
-}
-
-data Win { puzzle: Puzzle, plan: List<Move?>, moves: Int }
-
-// Plans and runs one of the ways to win, if the town can be played.
-fn win(edit town: OwnTown, choice: Choice) -> Win? {
-  (level, puzzle) = (try town.last_level(), try town.puzzle())
-  wins = ([level.solution] + plans.map(text => read_plan(text)))
-    .filter(plan => plan.size == level.solution.size)
-    .filter_map(plan => Win { puzzle, plan, moves: try moves_to_win(level.town, plan) })
-
-  won = wins[choice % wins.size]
-  town.record_plan(puzzle, won.plan, won.moves)
-  town.record_win(puzzle, won.plan, won.moves)
-  won
-}
-
-fn check(edit town: OwnTown) {
-  layout = copy town.design.layout
-  solution = solve(layout.town(), layout.fuel) else return
-  if layout.is_one_piece() and solution.any(slot => slot is not none) {
-    town.approve(layout, solution)
-  }
-}
-
-// A town in the workshop, and every win that it has had.
-data Bench { town: OwnTown, history: undo.History<OwnTown>, wins: List<Win> = [] }
-
-fn Bench.new(start: Start, first_win: Choice?) -> Bench {
-  town = OwnTown { design: Design { name: "Hill", layout: start.layout } }
-  var bench = Bench { town, history: undo.History<OwnTown>.new() }
-  bench.follow(:check)
-  if first_win is some(choice) { bench.follow(:win(choice)) }
-  bench
-}
-
-fn Bench.follow(edit self, step: Step) {
-  var other = copy @town
-  match step {
-    :check => check(edit @town)
-    :settle => answer(edit @town, other)
-    :win(choice) => if win(edit @town, choice) is some(won) { @wins.push(won) }
-    :undo => if @history.undo(edit other) { @town.restore(other, :undo) }
-    :redo => if @history.redo(edit other) { @town.restore(other, :redo) }
-    else => {
-      design = Design { ..other.design, layout: edited(other.design.layout, step) }
-      if design != other.design { @history.change(edit @town, it => it.revise(design)) }
-    }
+    :pave(_) => :pave(corner)
+    :flood(_) | :graze(_) => :graze(corner)
+    :fuel(beats) => :fuel(3 + beats % 2)
+    :start_check | :finish_check_late => :check
+    else => step
   }
 }
 
@@ -121,8 +41,8 @@ test "a town shows only a plan that won its puzzle, and that still wins with no 
   steps: Steps,
 ) {
   set_time_limit(120s)
-  var bench = Bench(start, first_win)
-  for step in steps {
+  var bench = Bench(start.layout, first_win)
+  for step in steps.map(kept_close) {
     bench.follow(step)
     expect (bench.town.stamp() == :unsolved) == (bench.town.pass?.plan else []).is_empty()
     if sight_of(bench.town) is some(now) and not now.plan.is_empty() {
@@ -140,9 +60,9 @@ test "a town that's again the puzzle that it last was has the plan and the stamp
   steps: Steps,
 ) {
   set_time_limit(120s)
-  var bench = Bench(start, first_win)
+  var bench = Bench(start.layout, first_win)
   var last = sight_of(bench.town) else panic("each start passes")
-  for step in steps {
+  for step in steps.map(kept_close) {
     bench.follow(step)
     now = sight_of(bench.town) else continue
     is_same = now.is_same_puzzle_as(last)
@@ -161,31 +81,27 @@ test "a town that's again the puzzle that it last was has the plan and the stamp
 }
 
 test "Undo to a size whose par was still in doubt keeps a plan that wins at that size" {
-  var town = OwnTown { design: Design { name: "Ledge", layout: Start.ledge.layout } }
-  check(edit town)
-  var steps = List<OwnTown>()
-  for _ in 0..2 {
-    steps.push(town)
-    town.revise(Design { ..town.design, layout: edited(town.design.layout, :widen) })
-  }
+  var bench = Bench(Start.ledge.layout, none)
+  narrowest = copy bench.town
+  for step in [Step.widen, :widen, :answer] { bench.follow(step) }
 
   // This wins with 7 columns or 8, and not with 6.
   plan = read_plan("BD FH .")
-  answer(edit town, copy town)
-  puzzle = town.puzzle() else panic("its par holds")
-  town.record_plan(puzzle, plan, 2)
-  town.record_win(puzzle, plan, 2)
-  town.restore(steps[1], :undo)
-  answer(edit town, copy town)
-  expect town.has_passed() and town.stamp() == :perfect and town.pass?.plan == plan
-  town.restore(steps[0], :undo)
-  expect town == steps[0]
+  puzzle = bench.town.puzzle() else panic("its par holds")
+  bench.town.record_plan(puzzle, plan, 2)
+  bench.town.record_win(puzzle, plan, 2)
+  for step in [Step.undo, :answer] { bench.follow(step) }
+  expect bench.town.has_passed()
+    and bench.town.stamp() == :perfect
+    and bench.town.pass?.plan == plan
+  bench.follow(:undo)
+  expect bench.town == narrowest
 }
 
 test "Undo brings back a plan that was forgotten, though the puzzle has passed again without it" {
-  var bench = Bench(:gap, 0)
+  var bench = Bench(Start.gap.layout)
   won = copy bench.town
-  for step in [Step.refuel, :pave, :check, :undo, :refuel, :check] { bench.follow(step) }
+  for step in [Step.fuel(4), :pave(corner), :check, :undo, :fuel(3), :check] { bench.follow(step) }
   expect bench.town.puzzle() == won.puzzle() and bench.town.stamp() == :unsolved
   for _ in 0..2 { bench.follow(:undo) }
   expect bench.town == won

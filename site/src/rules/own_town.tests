@@ -1,13 +1,13 @@
-import extra/undo
+import ./bench { Bench, Choice, Start, Steps, answer, check, win }
 import ./fold { Cell }
-import ./layout { Columns, Fuel, Rows, drawn }
+import ./layout { Columns, Rows, drawn }
 import ./levels { can_be_solved }
 import ./notation { read_plan }
 import ./paper { Face }
 import ./search { solve }
 import ./town { Tile }
 
-pub const river = Design { name: "River", layout: drawn(["D__h~~h", "......."], fuel: 4) }
+pub const river = Design { name: "River", layout: Start.river.layout }
 const thirsty = Design { ..river, layout: river.layout.with_fuel(3) }
 
 fn at_par_one(design: Design) -> Puzzle { Puzzle { skeleton: design.layout.skeleton(), par: 1 } }
@@ -110,21 +110,7 @@ test "a saved town isn't played at a par that was found for something else" {
   expect OwnTown { design: river, pass: longer }.level() is none
 }
 
-// Checks a town, and wins gold with the plan that the check found.
-fn win(edit town: OwnTown) {
-  layout = copy town.design.layout
-  solution = solve(layout.town(), layout.fuel) else panic("it can be won")
-  town.approve(layout, solution)
-  puzzle = town.puzzle() else panic("it has passed")
-  town.record_plan(puzzle, solution, puzzle.par)
-  town.record_win(puzzle, solution, puzzle.par)
-}
-
-fn won(layout: Layout) -> OwnTown {
-  var town = OwnTown { design: Design { name: "Hill", layout } }
-  win(edit town)
-  town
-}
+fn won(layout: Layout) -> OwnTown { Bench(layout).town }
 
 fn resized(town: OwnTown, columns: Columns, rows: Rows) -> OwnTown {
   var changed = copy town
@@ -147,11 +133,9 @@ test "added meadow keeps a town's par, plan and stamp, and cutting it off again 
   expect town == cut
 }
 
-const two_folds_if_wider = drawn(["..__", "D_.."], back: ["...^", "^..h"])
-
 test "added meadow makes a draft if it changes par, leaves no way to win or is a loose piece" {
   before =
-    won(each(two_folds_if_wider, drawn(["D~.", "..."], back: ["..h"]), drawn(["D~~h#", "....#"])))
+    won(each(Start.flap.layout, drawn(["D~.", "..."], back: ["..h"]), drawn(["D~~h#", "....#"])))
   var town = resized(before, before.design.layout.columns + 1, 2)
   expect town.pass is none and town.is_spoiled_by_size
   town.restore(before, :undo)
@@ -163,6 +147,7 @@ test "undoing added meadow keeps what was earned since, whether or not the town 
   if each(true, false) { before.approve(river.layout, read_plan("GE . . .")) }
   var town = resized(before, 8, 2)
   unwon = copy town
+  check(edit town)
   win(edit town)
   plan = copy town.pass?.plan
   town.restore(before, :undo)
@@ -173,8 +158,9 @@ test "undoing added meadow keeps what was earned since, whether or not the town 
 }
 
 test "undoing added meadow brings back the par and the stamp of a sheet whose par was different" {
-  before = won(two_folds_if_wider)
+  before = won(Start.flap.layout)
   var town = resized(before, 5, 2)
+  check(edit town)
   win(edit town)
   expect town.level()?.par() == 2 and not town.is_spoiled_by_size
   town.restore(before, :undo)
@@ -206,72 +192,17 @@ test "a par that's in doubt is dropped if the saved town's streets have been cha
   expect town.is_draft() and town.par_in_doubt() is none
 }
 
-type Column = Int where 1 <= it <= 6
-
-type Step =
-  | pave(Column)
-  | flood(Column)
-  | graze(Column)
-  | fuel(Fuel)
-  | widen
-  | narrow
-  | deepen
-  | rename
-  | start_check
-  | finish_check
-  | finish_confirming
-  | undo
-  | redo
-
-type Steps = List<Step> where it.size <= 20
-
-// The river's par outlasts any added meadow, and these flaps' pars don't.
-type Start = river | flap | two_flaps
-
-fn paint(layout: Layout, x: Int, y: Int, tile: Tile) -> Layout {
-  layout.painted(Face { home: Cell { x: min(x, layout.columns - 1), y } }, tile) catch _ { layout }
-}
-
 test "whatever is done to a town, and however late a check ends, any par that it has is true" (
   start: Start,
+  first_win: Choice,
   steps: Steps,
 ) {
   set_time_limit(120s)
-  var town = match start {
-    :river => won_river()
-    :flap => won(two_folds_if_wider)
-    :two_flaps => won(two_folds_if_wider.resized(5, 2))
-  }
-
-  var history = undo.History<OwnTown>.new(), being_checked = copy town.design.layout
-  var being_confirmed = copy town
+  var bench = Bench(start.layout, first_win)
   for step in steps {
-    before = copy town
-    var design = copy town.design, other = copy town
-    (columns, rows) = (design.layout.columns, design.layout.rows)
-    match step {
-      :pave(x) => design.layout = paint(design.layout, x, 0, :low_street)
-      :flood(x) => design.layout = paint(design.layout, x, 0, :water)
-      :graze(x) => design.layout = paint(design.layout, x, 1, :sheep)
-      :fuel(beats) => design.layout = design.layout.with_fuel(beats)
-      :widen => design.layout = design.layout.resized(min(columns + 1, 9), rows)
-      :narrow => design.layout = design.layout.resized(max(columns - 1, 3), rows)
-      :deepen => design.layout = design.layout.resized(columns, min(rows + 1, 4))
-      :rename => design.name = if design.name == "" { "River" } else { "" }
-      :start_check => being_checked = design.layout
-      :finish_check => if solve(being_checked.town(), being_checked.fuel) is some(solution) {
-        town.approve(being_checked, solution)
-      }
-      :finish_confirming => {
-        answer(edit town, being_confirmed)
-        being_confirmed = town
-      }
-      :undo => if history.undo(edit other) { town.restore(other, :undo) }
-      :redo => if history.redo(edit other) { town.restore(other, :redo) }
-    }
-
-    if design != before.design { history.change(edit town, it => it.revise(design)) }
-    if being_confirmed.par_in_doubt() is none { being_confirmed = town }
+    before = copy bench.town
+    bench.follow(step)
+    town = bench.town
     if town.last_level() is some(level) { expect has_true_par(level) }
     if town.level() is some(level) { expect level.town == town.design.layout.town() }
 
@@ -279,8 +210,11 @@ test "whatever is done to a town, and however late a check ends, any par that it
     if step is :widen | :deepen and before.last_level() is some(level) {
       var settled = copy town
       answer(edit settled, town)
-      (plan, grown) = (before.pass?.plan else [], design.layout.town())
-      is_plan_good = plan.is_empty() or moves_to_win(grown, plan) == level.par()
+      (plan, grown) = (before.pass?.plan else [], town.design.layout.town())
+      is_plan_good = plan.is_empty()
+        or (moves_to_win(grown, plan) is some(now)
+          and moves_to_win(level.town, plan) is some(then)
+          and now <= then)
       expect settled.has_passed() == (has_true_par(Level { ..level, town: grown }) and is_plan_good)
       if settled.has_passed() {
         expect settled.stamp() == before.stamp() and settled.pass?.plan == before.pass?.plan
@@ -291,11 +225,4 @@ test "whatever is done to a town, and however late a check ends, any par that it
 
 fn has_true_par(level: Level) -> Bool {
   can_be_solved(level, level.par()) and not can_be_solved(level, level.par() - 1)
-}
-
-// Gives a town the answer to the question that it had when it was `asker`.
-pub fn answer(edit town: OwnTown, asker: OwnTown) {
-  if asker.par_in_doubt() is some(par) and asker.pass is some(pass) {
-    town.settle(asker.design.layout, par, confirm(asker.design.layout.town(), pass.solution))
-  }
 }
