@@ -14,12 +14,12 @@ import ./town { Tile }
 // The river's par outlasts any added meadow, and the flaps' pars don't. At each size of the other
 // three, some of `plans` win and some don't. The ledge and the two flaps have par 2.
 pub table Start | layout: Layout {
-  river     | drawn(["D__h~~h", "......."], fuel: 4)
-  flap      | drawn(["..__", "D_.."], back: ["...^", "^..h"])
-  two_flaps | drawn(["..__.", "D_..."], back: ["...^", "^..h"])
-  gap       | drawn(["D#.", "..."], back: [".#h"])
-  ford      | drawn(["D~~h", "...."])
-  ledge     | drawn(["D.._#.", "......"], back: [".....h"])
+  river         | drawn(["D__h~~h", "......."], fuel: 4)
+  flap          | drawn(["..__", "D_.."], back: ["...^", "^..h"])
+  two_flaps     | drawn(["..__.", "D_..."], back: ["...^", "^..h"])
+  gap           | drawn(["D#.", "..."], back: [".#h"])
+  ford          | drawn(["D~~h", "...."])
+  ledge         | drawn(["D.._#.", "......"], back: [".....h"])
 }
 
 const plans: List<Text> = [
@@ -94,7 +94,13 @@ pub data Bench {
 // The town starts checked, and has been won unless `first_win` is none.
 pub fn Bench.new(layout: Layout, first_win: Choice? = 0) -> Bench {
   town = OwnTown { design: Design { name: "Hill", layout } }
-  var bench = Bench { town, history: undo.History<OwnTown>.new(), being_checked: layout, asker: town }
+  var bench = Bench {
+    town,
+    history: undo.History<OwnTown>.new(),
+    being_checked: layout,
+    asker: town,
+  }
+
   bench.follow(:check)
   if first_win is some(choice) { bench.follow(:win(choice)) }
   bench
@@ -116,7 +122,8 @@ pub fn Bench.follow(edit self, step: Step) {
     :win(choice) => if win(edit @town, choice) is some(won) { @wins.push(won) }
     :undo => if @history.undo(edit other) { @town.restore(other, :undo) }
     :redo => if @history.redo(edit other) { @town.restore(other, :redo) }
-    :rename => @revise(Design { ..other.design, name: if other.design.name == "" { "Dale" } else { "" } })
+    :rename =>
+      @revise(Design { ..other.design, name: if other.design.name == "" { "Dale" } else { "" } })
     else => @revise(Design { ..other.design, layout: edited(other.design.layout, step) })
   }
 

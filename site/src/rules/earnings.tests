@@ -25,7 +25,7 @@ data Sight { puzzle: Puzzle, sheet: Town, plan: List<Move?>, stamp: Stamp }
 
 fn sight_of(town: OwnTown) -> Sight? {
   (puzzle, level) = (try town.puzzle(), try town.last_level())
-  Sight { puzzle, sheet: level.town, plan: try town.pass?.plan, stamp: town.stamp() }
+  Sight { puzzle, sheet: level.town, plan: try town.pass?.earnings.plan, stamp: town.stamp() }
 }
 
 fn moves_on(sheet: Town, plan: [Move?]) -> Int { moves_to_win(sheet, plan) else Int.max_value() }
@@ -44,7 +44,7 @@ test "a town shows only a plan that won its puzzle, and that still wins with no 
   var bench = Bench(start.layout, first_win)
   for step in steps.map(kept_close) {
     bench.follow(step)
-    expect (bench.town.stamp() == :unsolved) == (bench.town.pass?.plan else []).is_empty()
+    expect (bench.town.stamp() == :unsolved) == (bench.town.pass?.earnings.plan else []).is_empty()
     if sight_of(bench.town) is some(now) and not now.plan.is_empty() {
       moves = moves_on(now.sheet, now.plan)
       expect bench.wins.any(
@@ -93,7 +93,7 @@ test "Undo to a size whose par was still in doubt keeps a plan that wins at that
   for step in [Step.undo, :answer] { bench.follow(step) }
   expect bench.town.has_passed()
     and bench.town.stamp() == :perfect
-    and bench.town.pass?.plan == plan
+    and bench.town.pass?.earnings.plan == plan
   bench.follow(:undo)
   expect bench.town == narrowest
 }

@@ -2,7 +2,7 @@
 import crc
 import json { Json }
 import ./design { Design }
-import ./earnings { Earnings, does_as_well }
+import ./earnings { Earnings, Memory, does_as_well }
 import ./layout { Layout }
 import ./levels { Level }
 import ./notation { write_plan }
@@ -11,6 +11,8 @@ import ./plan { count_moves }
 import ./score { Stamp, moves_to_win, stamp_for }
 import ./search { confirm, max_par, needs }
 import ./town { Town }
+
+part saved_town
 
 const brief =
   "A town from the workshop. It has been checked, so there's a way to reach every customer."
@@ -23,25 +25,22 @@ const resized_brief =
 pub data Pass {
   solution: List<Move?>,
   seal: u32,
-  plan: List<Move?> = [],
-  fewest_moves: Int? = none,
+  earnings: Earnings = Earnings {},
   former: Layout? = none,
 }
 
-pub Pass is Json
+// What didn't hold at a new size, which so made another puzzle. The plan is tried only if par
+// holds.
+pub type Spoiled = par | plan
 
-// `is_spoiled_by_size` marks a draft that would have stayed passed, had its new size been the same
-// puzzle. If only its plan told the two apart, and not its par, `is_plan_spoiled` is set too.
-// A draft has `remembered` what it had when it was last a puzzle, and shows none of it.
+// A draft has `remembered` what it had when it was last a puzzle, and shows none of it. It's
+// `spoiled` if a new size is what made it one, until its next edit.
 pub data OwnTown {
   design: Design,
   pass: Pass? = none,
-  is_spoiled_by_size: Bool = false,
-  is_plan_spoiled: Bool = false,
-  remembered: Earnings? = none,
+  spoiled: Spoiled? = none,
+  remembered: Memory? = none,
 }
-
-pub OwnTown is Json
 
 // What stays the same however a town is decorated. At another size, a plan has to win as well.
 pub data Puzzle { skeleton: Layout, par: Int }
@@ -110,25 +109,26 @@ pub fn OwnTown.puzzle(self) -> Puzzle? {
 
 pub fn OwnTown.stamp(self) -> Stamp {
   level = @last_level() else return :unsolved
-  stamp_for(@pass?.fewest_moves, level.par())
+  stamp_for(@pass?.earnings.fewest_moves, level.par())
 }
 
-fn OwnTown.earnings(self) -> Earnings? {
+// What the town would remember if it became a draft now, or none if it is one.
+fn OwnTown.memory(self) -> Memory? {
   claim (result is none) == @is_draft()
-  claim if result is some(earned) and @last_level() is some(level) {
-    identical(earned.sheet.town(), level.town)
-      and earned.sheet.skeleton() == @design.layout.skeleton()
-      and earned.par == level.par()
-      and earned.plan == @pass?.plan
+  claim if result is some(memory) and @last_level() is some(level) {
+    identical(memory.sheet.town(), level.town)
+      and memory.sheet.skeleton() == @design.layout.skeleton()
+      and memory.par == level.par()
+      and memory.earnings == @pass?.earnings
   }
 
   (level, pass) = (try @last_level(), try @pass)
   sheet = pass.former else @design.layout
-  Earnings { sheet, par: level.par(), plan: pass.plan, fewest_moves: pass.fewest_moves }
+  Memory { sheet, par: level.par(), earnings: pass.earnings }
 }
 
-fn OwnTown.last_earnings(self) -> Earnings? {
-  if @is_draft() { @remembered } else { @earnings() }
+fn OwnTown.last_memory(self) -> Memory? {
+  if @is_draft() { @remembered } else { @memory() }
 }
 
 // A check's result is dropped if the town has been redrawn since, or has passed in another tab.
@@ -140,9 +140,9 @@ pub fn OwnTown.approve(edit self, checked: Layout, solution: List<Move?>) {
       and @remembered is none
       and if old @remembered is some(last)
           and is_same_puzzle(last, checked, count_moves(solution)) {
-            pass.plan == last.plan and pass.fewest_moves == last.fewest_moves
+            pass.earnings == last.earnings
           } else {
-            pass.plan == [] and pass.fewest_moves is none
+            pass.earnings == Earnings { plan: [], fewest_moves: none }
           }
   } else {
     self == old self
@@ -151,15 +151,9 @@ pub fn OwnTown.approve(edit self, checked: Layout, solution: List<Move?>) {
   if checked != @design.layout or not @is_draft() { return }
   var pass = Pass { solution, seal: seal_for(checked, solution) }
   par = count_moves(solution)
-  if @remembered is some(last) and last.belong_to(checked, par) {
-    (pass.plan, pass.fewest_moves) = (last.plan, last.fewest_moves)
-  }
+  if @remembered is some(last) and last.fits(checked, par) { pass.earnings = last.earnings }
 
   self = OwnTown { design: @design, pass }
-}
-
-spec fn has_earnings_of(town: OwnTown, earlier: OwnTown) -> Bool {
-  town.pass?.plan == earlier.pass?.plan and town.pass?.fewest_moves == earlier.pass?.fewest_moves
 }
 
 // If the plan won before, it still wins, with no more moves played.
@@ -172,7 +166,7 @@ spec fn still_wins(plan: [Move?], before: Town, after: Town) -> Bool {
 spec fn stops_winning(town: OwnTown, layout: Layout) -> Bool {
   town.last_level() is some(level)
     and town.pass is some(pass)
-    and not still_wins(pass.plan, level.town, layout.town())
+    and not still_wins(pass.earnings.plan, level.town, layout.town())
 }
 
 // The town's solution is tied to its drawing as that is now.
@@ -182,36 +176,36 @@ spec fn is_sealed(town: OwnTown) -> Bool {
     and pass.seal == seal_for(town.design.layout, pass.solution)
 }
 
-spec fn is_same_puzzle(earned: Earnings, layout: Layout, par: Int) -> Bool {
-  layout.skeleton() == earned.sheet.skeleton()
-    and par == earned.par
-    and still_wins(earned.plan, earned.sheet.town(), layout.town())
+spec fn is_same_puzzle(memory: Memory, layout: Layout, par: Int) -> Bool {
+  layout.skeleton() == memory.sheet.skeleton()
+    and par == memory.par
+    and still_wins(memory.earnings.plan, memory.sheet.town(), layout.town())
 }
 
 // What the town last earned is for the other's puzzle, going by either plan.
 spec fn was_last_like(town: OwnTown, other: OwnTown) -> Bool {
-  town.last_earnings() is some(last)
-    and other.earnings() is some(own)
+  town.last_memory() is some(last)
+    and other.memory() is some(own)
     and is_same_puzzle(last, own.sheet, own.par)
     and is_same_puzzle(own, last.sheet, last.par)
 }
 
 // The town has the plan that was last made, if any was, and a run that's as good as the best.
 spec fn has_the_latest(town: OwnTown, last: Earnings) -> Bool {
-  (last.plan == [] or town.pass?.plan == last.plan)
+  (last.plan == [] or town.pass?.earnings.plan == last.plan)
     and if last.fewest_moves is some(moves) {
-      town.pass?.fewest_moves is some(best) and best <= moves
+      town.pass?.earnings.fewest_moves is some(best) and best <= moves
     }
 }
 
 // The town is the other again, and has lost nothing that it had earned in the other's puzzle.
 spec fn is_put_back(town: OwnTown, earlier: OwnTown, other: OwnTown) -> Bool {
   if other.is_draft() {
-    town == OwnTown { ..other, remembered: earlier.last_earnings() }
-  } else if was_last_like(earlier, other) and earlier.last_earnings() is some(last) {
+    town == OwnTown { ..other, remembered: earlier.last_memory() }
+  } else if was_last_like(earlier, other) and earlier.last_memory() is some(last) {
     town.design == other.design
       and town.pass?.solution == other.pass?.solution
-      and has_the_latest(town, last)
+      and has_the_latest(town, last.earnings)
   } else {
     town == other
   }
@@ -219,9 +213,9 @@ spec fn is_put_back(town: OwnTown, earlier: OwnTown, other: OwnTown) -> Bool {
 
 // The town has its plan and its stamp still, or else remembers them.
 spec fn has_lost_nothing(town: OwnTown, earlier: OwnTown) -> Bool {
-  if earlier.last_earnings() is some(last) {
+  if earlier.last_memory() is some(last) {
     if town.pass is some(pass) and not earlier.is_draft() {
-      pass.plan == last.plan and pass.fewest_moves == last.fewest_moves
+      pass.earnings == last.earnings
     } else {
       town.remembered == last
     }
@@ -230,7 +224,7 @@ spec fn has_lost_nothing(town: OwnTown, earlier: OwnTown) -> Bool {
 
 // The town has all that it had, and needs no search.
 spec fn is_passed_like(town: OwnTown, earlier: OwnTown) -> Bool {
-  has_earnings_of(town, earlier)
+  town.pass?.earnings == earlier.pass?.earnings
     and town.pass?.solution == earlier.pass?.solution
     and is_sealed(town)
 }
@@ -244,29 +238,26 @@ pub fn OwnTown.settle(edit self, searched: Layout, par: Int, found: List<Move?>?
   } else if found is none or stops_winning(old self, @design.layout) {
     @pass is none
   } else {
-    has_earnings_of(self, old self) and @pass?.solution == found and is_sealed(self)
+    @pass?.earnings == old @pass?.earnings and @pass?.solution == found and is_sealed(self)
   }
 
   claim has_lost_nothing(self, old self)
 
   // Nobody is left with gold for a plan that has stopped winning.
   claim if old @last_level() is some(level) and self != old self and @pass is some(pass) {
-    still_wins(pass.plan, level.town, @design.layout.town())
+    still_wins(pass.earnings.plan, level.town, @design.layout.town())
   }
 
   if @par_in_doubt() != par or searched.bare() != @design.layout.bare() { return }
-  earned = @earnings() else panic("a town whose par is in doubt has passed")
-  if found is some(solution)
-      and earned.belong_to(@design.layout, par)
-      and edit @pass is some(pass) {
+  memory = @memory() else panic("a town whose par is in doubt has passed")
+  if found is some(solution) and memory.fits(@design.layout, par) and edit @pass is some(pass) {
     pass.solution = solution
     pass.seal = seal_for(@design.layout, solution)
     pass.former = none
   } else {
     @pass = none
-    @remembered = earned
-    @is_spoiled_by_size = true
-    @is_plan_spoiled = found is not none
+    @remembered = memory
+    @spoiled = if found is none { :par } else { :plan }
   }
 }
 
@@ -305,7 +296,7 @@ pub fn OwnTown.revise(edit self, design: Design) {
 
   // Added paper costs the plan and the stamp only if it makes another puzzle.
   claim if is_decorating and old @last_level() is some(level) {
-    has_earnings_of(self, old self)
+    @pass?.earnings == old @pass?.earnings
       or stops_winning(old self, design.layout)
       or not design.layout.is_one_piece()
       or needs(design.layout.town(), design.layout.fuel, level.par() + 1)
@@ -319,7 +310,7 @@ pub fn OwnTown.revise(edit self, design: Design) {
       and pass.former is none {
     needs(design.layout.town(), design.layout.fuel, level.par())
       and count_moves(pass.solution) == level.par()
-      and still_wins(pass.plan, level.town, design.layout.town())
+      and still_wins(pass.earnings.plan, level.town, design.layout.town())
   }
 
   claim has_lost_nothing(self, old self)
@@ -330,10 +321,10 @@ pub fn OwnTown.revise(edit self, design: Design) {
   if not @is_draft() and design.layout.decorates(@design.layout) {
     @decorate(design)
   } else {
-    if @earnings() is some(earned) { @remembered = earned }
+    if @memory() is some(memory) { @remembered = memory }
     if design.layout != @design.layout { @pass = none }
     @design = design
-    (@is_spoiled_by_size, @is_plan_spoiled) = (false, false)
+    @spoiled = none
   }
 }
 
@@ -353,11 +344,11 @@ pub fn OwnTown.restore(edit self, other: OwnTown, direction: Direction) {
   }
 
   // Wherever decorating is undone or redone to the same puzzle, the plan and the best run go too.
-  claim if second.decorates(first) and old @earnings() is some(last) {
+  claim if second.decorates(first) and old @memory() is some(last) {
     if other.is_draft() {
       has_lost_nothing(self, old self)
     } else if was_last_like(old self, other) and @pass is not none {
-      has_the_latest(self, last)
+      has_the_latest(self, last.earnings)
     }
   }
 
@@ -388,9 +379,9 @@ pub fn OwnTown.restore(edit self, other: OwnTown, direction: Direction) {
 fn OwnTown.fits_only_new_size_of(self, other: OwnTown) -> Bool {
   claim if result { not other.has_passed() and not was_last_like(self, other) }
 
-  last = @earnings() else return false
-  own = other.earnings() else return false
-  not last.share_puzzle(own) and last.share_puzzle(Earnings { ..own, sheet: other.design.layout })
+  last = @memory() else return false
+  own = other.memory() else return false
+  not last.shares_puzzle(own) and last.shares_puzzle(Memory { ..own, sheet: other.design.layout })
 }
 
 // The other has earnings of its own, unless it's a draft. If they're for the puzzle that the town
@@ -398,21 +389,17 @@ fn OwnTown.fits_only_new_size_of(self, other: OwnTown) -> Bool {
 fn OwnTown.go_back_to(edit self, other: OwnTown) {
   claim is_put_back(self, old self, other)
 
-  earned = @last_earnings()
+  memory = @last_memory()
   self = other
-  own = other.earnings() else {
-    @remembered = earned
+  own = other.memory() else {
+    @remembered = memory
     return
   }
 
-  if earned is some(last) and last.share_puzzle(own) and edit @pass is some(pass) {
-    // A plan that has been cleared still has its slots. With none, nothing has been planned since.
-    if not last.plan.is_empty() { pass.plan = last.plan }
-    if last.fewest_moves is some(moves) { pass.note_win(moves) }
+  if memory is some(last) and last.shares_puzzle(own) and edit @pass is some(pass) {
+    pass.earnings.catch_up(last.earnings)
   }
 }
-
-fn Pass.note_win(edit self, moves: Int) { @fewest_moves = min(moves, @fewest_moves else moves) }
 
 // A tab may still be playing a puzzle or a size that another has just changed. So it names the
 // puzzle that it means, and how many moves its plan takes to win there, if it does.
@@ -432,12 +419,12 @@ pub fn OwnTown.record_plan(edit self, played: Puzzle, slots: List<Move?>, moves:
   claim played == old @puzzle() or self == old self
   claim if moves is some(most) { is_won_by(old self, slots, most) or self == old self }
 
-  if @accepts(played, slots, moves) and edit @pass is some(pass) { pass.plan = slots }
+  if @accepts(played, slots, moves) and edit @pass is some(pass) { pass.earnings.plan = slots }
 }
 
 pub fn OwnTown.record_win(edit self, played: Puzzle, slots: List<Move?>, moves: Int) {
   claim @design == old @design and @pass?.solution == old @pass?.solution
   claim (played == old @puzzle() and is_won_by(old self, slots, moves)) or self == old self
 
-  if @accepts(played, slots, moves) and edit @pass is some(pass) { pass.note_win(moves) }
+  if @accepts(played, slots, moves) and edit @pass is some(pass) { pass.earnings.note_win(moves) }
 }

@@ -33,7 +33,7 @@ test "a stamp goes by the best run" {
 test "a new layout makes a draft, and going back brings back the par, the plan and the stamp" {
   var town = won_river()
   town.revise(thirsty)
-  expect town == OwnTown { design: thirsty, remembered: won_river().earnings() }
+  expect town == OwnTown { design: thirsty, remembered: won_river().memory() }
   expect town.stamp() == :unsolved
   town.restore(won_river(), :undo)
   expect town == won_river() and town.stamp() == :perfect
@@ -62,7 +62,7 @@ test "only scenery that's painted over scenery keeps a town passed" {
       town.revise(Design { ..start, layout })
       if brush == under or [brush, under].all(tile => scenery.any(kind => tile == kind)) {
         expect town.level()?.town == layout.town() and town.level()?.par() == 1
-        expect town.stamp() == :perfect and town.pass?.plan == read_plan(". GE . .")
+        expect town.stamp() == :perfect and town.pass?.earnings.plan == read_plan(". GE . .")
       } else {
         expect town.pass is none
       }
@@ -123,12 +123,12 @@ test "added meadow keeps a town's par, plan and stamp, and cutting it off again 
   grown = resized(won_river(), columns, rows)
   expect grown.level()?.town == river.layout.resized(columns, rows).town()
   expect grown.level()?.par() == 1 and grown.stamp() == :perfect
-  expect grown.pass?.plan == read_plan(". GE . .")
+  expect grown.pass?.earnings.plan == read_plan(". GE . .")
 
   cut = resized(grown, 7, 2)
   var town = copy cut
   town.restore(grown, :undo)
-  expect cut == OwnTown { design: river, remembered: grown.earnings() } and town == grown
+  expect cut == OwnTown { design: river, remembered: grown.memory() } and town == grown
   town.restore(cut, :redo)
   expect town == cut
 }
@@ -137,7 +137,7 @@ test "added meadow makes a draft if it changes par, leaves no way to win or is a
   before =
     won(each(Start.flap.layout, drawn(["D~.", "..."], back: ["..h"]), drawn(["D~~h#", "....#"])))
   var town = resized(before, before.design.layout.columns + 1, 2)
-  expect town.pass is none and town.is_spoiled_by_size
+  expect town.pass is none and town.spoiled == :par
   town.restore(before, :undo)
   expect town == before
 }
@@ -149,12 +149,12 @@ test "undoing added meadow keeps what was earned since, whether or not the town 
   unwon = copy town
   check(edit town)
   win(edit town)
-  plan = copy town.pass?.plan
+  plan = copy town.pass?.earnings.plan
   town.restore(before, :undo)
   expect town.design == river and town.stamp() == :perfect
   town.restore(unwon, :redo)
   expect town.design == unwon.design and town.stamp() == :perfect
-  expect town.pass?.plan == plan and plan != unwon.pass?.plan
+  expect town.pass?.earnings.plan == plan and plan != unwon.pass?.earnings.plan
 }
 
 test "undoing added meadow brings back the par and the stamp of a sheet whose par was different" {
@@ -162,7 +162,7 @@ test "undoing added meadow brings back the par and the stamp of a sheet whose pa
   var town = resized(before, 5, 2)
   check(edit town)
   win(edit town)
-  expect town.level()?.par() == 2 and not town.is_spoiled_by_size
+  expect town.level()?.par() == 2 and town.spoiled is none
   town.restore(before, :undo)
   expect town == before
 }
@@ -183,7 +183,7 @@ test "a higher par waits for a search, and meanwhile the town is played only as 
   town.revise(Design { name: "", layout: wider.painted(Face { home: Cell { x: 7, y: 0 } }, :mill) })
   town.settle(wider, 2, solve(wider.town(), 3))
   expect town.level()?.town == town.design.layout.town() and town.level()?.name == "Hill"
-  expect town.stamp() == :perfect and town.pass?.plan == before.pass?.plan
+  expect town.stamp() == :perfect and town.pass?.earnings.plan == before.pass?.earnings.plan
 }
 
 test "a par that's in doubt is dropped if the saved town's streets have been changed" {
@@ -210,14 +210,15 @@ test "whatever is done to a town, and however late a check ends, any par that it
     if step is :widen | :deepen and before.last_level() is some(level) {
       var settled = copy town
       answer(edit settled, town)
-      (plan, grown) = (before.pass?.plan else [], town.design.layout.town())
+      (plan, grown) = (before.pass?.earnings.plan else [], town.design.layout.town())
       is_plan_good = plan.is_empty()
         or (moves_to_win(grown, plan) is some(now)
           and moves_to_win(level.town, plan) is some(then)
           and now <= then)
       expect settled.has_passed() == (has_true_par(Level { ..level, town: grown }) and is_plan_good)
       if settled.has_passed() {
-        expect settled.stamp() == before.stamp() and settled.pass?.plan == before.pass?.plan
+        expect settled.stamp() == before.stamp()
+          and settled.pass?.earnings.plan == before.pass?.earnings.plan
       }
     }
   }

@@ -81,7 +81,7 @@ pub fn plan_for(source: Source, level: Level) -> Plan {
       plan.replace_with(read_plan(text))
     }
     :own(id, _) => if my_towns.shelf.towns.get(id)?.pass is some(pass) {
-      plan.replace_with(pass.plan)
+      plan.replace_with(pass.earnings.plan)
     }
   }
 

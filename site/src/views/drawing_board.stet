@@ -78,9 +78,9 @@ view Remark(town: OwnTown) {
       } else if editor.check.running {
         <strong>"Checking…"</strong>
         " A town with many streets can take a minute."
-      } else if town.is_spoiled_by_size {
+      } else if town.spoiled is some(spoiled) {
         <strong>"Draft."</strong>
-        if town.is_plan_spoiled {
+        if spoiled == :plan {
           " The plan no longer wins at this size, so it's a different puzzle."
         } else {
           " At this size the paper makes a different puzzle, so its par no longer holds."
