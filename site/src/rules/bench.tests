@@ -34,7 +34,7 @@ pub data Win { puzzle: Puzzle, plan: List<Move?>, moves: Int }
 
 // Plans and runs one of the ways to win, if the town can be played.
 pub fn win(edit town: OwnTown, choice: Choice = 0) -> ignorable Win? {
-  (level, puzzle) = (try town.last_level(), try town.puzzle())
+  (level, puzzle) = (try town.level(), try town.puzzle())
   wins = ([level.solution] + plans.map(text => read_plan(text)))
     .filter(plan => plan.size == level.solution.size)
     .filter_map(plan => Win { puzzle, plan, moves: try moves_to_win(level.town, plan) })
@@ -53,7 +53,7 @@ pub fn check(edit town: OwnTown) {
 
 // Gives a town the answer to the question that it had when it was `asker`.
 pub fn answer(edit town: OwnTown, asker: OwnTown) {
-  if asker.par_in_doubt() is some(par) and asker.pass is some(pass) {
+  if asker.standing() is :in_doubt(par) and asker.pass is some(pass) {
     town.settle(asker.design.layout, par, confirm(asker.design.layout.town(), pass.solution))
   }
 }
@@ -127,7 +127,7 @@ pub fn Bench.follow(edit self, step: Step) {
     else => @revise(Design { ..other.design, layout: edited(other.design.layout, step) })
   }
 
-  if @asker.par_in_doubt() is none { @asker = @town }
+  if @asker.standing() is not :in_doubt(_) { @asker = @town }
 }
 
 fn Bench.revise(edit self, design: Design) {

@@ -24,7 +24,7 @@ fn kept_close(step: Step) -> Step {
 data Sight { puzzle: Puzzle, sheet: Town, plan: List<Move?>, stamp: Stamp }
 
 fn sight_of(town: OwnTown) -> Sight? {
-  (puzzle, level) = (try town.puzzle(), try town.last_level())
+  (puzzle, level) = (try town.puzzle(), try town.level())
   Sight { puzzle, sheet: level.town, plan: try town.pass?.earnings.plan, stamp: town.stamp() }
 }
 
@@ -91,7 +91,7 @@ test "Undo to a size whose par was still in doubt keeps a plan that wins at that
   bench.town.record_plan(puzzle, plan, 2)
   bench.town.record_win(puzzle, plan, 2)
   for step in [Step.undo, :answer] { bench.follow(step) }
-  expect bench.town.has_passed()
+  expect bench.town.standing() == :passed(2)
     and bench.town.stamp() == :perfect
     and bench.town.pass?.earnings.plan == plan
   bench.follow(:undo)

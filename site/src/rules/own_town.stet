@@ -42,6 +42,10 @@ pub data OwnTown {
   remembered: Memory? = none,
 }
 
+// A town that has passed is played as it's drawn. If it then changes size, its par is in doubt
+// until a search confirms it or makes the town a draft.
+pub type Standing = passed(par: Int) | in_doubt(par: Int) | draft(Spoiled?)
+
 // What stays the same however a town is decorated. At another size, a plan has to win as well.
 pub data Puzzle { skeleton: Layout, par: Int }
 
@@ -54,8 +58,8 @@ fn seal_for(layout: Layout, solution: [Move?]) -> u32 {
   crc.crc32(0, concat([size, layout.symbols(:front), layout.symbols(:back), write_plan(solution)]))
 }
 
-// The town as it was when its par was last known to be true, or none if it's a draft.
-pub fn OwnTown.last_level(self) -> Level? {
+// The town as it's played, or none if it's a draft. While par is in doubt, that's the former sheet.
+pub fn OwnTown.level(self) -> Level? {
   claim if result is some(level) {
     @pass?.solution == level.solution
       and level.solution.size == @design.layout.fuel
@@ -82,47 +86,33 @@ pub fn OwnTown.last_level(self) -> Level? {
   if played == level.par() and 1 <= played <= max_par { level } else { none }
 }
 
-// The town as it's drawn, or none unless it's known to pass.
-pub fn OwnTown.level(self) -> Level? {
-  claim if result is some(level) {
-    @pass?.solution == level.solution
-      and level.solution.size == @design.layout.fuel
-      and 1 <= level.par() <= max_par
-      and moves_to_win(level.town, level.solution) == level.par()
-  }
-
-  if @pass?.former is none { @last_level() } else { none }
+pub fn OwnTown.standing(self) -> Standing {
+  par = @level()?.par() else return :draft(@spoiled)
+  if @pass?.former is none { :passed(par) } else { :in_doubt(par) }
 }
 
-pub fn OwnTown.has_passed(self) -> Bool { @level() is not none }
-
-pub fn OwnTown.is_draft(self) -> Bool { @last_level() is none }
-
-// The par that's waiting to be confirmed at the town's new size, if there is one.
-pub fn OwnTown.par_in_doubt(self) -> Int? {
-  if @pass?.former is none { none } else { @last_level()?.par() }
-}
+pub fn OwnTown.is_draft(self) -> Bool { @standing() is :draft(_) }
 
 pub fn OwnTown.puzzle(self) -> Puzzle? {
-  Puzzle { skeleton: @design.layout.skeleton(), par: (try @last_level()).par() }
+  Puzzle { skeleton: @design.layout.skeleton(), par: (try @level()).par() }
 }
 
 pub fn OwnTown.stamp(self) -> Stamp {
-  level = @last_level() else return :unsolved
+  level = @level() else return :unsolved
   stamp_for(@pass?.earnings.fewest_moves, level.par())
 }
 
 // What the town would remember if it became a draft now, or none if it is one.
 fn OwnTown.memory(self) -> Memory? {
   claim (result is none) == @is_draft()
-  claim if result is some(memory) and @last_level() is some(level) {
+  claim if result is some(memory) and @level() is some(level) {
     identical(memory.sheet.town(), level.town)
       and memory.sheet.skeleton() == @design.layout.skeleton()
       and memory.par == level.par()
       and memory.earnings == @pass?.earnings
   }
 
-  (level, pass) = (try @last_level(), try @pass)
+  (level, pass) = (try @level(), try @pass)
   sheet = pass.former else @design.layout
   Memory { sheet, par: level.par(), earnings: pass.earnings }
 }
@@ -164,7 +154,7 @@ spec fn still_wins(plan: [Move?], before: Town, after: Town) -> Bool {
 }
 
 spec fn stops_winning(town: OwnTown, layout: Layout) -> Bool {
-  town.last_level() is some(level)
+  town.level() is some(level)
     and town.pass is some(pass)
     and not still_wins(pass.earnings.plan, level.town, layout.town())
 }
@@ -233,7 +223,7 @@ spec fn is_passed_like(town: OwnTown, earlier: OwnTown) -> Bool {
 // resized since, or another tab has got there first.
 pub fn OwnTown.settle(edit self, searched: Layout, par: Int, found: List<Move?>?) {
   claim @design == old @design
-  claim if old @par_in_doubt() != par or searched.bare() != @design.layout.bare() {
+  claim if old @standing() != :in_doubt(par) or searched.bare() != @design.layout.bare() {
     self == old self
   } else if found is none or stops_winning(old self, @design.layout) {
     @pass is none
@@ -244,11 +234,11 @@ pub fn OwnTown.settle(edit self, searched: Layout, par: Int, found: List<Move?>?
   claim has_lost_nothing(self, old self)
 
   // Nobody is left with gold for a plan that has stopped winning.
-  claim if old @last_level() is some(level) and self != old self and @pass is some(pass) {
+  claim if old @level() is some(level) and self != old self and @pass is some(pass) {
     still_wins(pass.earnings.plan, level.town, @design.layout.town())
   }
 
-  if @par_in_doubt() != par or searched.bare() != @design.layout.bare() { return }
+  if @standing() != :in_doubt(par) or searched.bare() != @design.layout.bare() { return }
   memory = @memory() else panic("a town whose par is in doubt has passed")
   if found is some(solution) and memory.fits(@design.layout, par) and edit @pass is some(pass) {
     pass.solution = solution
@@ -290,12 +280,12 @@ pub fn OwnTown.revise(edit self, design: Design) {
   claim @design.layout == design.layout
   claim @design.name
     == if design.name.is_blank() and is_decorating { old @design.name } else { design.name }
-  claim if old @has_passed() and design.layout.bare() == old @design.layout.bare() {
+  claim if old @standing() is :passed(_) and design.layout.bare() == old @design.layout.bare() {
     is_passed_like(self, old self)
   }
 
   // Added paper costs the plan and the stamp only if it makes another puzzle.
-  claim if is_decorating and old @last_level() is some(level) {
+  claim if is_decorating and old @level() is some(level) {
     @pass?.earnings == old @pass?.earnings
       or stops_winning(old self, design.layout)
       or not design.layout.is_one_piece()
@@ -304,7 +294,8 @@ pub fn OwnTown.revise(edit self, design: Design) {
   }
 
   // Neither a par nor a winning plan is taken on trust for a sheet of another size.
-  claim if old @level() is some(level)
+  claim if old @standing() is :passed(_)
+      and old @level() is some(level)
       and design.layout.bare() != old @design.layout.bare()
       and @pass is some(pass)
       and pass.former is none {
@@ -332,7 +323,8 @@ pub fn OwnTown.revise(edit self, design: Design) {
 // town last was, it keeps what it has earned since.
 pub fn OwnTown.restore(edit self, other: OwnTown, direction: Direction) {
   claim @design.layout == other.design.layout
-  claim if old @has_passed() and other.design.layout.bare() == old @design.layout.bare() {
+  claim if old @standing() is :passed(_)
+      and other.design.layout.bare() == old @design.layout.bare() {
     is_passed_like(self, old self)
   }
 
@@ -353,7 +345,8 @@ pub fn OwnTown.restore(edit self, other: OwnTown, direction: Direction) {
   }
 
   // They go to no size that's another puzzle, which keeps its own.
-  claim if other.has_passed() and other.design.layout.bare() != old @design.layout.bare() {
+  claim if other.standing() is :passed(_)
+      and other.design.layout.bare() != old @design.layout.bare() {
     is_put_back(self, old self, other)
   }
 
@@ -377,7 +370,9 @@ pub fn OwnTown.restore(edit self, other: OwnTown, direction: Direction) {
 // While the other's par is in doubt, it's played on a third size. The plan may win at the size
 // that's drawn and not at that one, and then the search has to start from here.
 fn OwnTown.fits_only_new_size_of(self, other: OwnTown) -> Bool {
-  claim if result { not other.has_passed() and not was_last_like(self, other) }
+  claim if result {
+    other.standing() is not :passed(_) and not was_last_like(self, other)
+  }
 
   last = @memory() else return false
   own = other.memory() else return false
@@ -404,12 +399,12 @@ fn OwnTown.go_back_to(edit self, other: OwnTown) {
 // A tab may still be playing a puzzle or a size that another has just changed. So it names the
 // puzzle that it means, and how many moves its plan takes to win there, if it does.
 fn OwnTown.accepts(self, played: Puzzle, slots: [Move?], moves: Int?) -> Bool {
-  played == @puzzle() and @last_level() is some(level) and does_as_well(slots, moves, level.town)
+  played == @puzzle() and @level() is some(level) and does_as_well(slots, moves, level.town)
 }
 
 // The plan wins on the sheet that the town is played on, with no more than this many moves.
 spec fn is_won_by(town: OwnTown, slots: [Move?], moves: Int) -> Bool {
-  town.last_level() is some(level)
+  town.level() is some(level)
     and moves_to_win(level.town, slots) is some(played)
     and played <= moves
 }

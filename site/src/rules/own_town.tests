@@ -23,7 +23,7 @@ pub fn won_river() -> OwnTown {
 test "a stamp goes by the best run" {
   var town = OwnTown { design: river }
   town.approve(river.layout, read_plan("GE . . ."))
-  expect town.level()?.par() == 1 and town.stamp() == :unsolved
+  expect town.standing() == :passed(1) and town.stamp() == :unsolved
   for (moves, stamp) in [(2, Stamp.solved), (1, :perfect), (3, :perfect)] {
     town.record_win(at_par_one(river), read_plan("GE . . ."), moves)
     expect town.stamp() == stamp
@@ -61,7 +61,7 @@ test "only scenery that's painted over scenery keeps a town passed" {
       var town = copy won
       town.revise(Design { ..start, layout })
       if brush == under or [brush, under].all(tile => scenery.any(kind => tile == kind)) {
-        expect town.level()?.town == layout.town() and town.level()?.par() == 1
+        expect town.level()?.town == layout.town() and town.standing() == :passed(1)
         expect town.stamp() == :perfect and town.pass?.earnings.plan == read_plan(". GE . .")
       } else {
         expect town.pass is none
@@ -122,7 +122,7 @@ test "added meadow keeps a town's par, plan and stamp, and cutting it off again 
   (columns, rows) = each((8, 2), (7, 3))
   grown = resized(won_river(), columns, rows)
   expect grown.level()?.town == river.layout.resized(columns, rows).town()
-  expect grown.level()?.par() == 1 and grown.stamp() == :perfect
+  expect grown.standing() == :passed(1) and grown.stamp() == :perfect
   expect grown.pass?.earnings.plan == read_plan(". GE . .")
 
   cut = resized(grown, 7, 2)
@@ -137,7 +137,7 @@ test "added meadow makes a draft if it changes par, leaves no way to win or is a
   before =
     won(each(Start.flap.layout, drawn(["D~.", "..."], back: ["..h"]), drawn(["D~~h#", "....#"])))
   var town = resized(before, before.design.layout.columns + 1, 2)
-  expect town.pass is none and town.spoiled == :par
+  expect town.pass is none and town.standing() == :draft(:par)
   town.restore(before, :undo)
   expect town == before
 }
@@ -162,7 +162,7 @@ test "undoing added meadow brings back the par and the stamp of a sheet whose pa
   var town = resized(before, 5, 2)
   check(edit town)
   win(edit town)
-  expect town.level()?.par() == 2 and town.spoiled is none
+  expect town.standing() == :passed(2) and town.spoiled is none
   town.restore(before, :undo)
   expect town == before
 }
@@ -170,8 +170,8 @@ test "undoing added meadow brings back the par and the stamp of a sheet whose pa
 test "a higher par waits for a search, and meanwhile the town is played only as it was" {
   before = won(thirsty.layout)
   var town = resized(before, 8, 2)
-  expect town.level() is none and town.par_in_doubt() == 2 and town.stamp() == :perfect
-  expect town.last_level()?.town == thirsty.layout.town() and town.puzzle() == before.puzzle()
+  expect town.standing() == :in_doubt(2) and town.stamp() == :perfect
+  expect town.level()?.town == thirsty.layout.town() and town.puzzle() == before.puzzle()
 
   // A late Check, or an answer about another size or par, changes nothing.
   (waiting, wider) = (copy town, copy town.design.layout)
@@ -183,13 +183,14 @@ test "a higher par waits for a search, and meanwhile the town is played only as 
   town.revise(Design { name: "", layout: wider.painted(Face { home: Cell { x: 7, y: 0 } }, :mill) })
   town.settle(wider, 2, solve(wider.town(), 3))
   expect town.level()?.town == town.design.layout.town() and town.level()?.name == "Hill"
+  expect town.standing() == :passed(2)
   expect town.stamp() == :perfect and town.pass?.earnings.plan == before.pass?.earnings.plan
 }
 
 test "a par that's in doubt is dropped if the saved town's streets have been changed" {
   var town = resized(won(thirsty.layout), 8, 2)
   town.design.layout = drawn(["D__h___.", "........"])
-  expect town.is_draft() and town.par_in_doubt() is none
+  expect town.standing() == :draft(none)
 }
 
 test "whatever is done to a town, and however late a check ends, any par that it has is true" (
@@ -203,11 +204,11 @@ test "whatever is done to a town, and however late a check ends, any par that it
     before = copy bench.town
     bench.follow(step)
     town = bench.town
-    if town.last_level() is some(level) { expect has_true_par(level) }
-    if town.level() is some(level) { expect level.town == town.design.layout.town() }
+    if town.level() is some(level) { expect has_true_par(level) }
+    if town.standing() is :passed(_) { expect town.level()?.town == town.design.layout.town() }
 
     // Once any search has ended, added meadow has cost the town nothing unless it's another puzzle.
-    if step is :widen | :deepen and before.last_level() is some(level) {
+    if step is :widen | :deepen and before.level() is some(level) {
       var settled = copy town
       answer(edit settled, town)
       (plan, grown) = (before.pass?.earnings.plan else [], town.design.layout.town())
@@ -215,8 +216,9 @@ test "whatever is done to a town, and however late a check ends, any par that it
         or (moves_to_win(grown, plan) is some(now)
           and moves_to_win(level.town, plan) is some(then)
           and now <= then)
-      expect settled.has_passed() == (has_true_par(Level { ..level, town: grown }) and is_plan_good)
-      if settled.has_passed() {
+      expect (settled.standing() is :passed(_))
+        == (has_true_par(Level { ..level, town: grown }) and is_plan_good)
+      if settled.standing() is :passed(_) {
         expect settled.stamp() == before.stamp()
           and settled.pass?.earnings.plan == before.pass?.earnings.plan
       }

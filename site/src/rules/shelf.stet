@@ -60,7 +60,7 @@ pub fn Shelf.find_passed(self, design: Design) -> Text? {
   claim if result is some(id) { @towns.get(id)?.design == design }
 
   for id, town in @towns {
-    if town.design == design and town.has_passed() { return id }
+    if town.design == design and town.standing() is :passed(_) { return id }
   }
 
   none

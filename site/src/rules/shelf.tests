@@ -11,7 +11,7 @@ test "a link's town is added once, and leaves a draft of the same town alone" {
   expect shelf.receive("second", river, solution) == "first"
   expect shelf.receive("third", Design { ..river, name: "river" }, solution) == "third"
   expect shelf.towns.keys() == ["draft", "first", "third"]
-  expect shelf.towns.values().map(town => town.has_passed()) == [false, true, true]
+  expect shelf.towns.values().map(town => town.standing()) == [:draft(none), :passed(1), :passed(1)]
   expect shelf.towns.get("first") == won_river()
 }
 

@@ -32,7 +32,7 @@ pub fn level_of(source: Source) -> Level? {
     :built_in(index) => levels[index]
     :own(id, puzzle) => {
       town = try my_towns.shelf.towns.get(id)
-      if town.puzzle() == puzzle { town.last_level() } else { none }
+      if town.puzzle() == puzzle { town.level() } else { none }
     }
   }
 }

@@ -12,7 +12,8 @@ data Question { id: Text, layout: Layout, par: Int, known: List<Move?> }
 
 fn first_question() -> Question? {
   for id, town in my_towns.shelf.towns {
-    if town.par_in_doubt() is some(par) and town.pass is some(pass) {
+    // This runs at every edit, so only a town that has been resized has its solution replayed.
+    if town.pass is some(pass) and pass.former is not none and town.standing() is :in_doubt(par) {
       return Question { id, layout: town.design.layout.bare(), par, known: pass.solution }
     }
   }

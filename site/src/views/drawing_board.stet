@@ -1,6 +1,6 @@
 // The workshop's second screen, where one town is drawn.
 import icons { Icon }
-import ../rules/own_town { OwnTown }
+import ../rules/own_town { Standing }
 import ../state/editor
 import ../state/screen
 import ./brushes { Brushes }
@@ -10,6 +10,7 @@ import ./measures { Measures }
 
 pub view DrawingBoard() {
   town = editor.own_town else return
+  standing = town.standing()
 
   <main>
     <section class="easel mat" aria-label="Drawing">
@@ -52,44 +53,49 @@ pub view DrawingBoard() {
         </button>
       </div>
       <Canvas layout={town.design.layout}/>
-      <Remark town={town}/>
+      <Remark standing={standing}/>
     </section>
     <section class="kit paper" aria-label="Tools">
       <Brushes/>
       <Measures layout={town.design.layout}/>
-      <Inspection town={town}/>
+      <Inspection design={town.design} standing={standing}/>
     </section>
   </main>
 }
 
-view Remark(town: OwnTown) {
-  par = town.level()?.par()
-
-  <div class="remark" class.passed={par is not none} class.refused={editor.complaint is not none}>
+view Remark(standing: Standing) {
+  <div class="remark" class.passed={standing is :passed(_)} class.refused={editor.complaint is not none}>
     <p id="status" role="status">
-      if editor.complaint is some(complaint) {
-        {complaint}
-      } else if par is some(moves) {
-        <strong>"Passed, at par {moves}."</strong>
-        " Decorating keeps that. Cutting paper or changing the puzzle, as added paper can, makes it a draft."
-      } else if town.par_in_doubt() is some(moves) {
-        <strong>"Checking par {moves} at this size…"</strong>
-        " You can go on decorating. If it's the same puzzle, it keeps its plan and its stamp."
-      } else if editor.check.running {
-        <strong>"Checking…"</strong>
-        " A town with many streets can take a minute."
-      } else if town.spoiled is some(spoiled) {
-        <strong>"Draft."</strong>
-        if spoiled == :plan {
-          " The plan no longer wins at this size, so it's a different puzzle."
-        } else {
-          " At this size the paper makes a different puzzle, so its par no longer holds."
-        }
-        if editor.can_undo and not editor.can_redo { " Undo can take that back." }
-      } else {
-        <strong>"Draft."</strong>
-        " Choose something to paint, and press the squares or drag along them."
-      }
+      if editor.complaint is some(complaint) { {complaint} } else { <Advice standing={standing}/> }
     </p>
   </div>
+}
+
+view Advice(standing: Standing) {
+  match standing {
+    :passed(par) => {
+      <strong>"Passed, at par {par}."</strong>
+      " Decorating keeps that. Cutting paper or changing the puzzle, as added paper can, makes it a draft."
+    }
+    :in_doubt(par) => {
+      <strong>"Checking par {par} at this size…"</strong>
+      " You can go on decorating. If it's the same puzzle, it keeps its plan and its stamp."
+    }
+    :draft(_) if editor.check.running => {
+      <strong>"Checking…"</strong>
+      " A town with many streets can take a minute."
+    }
+    :draft(some(spoiled)) => {
+      <strong>"Draft."</strong>
+      match spoiled {
+        :par => " At this size the paper makes a different puzzle, so its par no longer holds."
+        :plan => " The plan no longer wins at this size, so it's a different puzzle."
+      }
+      if editor.can_undo and not editor.can_redo { " Undo can take that back." }
+    }
+    :draft(none) => {
+      <strong>"Draft."</strong>
+      " Choose something to paint, and press the squares or drag along them."
+    }
+  }
 }

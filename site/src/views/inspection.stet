@@ -1,44 +1,39 @@
 // The corner of the drawing board where a town is checked, and then played or shared.
 import icons { Icon }
-import ../rules/own_town { OwnTown }
+import ../rules/design { Design }
+import ../rules/own_town { Standing }
 import ../state/editor
 import ../state/game
 import ../state/resizing
 import ./headway { HeadwayBar }
 import ./sharing { ShareButton }
 
-pub view Inspection(town: OwnTown) {
-  (has_passed, is_in_doubt) = (town.has_passed(), town.par_in_doubt() is not none)
+pub view Inspection(design: Design, standing: Standing) {
   is_checking = editor.check.running
 
   // One button serves at each stage, and so keeps the focus.
-  (icon, label) = if has_passed or is_in_doubt {
-    (icons.key_round, "Play")
-  } else if is_checking {
-    (icons.square, "Stop")
-  } else {
-    (icons.stamp, "Check")
+  (icon, label) = match standing {
+    :passed(_) | :in_doubt(_) => (icons.key_round, "Play")
+    :draft(_) if is_checking => (icons.square, "Stop")
+    :draft(_) => (icons.stamp, "Check")
   }
 
   <div class="inspection">
-    if is_checking {
-      <HeadwayBar headway={editor.headway}/>
-    } else if has_passed {
-      <ShareButton class="share" design={town.design}/>
-    } else if is_in_doubt {
-      if resizing.headway is some(headway) {
+    match standing {
+      _ if is_checking => <HeadwayBar headway={editor.headway}/>
+      :passed(_) => <ShareButton class="share" design={design}/>
+      :in_doubt(_) => if resizing.headway is some(headway) {
         <HeadwayBar headway={headway}/>
       } else {
         <p>"The check couldn't start, and will try again. Are you offline?"</p>
       }
-    } else {
-      <p>"Check looks for the fewest moves that win. A town passes if that's from 1 to 5."</p>
+      :draft(_) => <p>"Check looks for the fewest moves that win. A town passes if that's from 1 to 5."</p>
     }
     <button
       class="primary"
-      disabled={is_in_doubt}
+      disabled={standing is :in_doubt(_)}
       on.click={
-        if has_passed {
+        if standing is :passed(_) {
           game.open_own_town(editor.town_id)
         } else if is_checking {
           editor.stop_check()

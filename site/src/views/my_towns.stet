@@ -72,7 +72,7 @@ action ask_to_delete(id: Text, name: Text) {
 
 view Card(id: Text, town: OwnTown) {
   live layout = town.design.layout
-  live par = town.level()?.par()
+  live standing = town.standing()
   live name = if town.design.name.is_blank() { "Unnamed town" } else { town.design.name }
 
   <li class="paper">
@@ -86,19 +86,17 @@ view Card(id: Text, town: OwnTown) {
     <div class="words">
       <h3>{@name}</h3>
       <p class="standing">
-        if @par is some(moves) {
-          "Par {moves}"
-        } else if town.par_in_doubt() is some(moves) {
-          "Checking par {moves}…"
-        } else {
-          "Draft"
+        match @standing {
+          :passed(par) => "Par {par}"
+          :in_doubt(par) => "Checking par {par}…"
+          :draft(_) => "Draft"
         }
       </p>
       <p class="size">"{@layout.columns} by {@layout.rows} · {@layout.fuel} beats"</p>
     </div>
     if town.stamp() != :unsolved { <OwnStamp stamp={town.stamp()}/> }
     <div class="actions">
-      if @par is not none {
+      if @standing is :passed(_) {
         <button class="primary" aria-label="Play {@name}" on.click={game.open_own_town(id)}>
           <Icon name={icons.key_round}/>"Play"
         </button>
