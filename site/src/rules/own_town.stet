@@ -1,6 +1,5 @@
 // A town from the workshop. It's a draft until it passes a check, and again if its puzzle changes.
 import crc
-import json { Json }
 import ./design { Design }
 import ./earnings { Earnings, Memory, does_as_well }
 import ./layout { Layout }
@@ -12,7 +11,7 @@ import ./score { Stamp, moves_to_win, stamp_for }
 import ./search { confirm, max_par, needs }
 import ./town { Town }
 
-part saved_town
+part own_town_specs, own_town_undo, saved_town
 
 const brief =
   "A town from the workshop. It has been checked, so there's a way to reach every customer."
@@ -29,8 +28,7 @@ pub data Pass {
   former: Layout? = none,
 }
 
-// What didn't hold at a new size, which so made another puzzle. The plan is tried only if par
-// holds.
+// What failed at a new size, and so made it another puzzle. The plan is tried only if par holds.
 pub type Spoiled = par | plan
 
 // A draft has `remembered` what it had when it was last a puzzle, and shows none of it. It's
@@ -48,8 +46,6 @@ pub type Standing = passed(par: Int) | in_doubt(par: Int) | draft(Spoiled?)
 
 // What stays the same however a town is decorated. At another size, a plan has to win as well.
 pub data Puzzle { skeleton: Layout, par: Int }
-
-pub type Direction = undo | redo
 
 // A search is too slow to repeat at each visit. So a saved solution is tied to the layout that it
 // was found for, and counts for nothing if either has been changed behind the page's back.
@@ -87,6 +83,12 @@ pub fn OwnTown.level(self) -> Level? {
 }
 
 pub fn OwnTown.standing(self) -> Standing {
+  claim match result {
+    :passed(par) => @level()?.par() == par and @pass?.former is none
+    :in_doubt(par) => @level()?.par() == par and @pass?.former is not none
+    :draft(_) => @level() is none
+  }
+
   par = @level()?.par() else return :draft(@spoiled)
   if @pass?.former is none { :passed(par) } else { :in_doubt(par) }
 }
@@ -146,79 +148,6 @@ pub fn OwnTown.approve(edit self, checked: Layout, solution: List<Move?>) {
   self = OwnTown { design: @design, pass }
 }
 
-// If the plan won before, it still wins, with no more moves played.
-spec fn still_wins(plan: [Move?], before: Town, after: Town) -> Bool {
-  if moves_to_win(before, plan) is some(moves) {
-    moves_to_win(after, plan) is some(now) and now <= moves
-  }
-}
-
-spec fn stops_winning(town: OwnTown, layout: Layout) -> Bool {
-  town.level() is some(level)
-    and town.pass is some(pass)
-    and not still_wins(pass.earnings.plan, level.town, layout.town())
-}
-
-// The town's solution is tied to its drawing as that is now.
-spec fn is_sealed(town: OwnTown) -> Bool {
-  town.pass is some(pass)
-    and pass.former is none
-    and pass.seal == seal_for(town.design.layout, pass.solution)
-}
-
-spec fn is_same_puzzle(memory: Memory, layout: Layout, par: Int) -> Bool {
-  layout.skeleton() == memory.sheet.skeleton()
-    and par == memory.par
-    and still_wins(memory.earnings.plan, memory.sheet.town(), layout.town())
-}
-
-// What the town last earned is for the other's puzzle, going by either plan.
-spec fn was_last_like(town: OwnTown, other: OwnTown) -> Bool {
-  town.last_memory() is some(last)
-    and other.memory() is some(own)
-    and is_same_puzzle(last, own.sheet, own.par)
-    and is_same_puzzle(own, last.sheet, last.par)
-}
-
-// The town has the plan that was last made, if any was, and a run that's as good as the best.
-spec fn has_the_latest(town: OwnTown, last: Earnings) -> Bool {
-  (last.plan == [] or town.pass?.earnings.plan == last.plan)
-    and if last.fewest_moves is some(moves) {
-      town.pass?.earnings.fewest_moves is some(best) and best <= moves
-    }
-}
-
-// The town is the other again, and has lost nothing that it had earned in the other's puzzle.
-spec fn is_put_back(town: OwnTown, earlier: OwnTown, other: OwnTown) -> Bool {
-  if other.is_draft() {
-    town == OwnTown { ..other, remembered: earlier.last_memory() }
-  } else if was_last_like(earlier, other) and earlier.last_memory() is some(last) {
-    town.design == other.design
-      and town.pass?.solution == other.pass?.solution
-      and has_the_latest(town, last.earnings)
-  } else {
-    town == other
-  }
-}
-
-// The town has its plan and its stamp still, or else remembers them.
-spec fn has_lost_nothing(town: OwnTown, earlier: OwnTown) -> Bool {
-  if earlier.last_memory() is some(last) {
-    if town.pass is some(pass) and not earlier.is_draft() {
-      pass.earnings == last.earnings
-    } else {
-      town.remembered == last
-    }
-  }
-}
-
-// The town has all that it had, and needs no search.
-spec fn is_passed_like(town: OwnTown, earlier: OwnTown) -> Bool {
-  town.pass?.earnings == earlier.pass?.earnings
-    and town.pass?.solution == earlier.pass?.solution
-    and is_sealed(town)
-}
-
 // Takes in what a search for the same par has found. That's dropped if the town has been redrawn or
 // resized since, or another tab has got there first.
 pub fn OwnTown.settle(edit self, searched: Layout, par: Int, found: List<Move?>?) {
@@ -255,6 +184,9 @@ pub fn OwnTown.settle(edit self, searched: Layout, par: Int, found: List<Move?>?
 fn OwnTown.decorate(edit self, design: Design) {
   claim @design.layout == design.layout
   claim @design.name == if design.name.is_blank() { old @design.name } else { design.name }
+  claim if not old @is_draft() and design.layout.skeleton() == old @design.layout.skeleton() {
+    has_lost_nothing(self, old self)
+  }
 
   pass = copy @pass else panic("a draft has nothing to keep")
   (known, layout) = (copy (pass.former else @design.layout), design.layout)
@@ -319,94 +251,10 @@ pub fn OwnTown.revise(edit self, design: Design) {
   }
 }
 
-// Undo and Redo bring back a puzzle with whatever it had earned. If that's the puzzle which the
-// town last was, it keeps what it has earned since.
-pub fn OwnTown.restore(edit self, other: OwnTown, direction: Direction) {
-  claim @design.layout == other.design.layout
-  claim if old @standing() is :passed(_)
-      and other.design.layout.bare() == old @design.layout.bare() {
-    is_passed_like(self, old self)
-  }
-
-  // Undoing a cut, or making it again, isn't decorating.
-  spec first = if direction == :undo { other.design.layout } else { old @design.layout }
-  spec second = if direction == :undo { old @design.layout } else { other.design.layout }
-  claim if second.columns < first.columns or second.rows < first.rows {
-    is_put_back(self, old self, other)
-  }
-
-  // Wherever decorating is undone or redone to the same puzzle, the plan and the best run go too.
-  claim if second.decorates(first) and old @memory() is some(last) {
-    if other.is_draft() {
-      has_lost_nothing(self, old self)
-    } else if was_last_like(old self, other) and @pass is not none {
-      has_the_latest(self, last.earnings)
-    }
-  }
-
-  // They go to no size that's another puzzle, which keeps its own.
-  claim if other.standing() is :passed(_)
-      and other.design.layout.bare() != old @design.layout.bare() {
-    is_put_back(self, old self, other)
-  }
-
-  claim if old @pass is none or other.design.layout.skeleton() != old @design.layout.skeleton() {
-    is_put_back(self, old self, other)
-  }
-
-  (here, there) = (copy @design.layout, other.design.layout)
-  is_decorating = if direction == :undo { here.decorates(there) } else { there.decorates(here) }
-  if here.bare() == there.bare() and @pass is not none {
-    @revise(other.design)
-  } else if is_decorating
-      and not @is_draft()
-      and (other.is_draft() or @fits_only_new_size_of(other)) {
-    @decorate(other.design)
-  } else {
-    @go_back_to(other)
-  }
-}
-
-// While the other's par is in doubt, it's played on a third size. The plan may win at the size
-// that's drawn and not at that one, and then the search has to start from here.
-fn OwnTown.fits_only_new_size_of(self, other: OwnTown) -> Bool {
-  claim if result {
-    other.standing() is not :passed(_) and not was_last_like(self, other)
-  }
-
-  last = @memory() else return false
-  own = other.memory() else return false
-  not last.shares_puzzle(own) and last.shares_puzzle(Memory { ..own, sheet: other.design.layout })
-}
-
-// The other has earnings of its own, unless it's a draft. If they're for the puzzle that the town
-// last was, it takes the later plan and the better run.
-fn OwnTown.go_back_to(edit self, other: OwnTown) {
-  claim is_put_back(self, old self, other)
-
-  memory = @last_memory()
-  self = other
-  own = other.memory() else {
-    @remembered = memory
-    return
-  }
-
-  if memory is some(last) and last.shares_puzzle(own) and edit @pass is some(pass) {
-    pass.earnings.catch_up(last.earnings)
-  }
-}
-
 // A tab may still be playing a puzzle or a size that another has just changed. So it names the
 // puzzle that it means, and how many moves its plan takes to win there, if it does.
 fn OwnTown.accepts(self, played: Puzzle, slots: [Move?], moves: Int?) -> Bool {
   played == @puzzle() and @level() is some(level) and does_as_well(slots, moves, level.town)
-}
-
-// The plan wins on the sheet that the town is played on, with no more than this many moves.
-spec fn is_won_by(town: OwnTown, slots: [Move?], moves: Int) -> Bool {
-  town.level() is some(level)
-    and moves_to_win(level.town, slots) is some(played)
-    and played <= moves
 }
 
 pub fn OwnTown.record_plan(edit self, played: Puzzle, slots: List<Move?>, moves: Int?) {

@@ -2,6 +2,8 @@
 // one of those may still be open in another tab, so they stay put when OwnTown changes.
 part of own_town
 
+import json { Json }
+
 pub data SavedTown {
   design: Design,
   pass: SavedPass? = none,

@@ -64,7 +64,11 @@ pub view DrawingBoard() {
 }
 
 view Remark(standing: Standing) {
-  <div class="remark" class.passed={standing is :passed(_)} class.refused={editor.complaint is not none}>
+  <div
+    class="remark"
+    class.passed={standing is :passed(_)}
+    class.refused={editor.complaint is not none}
+  >
     <p id="status" role="status">
       if editor.complaint is some(complaint) { {complaint} } else { <Advice standing={standing}/> }
     </p>

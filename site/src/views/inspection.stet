@@ -27,7 +27,9 @@ pub view Inspection(design: Design, standing: Standing) {
       } else {
         <p>"The check couldn't start, and will try again. Are you offline?"</p>
       }
-      :draft(_) => <p>"Check looks for the fewest moves that win. A town passes if that's from 1 to 5."</p>
+      :draft(_) => <p>
+        "Check looks for the fewest moves that win. A town passes if that's from 1 to 5."
+      </p>
     }
     <button
       class="primary"
