@@ -65,7 +65,7 @@ task follow_other_tabs {
 pub fn choose_brush(brush: Tile?) { @brush = brush }
 
 // What's changed from here until the next call is one step for Undo.
-pub fn begin_step() {
+fn begin_step() {
   if @is_mid_step and @step_start is some(before) { @history.record(before) }
   @step_start = none
   @typed_name = none
@@ -91,6 +91,12 @@ pub fn paint(face: Face) {
   }
 
   revise(Design { ..design, layout })
+}
+
+// Paints a square as the start of a new step, which a stroke may go on to add to.
+pub fn dab(face: Face) {
+  begin_step()
+  paint(face)
 }
 
 pub fn resize(columns: Columns, rows: Rows) {

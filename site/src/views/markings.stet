@@ -56,6 +56,8 @@ view Pin(axis: Axis, line: Line, on.grab: PointerEvent) {
   // A drag that starts here ends with a click here, which isn't meant as a press.
   var was_dragged = false
 
+  // Having on.pointermove as well as on.pointerdown, though it's empty, makes a letter keep the
+  // pointer that pressed it. So the mat hears the rest of a drag, even outside its edges.
   <g
     class="pin"
     class.landing={hand.fold_onto(axis, line) is not none}
