@@ -1,9 +1,9 @@
-// Checks a town, for the workshop or for a link. The search runs in a worker, which ends as soon as
-// the action or the task that's waiting for it is stopped.
-import worker
+// Checks a town, for the workshop or for a link.
 import ../rules/design { Design }
 import ../rules/paper { Move }
-import ../rules/search { Headway, Search }
+import ../rules/plan { count_moves }
+import ../rules/search { Headway }
+import ./searching { Offline, find_solution }
 
 // A town passes with a plan at par, or is refused with the reason.
 pub type Verdict = passed(List<Move?>) | refused(Text)
@@ -13,17 +13,14 @@ pub fn verdict_on(design: Design, report: fn(Headway)) -> Verdict {
   if not flaws.is_empty() { return :refused(flaws.map(flaw => flaw.reason).join(" ")) }
 
   report(Headway {})
-  layout = copy design.layout
-  var search = await worker.keep(() => Search(layout.town(), layout.fuel))
-    else return :refused("The check couldn't start. Are you offline?")
-  loop {
-    match await search.run(it => it.step()) {
-      :searching(headway) => report(headway)
-      :solved(slots) if slots.all(slot => slot is none) => return :refused(
-        "The town needs no fold: the van reaches everyone by driving straight ahead."
-      )
-      :solved(slots) => return :passed(slots)
-      :unsolved => return :refused("No plan of five moves or fewer wins.")
-    }
+  found = await find_solution(design.layout, report) catch Offline(_) {
+    return :refused("The check couldn't start. Are you offline?")
+  }
+
+  match found {
+    none => :refused("No plan of five moves or fewer wins.")
+    some(slots) if count_moves(slots) == 0 =>
+      :refused("The town needs no fold: the van reaches everyone by driving straight ahead.")
+    some(slots) => :passed(slots)
   }
 }

@@ -1,11 +1,11 @@
 // Finds out whether a town that has been resized still has its par. The question is saved with the
 // town, so any tab takes it up, whatever it's showing, and a reload doesn't lose it.
-import worker
 import ../rules/layout { Layout }
 import ../rules/paper { Move }
-import ../rules/search { Headway, Search }
+import ../rules/search { Headway }
 import ../rules/shelf { Answer }
 import ./my_towns
+import ./searching { Offline, find_solution }
 
 // The layout is bare, so that painting scenery doesn't start the search again.
 data Question { id: Text, layout: Layout, par: Int, known: List<Move?> }
@@ -39,16 +39,10 @@ task answer_questions {
 
 fn answer(question: Question) {
   Question { id, layout, par, known } = question
-  var search = await worker.keep(() => Search(layout.town(), layout.fuel)) else {
+  found = await find_solution(layout, report => @headway = report, known: known) catch Offline(_) {
     @headway = none
     return
   }
 
-  loop {
-    match await search.run(it => it.step_to_confirm(known)) {
-      :searching(headway) => @headway = headway
-      :solved(slots) => return my_towns.post(Answer { id, searched: layout, par, found: slots })
-      :unsolved => return my_towns.post(Answer { id, searched: layout, par, found: none })
-    }
-  }
+  my_towns.post(Answer { id, searched: layout, par, found })
 }
