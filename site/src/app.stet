@@ -7,6 +7,7 @@ import widgets/tooltips
 import ./state/commands { Command, perform }
 import ./state/editor
 import ./state/game
+import ./state/playhead
 import ./state/screen
 import ./views/celebration { Celebration }
 import ./views/drawing_board { DrawingBoard }
@@ -27,9 +28,9 @@ fn is_upright_phone() -> Bool {
 
 // On a phone, the beats slide up under the town, which makes room for the flat copy.
 task bring_run_into_view {
-  restart on game.phase
+  restart on playhead.phase
 
-  if game.phase == :planning or not is_upright_phone() { return }
+  if playhead.phase == :planning or not is_upright_phone() { return }
   await next_draw()
   Window.scroll_into_view("flat-copy")
 }
@@ -104,7 +105,7 @@ view Game() {
       <Brief/>
       <Mat/>
       <Status/>
-      if game.has_won {
+      if playhead.has_won {
         <Celebration town_name={game.level.name} is_at_par={game.earns_gold}/>
       }
     </section>

@@ -2,6 +2,9 @@
 import widgets/shortcuts
 import ./game
 import ./hand
+import ./hints
+import ./planner
+import ./playhead
 
 pub table Command | label: Str                 | keys: Str     | repeats_when_held: Bool {
   engine          | "Start or stop the engine" | "s"           | false
@@ -25,29 +28,33 @@ pub fn Command.shortcut(self) -> shortcuts.Command<Command> {
 pub fn is_available(command: Command) -> Bool {
   match command {
     :engine | :previous_beat | :next_beat | :let_go => true
-    :unfold => game.can_add_move and game.paper_in_hand.allows(:unfold)
-    :remove | :earlier | :later => game.phase != :driving and game.selected_move is not none
-    :undo => game.history.can_undo()
-    :redo => game.history.can_redo()
+    :unfold => planner.can_add_move and playhead.paper_in_hand.allows(:unfold)
+    :remove | :earlier | :later => playhead.phase != :driving and playhead.selected_move is not none
+    :undo => planner.can_undo
+    :redo => planner.can_redo
     :clear => game.plan.move_count() > 0
-    :hint => game.next_hint is not none
+    :hint => hints.has_more
   }
 }
 
 pub fn perform(command: Command) {
   if not is_available(command) { return }
   match command {
-    :engine => if game.phase == :driving { game.stop_engine() } else { game.start_engine() }
-    :previous_beat => game.select(game.selected - 1)
-    :next_beat => game.select(game.selected + 1)
-    :unfold => game.add_move(:unfold)
-    :remove => game.remove_move(game.selected)
-    :earlier => game.reschedule(game.selected, game.selected - 1)
-    :later => game.reschedule(game.selected, game.selected + 1)
+    :engine => if playhead.phase == :driving {
+      playhead.stop_engine()
+    } else {
+      playhead.start_engine()
+    }
+    :previous_beat => playhead.select(playhead.selected - 1)
+    :next_beat => playhead.select(playhead.selected + 1)
+    :unfold => planner.add_move(:unfold)
+    :remove => planner.remove_move(playhead.selected)
+    :earlier => planner.reschedule(playhead.selected, playhead.selected - 1)
+    :later => planner.reschedule(playhead.selected, playhead.selected + 1)
     :let_go => hand.let_go()
-    :undo => game.undo_edit()
-    :redo => game.redo_edit()
-    :clear => game.clear_plan()
-    :hint => game.show_hint()
+    :undo => planner.undo_edit()
+    :redo => planner.redo_edit()
+    :clear => planner.clear_plan()
+    :hint => hints.show_next()
   }
 }

@@ -4,6 +4,8 @@ import ../drawing/pose { Point, Swing, square_size }
 import ../drawing/pull { falls_shut, swing_for }
 import ../rules/fold { Axis, Fold, Line }
 import ./game
+import ./planner
+import ./playhead
 import ./pointer
 import ./screen
 
@@ -39,13 +41,13 @@ live sheet = game.level.town.sheet
 
 // Half a fold means nothing once it's about some other paper.
 task let_go_when_interrupted {
-  restart on game.source, @sheet, game.plan, game.selected, game.can_add_move, screen.current
+  restart on game.source, @sheet, game.plan, playhead.selected, planner.can_add_move, screen.current
 
   let_go()
 }
 
 pub fn can_lift(axis: Axis, line: Int) -> Bool {
-  game.can_add_move and game.paper_in_hand.reaches(axis, line)
+  planner.can_add_move and playhead.paper_in_hand.reaches(axis, line)
 }
 
 // The fold that would lay the line that's being held on this one, if there is one.
@@ -63,11 +65,11 @@ pub fn press_line(axis: Axis, line: Line) {
   if not can_lift(axis, line) { return }
   if fold_onto(axis, line) is some(made) {
     let_go()
-    game.add_move(:fold(made))
+    planner.add_move(:fold(made))
   } else if @lifted == (axis, line) {
     let_go()
   } else {
-    game.select(game.selected)
+    playhead.select(playhead.selected)
     @refused = @lifted
     @lifted = (axis, line)
   }
@@ -85,7 +87,9 @@ pub fn locate(event: PointerEvent) -> Point {
 }
 
 pub fn take_hold(event: PointerEvent) {
-  if event.button == 0 and game.can_add_move and @pulled is none { @grip = Grip { press: event } }
+  if event.button == 0 and planner.can_add_move and @pulled is none {
+    @grip = Grip { press: event }
+  }
 }
 
 pub fn pull_to(event: PointerEvent) {
@@ -100,10 +104,10 @@ pub fn pull_to(event: PointerEvent) {
 
     start = grip.start else locate(grip.press)
     @grip = Grip { ..grip, start }
-    @pulled = swing_for(game.paper_in_hand, start, locate(event))
+    @pulled = swing_for(playhead.paper_in_hand, start, locate(event))
     if @pulled is none { return }
     @lifted = none
-    game.jump_to(game.selected)
+    playhead.jump_to(playhead.selected)
   }
 }
 
@@ -111,6 +115,6 @@ pub fn release(event: PointerEvent) {
   if @grip?.press.id != event.id { return }
   @grip = none
   if @pulled.take() is some(swing) and falls_shut(swing) {
-    game.add_move(:fold(swing.fold), already_done: swing.closed)
+    planner.add_move(:fold(swing.fold), already_done: swing.closed)
   }
 }

@@ -6,8 +6,8 @@ import ../rules/design { Design, long_name_reason }
 import ../rules/link { BadLink, read_link, write_link }
 import ../rules/search { Headway }
 import ./checking { verdict_on }
-import ./game
 import ./my_towns
+import ./switching
 
 const prefix = "town="
 
@@ -66,10 +66,10 @@ fn explain(problem: BadLink) -> Str {
 
 fn receive(text: Str) {
   design = read_link(text) catch problem { return turn_away(explain(problem)) }
-  if my_towns.shelf.find_passed(design) is some(id) { return game.open_own_town(id) }
+  if my_towns.shelf.find_passed(design) is some(id) { return switching.open_own_town(id) }
 
   match await verdict_on(design, headway => @arrival = Arrival { name: design.name, headway }) {
-    :passed(solution) => game.open_own_town(my_towns.receive(design, solution))
+    :passed(solution) => switching.open_own_town(my_towns.receive(design, solution))
     :refused(reason) => turn_away(reason)
   }
 }

@@ -37,8 +37,8 @@ task answer_questions {
   }
 }
 
-fn answer(question: Question) {
-  Question { id, layout, par, known } = question
+fn answer(take question: Question) {
+  Question { id, layout, par, known } = take question
   found = await find_solution(layout, report => @headway = report, known: known) catch Offline(_) {
     @headway = none
     return

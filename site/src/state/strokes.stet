@@ -22,7 +22,10 @@ fn has_slid_sideways(press: PointerEvent, event: PointerEvent) -> Bool {
 fn face_under(town: Town, event: PointerEvent) -> Face? {
   sheet = page.rect("#canvas .backing") else panic("the sheet is always drawn")
   scale = F64(town.width) * square_size / sheet.width
-  face_at(town, Point { x: (event.client_x - sheet.x) * scale, y: (event.client_y - sheet.y) * scale })
+  face_at(town, Point {
+    x: (event.client_x - sheet.x) * scale,
+    y: (event.client_y - sheet.y) * scale,
+  })
 }
 
 pub helper strokes(town: Town) {

@@ -6,28 +6,29 @@ import ../drawing/trail {
 import ../rules/journey { Ending }
 import ../rules/paper { Side }
 import ../state/game
+import ../state/playhead
 import ./flat_sheet { Caption, FlatSide, Letters, view_box }
 
 live town = game.level.town
 
 // Once a plan has been run, its whole trail stays on the copy until the plan is changed.
-live traced_scene = if game.has_run {
+live traced_scene = if playhead.has_run {
   scene_at(game.outlook, end_time(game.outlook))
 } else {
-  game.showing
+  playhead.showing
 }
 
 live visited = game.outlook.route[..@traced_scene.driven + 1]
-live crease_path = creases(game.showing.pose.paper)
+live crease_path = creases(playhead.showing.pose.paper)
 
 pub view FlatCopy() {
   served = @town.customers.count(customer => @visited.has(customer))
-  van = trail_up_to(@town, game.outlook, game.showing).van
+  van = trail_up_to(@town, game.outlook, playhead.showing).van
 
   <section
     id="flat-copy"
     class="paper"
-    class.watched={game.phase != :planning}
+    class.watched={playhead.phase != :planning}
     aria-label="Flat copy"
   >
     <header>
@@ -48,7 +49,7 @@ pub view FlatCopy() {
       <Tracing traced={trail_up_to(@town, game.outlook, @traced_scene)}/>
       for side in Side.all { <Letters town={@town} side={side}/> }
       <circle class="van-dot" cx={van.x} cy={van.y} r="15"/>
-      if game.has_run { <Trouble/> }
+      if playhead.has_run { <Trouble/> }
     </svg>
     <Legend/>
   </section>
@@ -92,7 +93,7 @@ table cross_label(ending: Ending?) -> Str {
 
 view Legend() {
   // The legend mustn't give away how a plan ends before it has been run.
-  marked: Ending? = if game.has_run { game.outlook.ending } else { none }
+  marked: Ending? = if playhead.has_run { game.outlook.ending } else { none }
 
   <ul>
     <Key label="Driven"><path class="road" d="M-25 0h50"/><path class="track" d="M-17 0h34"/></Key>

@@ -3,8 +3,8 @@ import icons { Icon }
 import ../rules/design { Design }
 import ../rules/own_town { Standing }
 import ../state/editor
-import ../state/game
 import ../state/resizing
+import ../state/switching
 import ./headway { HeadwayBar }
 import ./sharing { ShareButton }
 
@@ -36,7 +36,7 @@ pub view Inspection(design: Design, standing: Standing) {
       disabled={standing is :in_doubt(_)}
       on.click={
         if standing is :passed(_) {
-          game.open_own_town(editor.town_id)
+          switching.open_own_town(editor.town_id)
         } else if is_checking {
           editor.stop_check()
         } else {

@@ -5,6 +5,7 @@ import ../rules/fold { Axis, Fold, Line }
 import ../rules/notation { line_name }
 import ../state/game
 import ../state/hand
+import ../state/playhead
 
 // How far outside the sheet the letters are.
 const pin_offset = -36.0
@@ -81,9 +82,10 @@ view Pin(axis: Axis, line: Line, on.grab: PointerEvent) {
 }
 
 pub view Diagram() {
-  is_at_rest = game.phase == :planning and game.time == F64(game.selected) and hand.pulled is none
+  is_at_rest =
+    playhead.phase == :planning and playhead.time == F64(playhead.selected) and hand.pulled is none
 
-  if is_at_rest and game.selected_move is some(:fold(made)) { <FoldMarks made={made}/> }
+  if is_at_rest and playhead.selected_move is some(:fold(made)) { <FoldMarks made={made}/> }
 }
 
 // As in an origami book, the crease is dashed, and an arrow arches over it.

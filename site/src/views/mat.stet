@@ -3,6 +3,8 @@ import ../drawing/pose { Point, Pose, square_size }
 import ../drawing/scene { Scene }
 import ../state/game
 import ../state/hand { grip_margin }
+import ../state/planner
+import ../state/playhead
 import ./folded_town { FoldedTown, Mood, VanOutline }
 import ./markings { Diagram, Grid, LiftedLine, NearestLines, Pins }
 
@@ -14,14 +16,14 @@ live width = F64(game.level.town.width) * square_size
 live height = F64(game.level.town.height) * square_size
 
 live shown = match hand.pulled {
-  some(swing) => Scene { ..game.showing, pose: Pose { paper: game.paper_in_hand, swing } }
-  none => game.showing
+  some(swing) => Scene { ..playhead.showing, pose: Pose { paper: playhead.paper_in_hand, swing } }
+  none => playhead.showing
 }
 
-live mood: Mood = match game.phase {
+live mood: Mood = match playhead.phase {
   :driving => :running
-  :ended => if game.has_won { :parked } else { :alarmed }
-  :planning => if game.selected > game.outlook.beats_driven() { :left_behind } else { :parked }
+  :ended => if playhead.has_won { :parked } else { :alarmed }
+  :planning => if playhead.selected > game.outlook.beats_driven() { :left_behind } else { :parked }
 }
 
 pub view Mat() {
@@ -45,10 +47,10 @@ pub view Mat() {
       visited={game.outlook.route[..@shown.driven + 1]}
       mood={@mood}
     />
-    if game.phase == :planning and @shown.is_van_hidden() { <VanOutline shown={@shown}/> }
+    if playhead.phase == :planning and @shown.is_van_hidden() { <VanOutline shown={@shown}/> }
     <Diagram/>
     <LiftedLine/>
-    if @hover is some(at) and hand.pulled is none and game.phase == :planning {
+    if @hover is some(at) and hand.pulled is none and playhead.phase == :planning {
       <NearestLines at={at}/>
     }
   </svg>
@@ -58,7 +60,7 @@ pub view Mat() {
 view Grip(edit hover: Point?) {
   <rect
     id="grip"
-    class.ready={game.can_add_move}
+    class.ready={planner.can_add_move}
     x={-grip_margin}
     y={-grip_margin}
     width={@width + 2.0 * grip_margin}

@@ -7,8 +7,8 @@ import ../rules/layout { Layout, blank_sheet }
 import ../rules/levels { Level, levels }
 import ../rules/own_town { OwnTown }
 import ../state/editor
-import ../state/game
 import ../state/my_towns
+import ../state/switching
 import ./flat_sheet { FlatSide }
 import ./sharing { ShareButton }
 import ./stamps { OwnStamp }
@@ -36,7 +36,7 @@ pub view MyTowns() {
             <menus.MenuItem on.click={start(design_of(level))}>{level.name}</menus.MenuItem>
           }
         </menus.Menu>
-        <button on.click={game.come_back()}>"Back to town"</button>
+        <button on.click={switching.come_back()}>"Back to town"</button>
       </div>
     </header>
     if my_towns.shelf.towns.is_empty() {
@@ -97,7 +97,7 @@ view Card(id: Text, town: OwnTown) {
     if town.stamp() != :unsolved { <OwnStamp stamp={town.stamp()}/> }
     <div class="actions">
       if @standing is :passed(_) {
-        <button class="primary" aria-label="Play {@name}" on.click={game.open_own_town(id)}>
+        <button class="primary" aria-label="Play {@name}" on.click={switching.open_own_town(id)}>
           <Icon name={icons.key_round}/>"Play"
         </button>
         <ShareButton design={town.design} aria-label="Share {@name}"/>

@@ -4,6 +4,7 @@ import ../rules/score { Stamp }
 import ../state/game
 import ../state/progress
 import ../state/screen
+import ../state/switching
 
 table standing(stamp: Stamp) -> Str {
   :unsolved => ""
@@ -22,7 +23,7 @@ pub view Stamps() {
           if game.source == :built_in(index) and screen.current == :town { "true" } else { "false" }
         }
         data-tip="{level.name}{standing(stamp)}"
-        on.click={game.open_level(:built_in(index))}
+        on.click={switching.open_level(:built_in(index))}
       >
         <span>"{index + 1}"</span>
       </button>

@@ -7,19 +7,22 @@ import ../rules/levels { levels }
 import ../rules/notation { describe, line_name }
 import ../state/game
 import ../state/hand
+import ../state/planner
+import ../state/playhead
 import ../state/progress
 import ../state/screen
+import ../state/switching
 
 pub view Status() {
-  <div class="notice" class.won={game.has_won} class.lost={game.has_lost}>
+  <div class="notice" class.won={playhead.has_won} class.lost={playhead.has_lost}>
     <p id="status" role="status">
-      match game.phase {
+      match playhead.phase {
         :planning => <Advice/>
         :driving => "The van is driving straight ahead."
         :ended => <Verdict/>
       }
     </p>
-    if game.has_won {
+    if playhead.has_won {
       match game.source {
         :built_in(index) => <Onward from={index}/>
         :own(_, _) => <button class="primary" on.click={screen.show(:my_towns)}>
@@ -35,7 +38,7 @@ view Onward(from: Int) {
   order = List.filled_by(levels.size, step => (from + step + 1) % levels.size)
 
   if order.first_where(index => progress.stamp(levels[index]) == :unsolved) is some(next) {
-    <button class="primary" on.click={game.open_level(:built_in(next))}>
+    <button class="primary" on.click={switching.open_level(:built_in(next))}>
       "Next town"<Icon name={icons.arrow_right}/>
     </button>
   } else {
@@ -52,11 +55,11 @@ view Verdict() {
 
 // A cover is plain to see on the mat, so unlike a miss or a jam, it doesn't wait for the engine.
 live is_past_cover =
-  game.outlook.ending == :stopped(:covered) and game.selected > game.outlook.beats_driven()
+  game.outlook.ending == :stopped(:covered) and playhead.selected > game.outlook.beats_driven()
 
 view Advice() {
   <strong>
-    if game.is_at_end { "End." } else { "Beat {game.selected + 1}." }
+    if playhead.is_at_end { "End." } else { "Beat {playhead.selected + 1}." }
   </strong>
   if @is_past_cover {
     " The van would be covered in beat {game.outlook.beats_driven() + 1}."
@@ -70,17 +73,17 @@ fn advice() -> Text {
     "{verb} to {describe(:fold(swing.fold))}."
   } else if hand.lifted is some((axis, line)) {
     "{refusal(axis, line)}Now choose the line to lay {line_name(axis, line)} on."
-  } else if game.selected >= game.outlook.beats_driven() and game.outlook.ending == :delivered {
+  } else if playhead.selected >= game.outlook.beats_driven() and game.outlook.ending == :delivered {
     "That's everyone. Start the engine!"
   } else if @is_past_cover {
     "Change that move, or remove it."
-  } else if game.selected > game.outlook.beats_driven() {
+  } else if playhead.selected > game.outlook.beats_driven() {
     "The van won't get past beat {game.outlook.beats_driven() + 1}. Start the engine to see why."
-  } else if game.is_at_end {
+  } else if playhead.is_at_end {
     "This is how the plan leaves the town. Choose a beat to change it, or start the engine."
-  } else if game.selected_move is some(move) {
+  } else if playhead.selected_move is some(move) {
     "The plan is to {describe(move)}. A new move here will replace that."
-  } else if not game.can_add_move {
+  } else if not planner.can_add_move {
     "You have no moves left. Remove one, or start the engine."
   } else {
     "Drag the paper to fold it, or press two letters. Then choose another beat, or start the engine."

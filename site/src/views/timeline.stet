@@ -6,6 +6,9 @@ import ../rules/notation { describe, line_name }
 import ../rules/paper { Move }
 import ../state/commands { perform }
 import ../state/game
+import ../state/hints
+import ../state/planner
+import ../state/playhead
 import ./tools { Tools }
 
 pub view Timeline() {
@@ -53,7 +56,7 @@ view Slots() {
   }
 
   fn put_down() {
-    if @carry.take() is some(dropped) { game.reschedule(dropped.from, dropped.to) }
+    if @carry.take() is some(dropped) { planner.reschedule(dropped.from, dropped.to) }
   }
 
   // A key can change the plan in the middle of a drag.
@@ -80,8 +83,8 @@ view End() {
   <li class="last">
     <button
       class="slot plain"
-      aria-pressed={game.is_at_end and game.phase != :driving}
-      on.click={game.select(game.plan.slots.size)}
+      aria-pressed={playhead.is_at_end and playhead.phase != :driving}
+      on.click={playhead.select(game.plan.slots.size)}
     >
       "End"
     </button>
@@ -89,7 +92,7 @@ view End() {
 }
 
 view Ignition() {
-  is_driving = game.phase == :driving
+  is_driving = playhead.phase == :driving
 
   <button class="ignition primary" on.click={perform(:engine)}>
     <Icon name={if is_driving { icons.square } else { icons.key_round }}/>
@@ -98,9 +101,9 @@ view Ignition() {
 }
 
 view Slot(beat: Int, move: Move?, is_carried: Bool, on.grab: PointerEvent) {
-  played = (game.time - F64(beat)).clamp(0.0, 1.0)
-  is_selected = beat == game.selected
-  has_failed = is_selected and game.phase == :ended and game.outlook.ending is :stopped(_)
+  played = (playhead.time - F64(beat)).clamp(0.0, 1.0)
+  is_selected = beat == playhead.selected
+  has_failed = is_selected and playhead.phase == :ended and game.outlook.ending is :stopped(_)
   contents = move.map(describe) else "no move"
 
   <li class.failed={has_failed}>
@@ -110,9 +113,9 @@ view Slot(beat: Int, move: Move?, is_carried: Bool, on.grab: PointerEvent) {
       class.carried={is_carried}
       class.filled={move is not none}
       aria-label="Beat {beat + 1}: {contents}"
-      aria-pressed={is_selected and game.phase != :driving}
+      aria-pressed={is_selected and playhead.phase != :driving}
       on.pointerdown={on.grab(event)}
-      on.click={game.select(beat)}
+      on.click={playhead.select(beat)}
     >
       <small>"{beat + 1}"</small>
       if move is some(planned) { <MoveLabel move={planned}/> }
@@ -121,12 +124,12 @@ view Slot(beat: Int, move: Move?, is_carried: Bool, on.grab: PointerEvent) {
       <button
         class="remove plain"
         aria-label="Remove the move in beat {beat + 1}"
-        on.click={game.remove_move(beat)}
+        on.click={planner.remove_move(beat)}
       >
         <Icon name={icons.x}/>
       </button>
     }
-    if beat < game.hinted_beats and game.level.solution[beat] is some(hinted) {
+    if beat < hints.shown_beats and game.level.solution[beat] is some(hinted) {
       <p class="tip" role="status"><span>"Hint: "</span>{short_name(hinted)}</p>
     }
   </li>
