@@ -1,4 +1,4 @@
-import test_tabs { css }
+import test_tabs
 import ../helpers { fold, open_game, open_plan, run_to_end, select_beat, status, town_name }
 
 with test_tabs
