@@ -14,6 +14,9 @@ pub fn Earnings.note_win(edit self, moves: Int) {
 
 // Takes the later plan, if one was made, and the better run.
 pub fn Earnings.catch_up(edit self, later: Earnings) {
+  claim @plan == if later.plan == [] { old @plan } else { later.plan }
+  claim if later.fewest_moves is some(moves) { @fewest_moves is some(best) and best <= moves }
+
   if not later.plan.is_empty() { @plan = later.plan }
   if later.fewest_moves is some(moves) { @note_win(moves) }
 }
